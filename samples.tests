@@ -1,8 +1,20 @@
 // Settings that the tests share.
 
+import ./ink { Color, Ink }
+import ./screen { Screen }
 import ./setup { Setup, Station }
-import ./shirt { Color }
 
 pub const white = Color { red: 255, green: 255, blue: 255 }
+pub const red = Color { red: 255, green: 0, blue: 0 }
+pub const blue = Color { red: 0, green: 0, blue: 255 }
 
-pub fn setup_of(stations: [Station]) -> Setup { Setup { stations, move_ms: 1000, load_ms: 5000 } }
+pub fn ink_of(color: Color) -> Ink { Ink { color, opacity: 100 } }
+
+pub fn screen_of(color: Color, stencil: [u8]) -> Screen {
+  Screen { ink: ink_of(color), stencil, coat: 100, stroke_ms: 2000 }
+}
+
+// The picture is two pixels by two, and a turn takes six seconds.
+pub fn setup_of(stations: [Station]) -> Setup {
+  Setup { width: 2, height: 2, stations, move_ms: 1000, load_ms: 5000 }
+}

@@ -1,34 +1,62 @@
 // What the caller says about a press before it turns.
 
-pub type Milliseconds = u32
+import ./screen { Screen }
 
-pub type Station = idle
+pub type Station = idle | screen(Screen)
 
 pub data Setup {
+  // The size of every stencil and of every finished picture, in pixels.
+  width: u32,
+  height: u32,
   // In the order that a shirt visits them. The press also has a loading place between the last and
   // the first, so it has one more board than this.
   stations: List<Station>,
   // The time that it takes to move the boards on by one station.
-  move_ms: Milliseconds,
+  move_ms: u32,
   // The time that it takes to pull a shirt off and put the next one on.
-  load_ms: Milliseconds,
+  load_ms: u32,
 }
 
-pub type BadSetup = no_stations | takes_no_time
+// `wrong_stencil_size` holds the screen's station.
+pub type BadSetup = no_stations | takes_no_time | bad_picture_size | wrong_stencil_size(Size)
 
 BadSetup is Shown {
   fn text(self) -> Text {
     match self {
       :no_stations => "the press has no stations"
       :takes_no_time => "moving the boards has to take some time"
+      :bad_picture_size => "the picture has no pixels, or more than memory can hold"
+      :wrong_stencil_size(at) => "the stencil at station {at} isn't the size of the picture"
     }
   }
 }
 
+// Returns a sentence that says what's wrong, for a person to read.
+export fn explain(problem: BadSetup) -> Text { "{problem}" }
+
 pub fn Setup.check(self) fails BadSetup {
   if @stations.is_empty() { fail :no_stations }
   if @move_ms == 0 { fail :takes_no_time }
+
+  pixels = Size.of(i128(@width) * @height) else fail :bad_picture_size
+  if pixels == 0 { fail :bad_picture_size }
+  for at, station in @stations {
+    if station is :screen(screen) and screen.stencil.size != pixels { fail :wrong_stencil_size(at) }
+  }
 }
 
-// All the stations work at once, so the slowest one sets the pace.
-pub fn Setup.turn_ms(self) -> Int { Int(@move_ms) + @load_ms }
+pub fn Setup.pixel_count(self) -> Size { Int(@width) * @height }
+
+// All the stations work at once, so the slowest one sets the pace, even when its board is bare.
+pub fn Setup.turn_ms(self) -> Int {
+  var slowest = @load_ms
+  for station in @stations { slowest = max(slowest, station.work_ms()) }
+  Int(@move_ms) + slowest
+}
+
+fn Station.work_ms(self) -> u32 {
+  match self {
+    :idle => 0
+    :screen(screen) => screen.stroke_ms
+  }
+}

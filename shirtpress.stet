@@ -1,9 +1,10 @@
 // Turns a rotating shirt press through its ink and drying stations.
 
-import ./setup { BadSetup, Setup }
-import ./shirt { Color, Shirt }
+import ./ink { Color }
+import ./setup { BadSetup, Setup, Station }
+import ./shirt { Shirt, Workpiece }
 
-type Board { number: Size, shirt: Shirt? = none }
+type Board { number: Size, shirt: Workpiece? = none }
 
 pub type Press {
   setup: Setup,
@@ -26,12 +27,13 @@ export fn Press.new(setup: Setup) -> Press fails BadSetup {
 export fn Press.advance(edit self, fabric: Color?) -> Shirt? {
   if fabric is some(color) { @load(color) }
   rotate(edit @boards)
+  for at, station in @setup.stations { work(station, at, edit @boards[at]) }
   @elapsed_ms += @setup.turn_ms()
   @unload()
 }
 
 fn Press.load(edit self, fabric: Color) {
-  @boards[@setup.stations.size].shirt = Shirt { number: @loaded, fabric }
+  @boards[@setup.stations.size].shirt = Workpiece { number: @loaded, fabric }
   @loaded += 1
 }
 
@@ -39,10 +41,18 @@ fn rotate(edit boards: [Board]) {
   for at in reverse 1..boards.size { boards.swap(at - 1, at) }
 }
 
+fn work(station: Station, at: Size, edit board: Board) {
+  edit shirt = board.shirt else return
+  match station {
+    :idle => {}
+    :screen(screen) => screen.stroke(at, edit shirt.layers)
+  }
+}
+
 fn Press.unload(edit self) -> Shirt? {
   shirt = try @boards[@setup.stations.size].shirt.take()
   @finished += 1
-  shirt
+  shirt.finish(@setup.pixel_count())
 }
 
 pub data BoardView {

@@ -1,4 +1,4 @@
-import ./samples { setup_of, white }
+import ./samples { blue, red, screen_of, setup_of, white }
 
 test "a press needs a station, and time to turn" {
   expect Press(setup_of([])) fails :no_stations
@@ -19,7 +19,7 @@ test "each shirt comes off one revolution after it was loaded" (loads: List<Colo
   var press = Press(setup_of([:idle, :idle, :idle])), finished = 0
   for turn, fabric in loads {
     shirt = press.advance(fabric)
-    expect shirt?.fabric == if turn < 3 { none } else { loads[turn - 3] }
+    expect shirt.map(done => done.pixels[0]) == if turn < 3 { none } else { loads[turn - 3] }
     if shirt is some(done) {
       expect done.number == finished
       finished += 1
@@ -33,4 +33,46 @@ test "the rate counts the turns that fill the press" {
   for _ in 0..4 { _ = press.advance(white) }
   expect press.output()
     == Output { shirts: 2, elapsed_ms: 24_000, shirts_per_hour: 300.0, peak_shirts_per_hour: 600.0 }
+}
+
+// Sends one white shirt round by itself.
+fn Press.print_one(edit self) -> Shirt {
+  var shirt = @advance(white)
+  for _ in @setup.stations { shirt = @advance(none) }
+  shirt else panic("the shirt is still on the press")
+}
+
+fn first_shirt(stations: [Station]) -> Shirt {
+  var press = Press(setup_of(stations))
+  press.print_one()
+}
+
+test "a stencil has to fit the picture" {
+  short = screen_of(red, [255, 255, 255])
+  expect Press(setup_of([:idle, :screen(short)])) fails :wrong_stencil_size(1)
+  expect Press(Setup { ..setup_of([:idle]), width: 0 }) fails :bad_picture_size
+  huge = Setup { ..setup_of([:idle]), width: u32.max_value(), height: u32.max_value() }
+  expect Press(huge) fails :bad_picture_size
+}
+
+test "ink goes through the open mesh, and the later color lies on top" {
+  reds = Station.screen(screen_of(red, [255, 255, 0, 0]))
+  blues = Station.screen(screen_of(blue, [0, 255, 255, 0]))
+  expect first_shirt([reds, blues]).pixels == [red, blue, blue, white]
+  expect first_shirt([blues, reds]).pixels == [red, red, blue, white]
+}
+
+test "a halftone, a thin coat and a clear ink each let the fabric show" {
+  var screen = screen_of(red, [each(u8(51), u8(255)), 0, 0, 0])
+  if screen.stencil[0] == 255 {
+    if each(true, false) { screen.coat = 20 } else { screen.ink.opacity = 20 }
+  }
+
+  expect first_shirt([:screen(screen)]).pixels[0] == Color { red: 255, green: 204, blue: 204 }
+}
+
+test "the slowest station sets the pace" {
+  var screen = screen_of(red, [0, 0, 0, 0])
+  screen.stroke_ms = 9000
+  expect Press(setup_of([:screen(screen), :idle])).output().peak_shirts_per_hour == 360.0
 }
