@@ -1,5 +1,7 @@
 // Inks, and the layers that they make on a shirt.
 
+import ./heat { Celsius, Heater }
+
 pub data Color { red: u8, green: u8, blue: u8 }
 
 pub type Percent = u8 where it <= 100
@@ -9,10 +11,17 @@ export const full_coat = 10_000
 // How thick the ink is at one pixel, in ten-thousandths of a full coat.
 pub type Film = u16 where it <= full_coat
 
+pub type DegreeSeconds = u32 where it >= 1
+
 pub data Ink {
   color: Color,
   // How much of what's beneath it a full coat hides.
   opacity: Percent,
+  // A heater only dries it by the degrees that it has over this.
+  dries_above: Celsius,
+  // Those degrees times their seconds. An ink that dries above 100 and needs 240 is dry after four
+  // seconds at 160.
+  heat_to_dry: DegreeSeconds,
 }
 
 pub data Layer {
@@ -20,4 +29,17 @@ pub data Layer {
   // The station of the screen whose stencil this ink came through.
   printed_by: Size,
   film: List<Film>,
+  // The heat that it has had so far, in degree-milliseconds.
+  heat: Size = 0,
+}
+
+fn Ink.full_heat(self) -> Size { Int(@heat_to_dry) * 1000 }
+
+pub fn Layer.is_dry(self) -> Bool { @heat >= @ink.full_heat() }
+
+pub fn Layer.has_ink(self) -> Bool { @film.any(film => film > 0) }
+
+pub fn Layer.dry_under(edit self, heater: Heater) {
+  degrees = Int(heater.celsius) - @ink.dries_above
+  if degrees > 0 and not @is_dry() { @heat += degrees * heater.on_ms }
 }

@@ -1,5 +1,6 @@
 // Settings that the tests share.
 
+import ./heat { Heater }
 import ./ink { Color, Ink }
 import ./screen { Screen }
 import ./setup { Setup, Station }
@@ -8,7 +9,12 @@ pub const white = Color { red: 255, green: 255, blue: 255 }
 pub const red = Color { red: 255, green: 0, blue: 0 }
 pub const blue = Color { red: 0, green: 0, blue: 255 }
 
-pub fn ink_of(color: Color) -> Ink { Ink { color, opacity: 100 } }
+// This is just enough to dry the inks below.
+pub const flash = Heater { celsius: 160, on_ms: 4000 }
+
+pub fn ink_of(color: Color) -> Ink {
+  Ink { color, opacity: 100, dries_above: 100, heat_to_dry: 240 }
+}
 
 pub fn screen_of(color: Color, stencil: [u8]) -> Screen {
   Screen { ink: ink_of(color), stencil, coat: 100, stroke_ms: 2000 }

@@ -1,8 +1,9 @@
 // What the caller says about a press before it turns.
 
+import ./heat { Heater }
 import ./screen { Screen }
 
-pub type Station = idle | screen(Screen)
+pub type Station = idle | screen(Screen) | heater(Heater)
 
 pub data Setup {
   // The size of every stencil and of every finished picture, in pixels.
@@ -58,5 +59,6 @@ fn Station.work_ms(self) -> u32 {
   match self {
     :idle => 0
     :screen(screen) => screen.stroke_ms
+    :heater(heater) => heater.on_ms
   }
 }

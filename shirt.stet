@@ -10,12 +10,15 @@ pub data Shirt {
   number: Int,
   // How it looks, row by row from the top left.
   pixels: List<Color>,
+  // Whether all the ink on it is dry.
+  is_dry: Bool,
 }
 
 pub fn Workpiece.finish(take self, pixel_count: Size) -> Shirt {
   var pixels = List.filled(pixel_count, @fabric)
   for layer in @layers { paint(edit pixels, layer) }
-  Shirt { number: @number, pixels }
+  is_dry = @layers.all(layer => layer.is_dry() or not layer.has_ink())
+  Shirt { number: @number, pixels, is_dry }
 }
 
 fn paint(edit pixels: [Color], layer: Layer) {

@@ -46,6 +46,9 @@ fn work(station: Station, at: Size, edit board: Board) {
   match station {
     :idle => {}
     :screen(screen) => screen.stroke(at, edit shirt.layers)
+    :heater(heater) => {
+      for edit layer in shirt.layers { layer.dry_under(heater) }
+    }
   }
 }
 

@@ -1,4 +1,5 @@
-import ./samples { blue, red, screen_of, setup_of, white }
+import ./heat { Heater }
+import ./samples { blue, flash, red, screen_of, setup_of, white }
 
 test "a press needs a station, and time to turn" {
   expect Press(setup_of([])) fails :no_stations
@@ -75,4 +76,21 @@ test "the slowest station sets the pace" {
   var screen = screen_of(red, [0, 0, 0, 0])
   screen.stroke_ms = 9000
   expect Press(setup_of([:screen(screen), :idle])).output().peak_shirts_per_hour == 360.0
+}
+
+test "a shirt is dry once every layer has had enough heat" {
+  reds = Station.screen(screen_of(red, [255, 0, 0, 0]))
+  expect not first_shirt([reds, :idle]).is_dry
+  expect first_shirt([reds, :heater(flash)]).is_dry
+  expect not first_shirt([reds, :heater(Heater { ..flash, on_ms: 3999 })]).is_dry
+  expect not first_shirt([reds, :heater(flash), reds]).is_dry
+  expect first_shirt([:screen(screen_of(red, [0, 0, 0, 0]))]).is_dry
+}
+
+test "heat adds up, and a heater that's too cool neither gives nor takes any" {
+  reds = Station.screen(screen_of(red, [255, 0, 0, 0]))
+  half = Station.heater(Heater { ..flash, on_ms: 2000 })
+  cool = Station.heater(Heater { celsius: each(i16(100), i16(-273)), on_ms: u32.max_value() })
+  expect first_shirt([reds, half, cool, half]).is_dry
+  expect not first_shirt([reds, half, cool]).is_dry
 }
