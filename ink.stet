@@ -17,6 +17,8 @@ pub data Ink {
   color: Color,
   // How much of what's beneath it a full coat hides.
   opacity: Percent,
+  // How much of it sticks to a screen that touches it while it's fully wet.
+  tack: Percent,
   // A heater only dries it by the degrees that it has over this.
   dries_above: Celsius,
   // Those degrees times their seconds. An ink that dries above 100 and needs 240 is dry after four
@@ -28,6 +30,8 @@ pub data Layer {
   ink: Ink,
   // The station of the screen whose stencil this ink came through.
   printed_by: Size,
+  // The station of the screen that put it on this shirt. For a smudge, that's a later one.
+  left_by: Size,
   film: List<Film>,
   // The heat that it has had so far, in degree-milliseconds.
   heat: Size = 0,
@@ -36,6 +40,14 @@ pub data Layer {
 fn Ink.full_heat(self) -> Size { Int(@heat_to_dry) * 1000 }
 
 pub fn Layer.is_dry(self) -> Bool { @heat >= @ink.full_heat() }
+
+pub fn Layer.is_smudge(self) -> Bool { @left_by != @printed_by }
+
+// Returns how much of it sticks to a screen now. That falls steadily as it dries.
+pub fn Layer.grip(self) -> Percent {
+  if @is_dry() { return 0 }
+  Percent((@ink.tack * (@ink.full_heat() - @heat)).ceil_div(@ink.full_heat()))
+}
 
 pub fn Layer.has_ink(self) -> Bool { @film.any(film => film > 0) }
 

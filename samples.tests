@@ -13,11 +13,11 @@ pub const blue = Color { red: 0, green: 0, blue: 255 }
 pub const flash = Heater { celsius: 160, on_ms: 4000 }
 
 pub fn ink_of(color: Color) -> Ink {
-  Ink { color, opacity: 100, dries_above: 100, heat_to_dry: 240 }
+  Ink { color, opacity: 100, tack: 20, dries_above: 100, heat_to_dry: 240 }
 }
 
 pub fn screen_of(color: Color, stencil: [u8]) -> Screen {
-  Screen { ink: ink_of(color), stencil, coat: 100, stroke_ms: 2000 }
+  Screen { ink: ink_of(color), stencil, coat: 100, stroke_ms: 2000, release: 50 }
 }
 
 // The picture is two pixels by two, and a turn takes six seconds.

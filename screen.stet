@@ -1,6 +1,7 @@
 // What one screen does to a shirt.
 
 import ./ink { Film, Ink, Layer, Percent, full_coat }
+import ./underside { Underside }
 
 pub data Screen {
   ink: Ink,
@@ -9,16 +10,30 @@ pub data Screen {
   // How much of a full coat goes through open mesh.
   coat: Percent,
   stroke_ms: u32,
+  // How much of the ink that it has picked up comes off on each shirt.
+  release: Percent,
 }
 
 const fully_open = 255
 
 // Prints on a shirt. Its layers are in order from the fabric up.
-pub fn Screen.stroke(self, station: Size, edit layers: List<Layer>) { layers.push(@print(station)) }
+pub fn Screen.stroke(self, station: Size, edit underside: Underside, edit layers: List<Layer>) {
+  // This comes first, so that a shirt only gets ink that was picked up from earlier shirts.
+  smudges = underside.release(station, @release)
+  underside.pick_up(edit layers, @reach())
+  layers.append(smudges)
+  layers.push(@print(station))
+}
+
+// Closed mesh touches the top coat of what's on the shirt. Open mesh is full of its own ink, and
+// touches nothing.
+fn Screen.reach(self) -> List<Film> {
+  @stencil.map(opening => film_through(fully_open - opening, 100))
+}
 
 fn Screen.print(self, station: Size) -> Layer {
   film = @stencil.map(opening => film_through(opening, @coat))
-  Layer { ink: @ink, printed_by: station, film }
+  Layer { ink: @ink, printed_by: station, left_by: station, film }
 }
 
 fn film_through(opening: u8, coat: Percent) -> Film {

@@ -5,11 +5,23 @@ import ./ink { Color, Film, Ink, Layer, full_coat }
 // A shirt that's still on its board. Its layers are in order from the fabric up.
 pub data Workpiece { number: Int, fabric: Color, layers: List<Layer> = [] }
 
+// Ink that one screen picked up from earlier shirts, and left on this one.
+pub data Smudge {
+  // The station of the screen that left it.
+  left_by: Size,
+  // The station of the screen whose ink it is.
+  printed_by: Size,
+  // How thick it is at each pixel. Later ink may cover it.
+  film: List<Film>,
+}
+
 pub data Shirt {
   // Shirts are numbered from 0, in the order that they were loaded.
   number: Int,
   // How it looks, row by row from the top left.
   pixels: List<Color>,
+  // In order from the fabric up.
+  smudges: List<Smudge>,
   // Whether all the ink on it is dry.
   is_dry: Bool,
 }
@@ -18,7 +30,22 @@ pub fn Workpiece.finish(take self, pixel_count: Size) -> Shirt {
   var pixels = List.filled(pixel_count, @fabric)
   for layer in @layers { paint(edit pixels, layer) }
   is_dry = @layers.all(layer => layer.is_dry() or not layer.has_ink())
-  Shirt { number: @number, pixels, is_dry }
+  Shirt { number: @number, pixels, smudges: smudges_in(take @layers), is_dry }
+}
+
+fn smudges_in(take layers: List<Layer>) -> List<Smudge> {
+  var smudges = List<Smudge>()
+  for layer in take layers {
+    if layer.is_smudge() and layer.has_ink() {
+      smudges.push(Smudge {
+        left_by: layer.left_by,
+        printed_by: layer.printed_by,
+        film: layer.film,
+      })
+    }
+  }
+
+  smudges
 }
 
 fn paint(edit pixels: [Color], layer: Layer) {

@@ -3,6 +3,7 @@
 import ./ink { Color }
 import ./setup { BadSetup, Setup, Station }
 import ./shirt { Shirt, Workpiece }
+import ./underside { Underside }
 
 type Board { number: Size, shirt: Workpiece? = none }
 
@@ -10,15 +11,21 @@ pub type Press {
   setup: Setup,
   // boards[i] is at station i, and the last board is at the loading place.
   boards: List<Board>,
+  // One for each station. It stays clean if there's no screen there.
+  undersides: List<Underside>,
   loaded: Int = 0,
   finished: Int = 0,
   elapsed_ms: Int = 0,
-} where boards.size == setup.stations.size + 1
+} where boards.size == setup.stations.size + 1 and undersides.size == setup.stations.size
 
 // Makes an empty press, with a copy of the setup. Board i begins at station i.
 export fn Press.new(setup: Setup) -> Press fails BadSetup {
   setup.check()
-  Press { setup, boards: List.filled_by(setup.stations.size + 1, number => Board { number }) }
+  Press {
+    setup,
+    boards: List.filled_by(setup.stations.size + 1, number => Board { number }),
+    undersides: List.filled(setup.stations.size, Underside()),
+  }
 }
 
 // Loads a shirt of this fabric, or leaves the board bare if there's none. Then moves every board on
@@ -27,7 +34,7 @@ export fn Press.new(setup: Setup) -> Press fails BadSetup {
 export fn Press.advance(edit self, fabric: Color?) -> Shirt? {
   if fabric is some(color) { @load(color) }
   rotate(edit @boards)
-  for at, station in @setup.stations { work(station, at, edit @boards[at]) }
+  for at, station in @setup.stations { work(station, at, edit @undersides[at], edit @boards[at]) }
   @elapsed_ms += @setup.turn_ms()
   @unload()
 }
@@ -41,11 +48,11 @@ fn rotate(edit boards: [Board]) {
   for at in reverse 1..boards.size { boards.swap(at - 1, at) }
 }
 
-fn work(station: Station, at: Size, edit board: Board) {
+fn work(station: Station, at: Size, edit underside: Underside, edit board: Board) {
   edit shirt = board.shirt else return
   match station {
     :idle => {}
-    :screen(screen) => screen.stroke(at, edit shirt.layers)
+    :screen(screen) => screen.stroke(at, edit underside, edit shirt.layers)
     :heater(heater) => {
       for edit layer in shirt.layers { layer.dry_under(heater) }
     }

@@ -1,3 +1,5 @@
+import ./screen { Screen }
+import ./shirt { Smudge }
 import ./heat { Heater }
 import ./samples { blue, flash, red, screen_of, setup_of, white }
 
@@ -59,8 +61,8 @@ test "a stencil has to fit the picture" {
 test "ink goes through the open mesh, and the later color lies on top" {
   reds = Station.screen(screen_of(red, [255, 255, 0, 0]))
   blues = Station.screen(screen_of(blue, [0, 255, 255, 0]))
-  expect first_shirt([reds, blues]).pixels == [red, blue, blue, white]
-  expect first_shirt([blues, reds]).pixels == [red, red, blue, white]
+  expect first_shirt([reds, :heater(flash), blues]).pixels == [red, blue, blue, white]
+  expect first_shirt([blues, :heater(flash), reds]).pixels == [red, red, blue, white]
 }
 
 test "a halftone, a thin coat and a clear ink each let the fabric show" {
@@ -93,4 +95,51 @@ test "heat adds up, and a heater that's too cool neither gives nor takes any" {
   cool = Station.heater(Heater { celsius: each(i16(100), i16(-273)), on_ms: u32.max_value() })
   expect first_shirt([reds, half, cool, half]).is_dry
   expect not first_shirt([reds, half, cool]).is_dry
+}
+
+fn second_shirt(stations: [Station]) -> Shirt {
+  var press = Press(setup_of(stations))
+  _ = press.print_one()
+  press.print_one()
+}
+
+const red_dot = Station.screen(screen_of(red, [255, 0, 0, 0]))
+const blue_dot = Station.screen(screen_of(blue, [0, 255, 0, 0]))
+
+test "a screen lifts wet ink from one shirt, and leaves it on the next" {
+  first = first_shirt([red_dot, :idle, blue_dot])
+  expect first.smudges == []
+  expect first.pixels[0] == Color { red: 255, green: 51, blue: 51 }
+  expect second_shirt([red_dot, :idle, blue_dot]).smudges
+    == [Smudge { left_by: 2, printed_by: 0, film: [1000, 0, 0, 0] }]
+}
+
+test "dry ink never transfers, and half-dry ink does by half" {
+  dried = second_shirt([red_dot, :heater(flash), blue_dot])
+  expect dried.smudges == [] and dried.pixels == [red, blue, white, white]
+
+  half = Heater { ..flash, on_ms: 2000 }
+  expect second_shirt([red_dot, :heater(half), blue_dot]).smudges[0].film[0] == 500
+}
+
+test "open mesh picks nothing up, and a full coat shields what's beneath it" {
+  blue_over_red = Station.screen(screen_of(blue, [255, 0, 0, 0]))
+  expect second_shirt([red_dot, blue_over_red, blue_dot]).smudges
+    == [Smudge { left_by: 2, printed_by: 1, film: [1000, 0, 0, 0] }]
+}
+
+test "a smudge is wet, so a later screen passes it on in its own name" {
+  var press = Press(setup_of([red_dot, blue_dot, blue_dot]))
+  _ = press.print_one()
+  smudges = press.print_one().smudges
+  expect smudges.map(smudge => (smudge.left_by, smudge.printed_by)) == [(1, 0), (2, 0)]
+  expect smudges.map(smudge => smudge.film[0]) == [800, 800]
+}
+
+test "a screen holds at most a full coat of an ink, and the rest stays on the shirt" {
+  var sticky = screen_of(red, [255, 0, 0, 0])
+  sticky.ink.tack = 100
+  keeper = Screen { ..screen_of(blue, [0, 0, 0, 0]), release: 0 }
+  expect first_shirt([:screen(sticky), :screen(keeper)]).pixels[0] == white
+  expect second_shirt([:screen(sticky), :screen(keeper)]).pixels[0] == red
 }

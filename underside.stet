@@ -1,0 +1,76 @@
+// The underside of a screen, which picks up wet ink and leaves it on later shirts.
+
+import ./ink { Film, Ink, Layer, Percent, full_coat }
+
+type Trace { ink: Ink, film: List<Film> }
+
+pub type Underside {
+  // traces[i] is what it carries of the ink that was printed at station i.
+  traces: List<Trace?> = [],
+}
+
+pub fn Underside.new() -> Underside { Underside {} }
+
+// Presses on a shirt's layers from the top down. `reach` says how deep it gets at each pixel, so
+// thick ink shields what's beneath it, whether it's wet or dry.
+pub fn Underside.pick_up(edit self, edit layers: [Layer], take reach: List<Film>) {
+  for at in reverse 0..layers.size {
+    edit layer = layers[at]
+    if layer.is_dry() { use_up(edit reach, layer.film) } else { @lift_from(edit layer, edit reach) }
+  }
+}
+
+fn Underside.lift_from(edit self, edit layer: Layer, edit reach: [Film]) {
+  @traces.grow_to(layer.printed_by + 1, none)
+  edit slot = @traces[layer.printed_by]
+  if slot is none {
+    slot = Trace { ink: layer.ink, film: List.filled(layer.film.size, Film(0)) }
+  }
+
+  if edit slot is some(trace) {
+    lift(edit layer.film, edit trace.film, edit reach, layer.grip())
+  }
+}
+
+fn lift(edit film: [Film], edit trace: [Film], edit reach: [Film], grip: Percent) {
+  require trace.size == film.size, reach.size == film.size
+
+  for at in 0..film.size {
+    touched = min(film[at], reach[at])
+    lifted = min(share_of(touched, grip), full_coat - trace[at])
+    reach[at] -= touched
+    film[at] -= lifted
+    trace[at] += lifted
+  }
+}
+
+fn use_up(edit reach: [Film], film: [Film]) {
+  require reach.size == film.size
+
+  for at in 0..reach.size { reach[at] -= min(reach[at], film[at]) }
+}
+
+// Gives up a share of each trace, as smudges in the name of the screen at `station`.
+pub fn Underside.release(edit self, station: Size, share: Percent) -> List<Layer> {
+  var smudges = List<Layer>()
+  for printed_by in 0..@traces.size {
+    edit trace = @traces[printed_by] else continue
+    film = split_off(edit trace.film, share)
+    smudge = Layer { ink: trace.ink, printed_by, left_by: station, film }
+    if smudge.has_ink() { smudges.push(smudge) }
+  }
+
+  smudges
+}
+
+fn split_off(edit trace: [Film], share: Percent) -> List<Film> {
+  var part = List.filled(trace.size, Film(0))
+  for at in 0..trace.size {
+    part[at] = share_of(trace[at], share)
+    trace[at] -= part[at]
+  }
+
+  part
+}
+
+fn share_of(film: Film, share: Percent) -> Film { Film(u32(film) * share / 100) }
