@@ -17,7 +17,7 @@ pub fn ink_of(color: Color) -> Ink {
 }
 
 pub fn screen_of(color: Color, stencil: [u8]) -> Screen {
-  Screen { ink: ink_of(color), stencil, coat: 100, stroke_ms: 2000, release: 50 }
+  Screen { ink: ink_of(color), stencil, coat: 100, stroke_ms: 2000, release: 50, smear: 0 }
 }
 
 // The picture is two pixels by two, and a turn takes six seconds.

@@ -12,15 +12,24 @@ pub data Screen {
   stroke_ms: u32,
   // How much of the ink that it has picked up comes off on each shirt.
   release: Percent,
+  // How much of that ink each stroke drags one row down the picture.
+  smear: Percent,
 }
 
 const fully_open = 255
 
 // Prints on a shirt. Its layers are in order from the fabric up.
-pub fn Screen.stroke(self, station: Size, edit underside: Underside, edit layers: List<Layer>) {
+pub fn Screen.stroke(
+  self,
+  station: Size,
+  width: Size,
+  edit underside: Underside,
+  edit layers: List<Layer>,
+) {
   // This comes first, so that a shirt only gets ink that was picked up from earlier shirts.
   smudges = underside.release(station, @release)
   underside.pick_up(edit layers, @reach())
+  underside.smear(width, @smear)
   layers.append(smudges)
   layers.push(@print(station))
 }

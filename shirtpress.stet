@@ -1,7 +1,7 @@
 // Turns a rotating shirt press through its ink and drying stations.
 
 import ./ink { Color }
-import ./setup { BadSetup, Setup, Station }
+import ./setup { BadSetup, Setup }
 import ./shirt { Shirt, Workpiece }
 import ./underside { Underside }
 
@@ -34,7 +34,7 @@ export fn Press.new(setup: Setup) -> Press fails BadSetup {
 export fn Press.advance(edit self, fabric: Color?) -> Shirt? {
   if fabric is some(color) { @load(color) }
   rotate(edit @boards)
-  for at, station in @setup.stations { work(station, at, edit @undersides[at], edit @boards[at]) }
+  for at in 0..@setup.stations.size { work(@setup, at, edit @undersides[at], edit @boards[at]) }
   @elapsed_ms += @setup.turn_ms()
   @unload()
 }
@@ -48,11 +48,11 @@ fn rotate(edit boards: [Board]) {
   for at in reverse 1..boards.size { boards.swap(at - 1, at) }
 }
 
-fn work(station: Station, at: Size, edit underside: Underside, edit board: Board) {
+fn work(setup: Setup, at: Size, edit underside: Underside, edit board: Board) {
   edit shirt = board.shirt else return
-  match station {
+  match setup.stations[at] {
     :idle => {}
-    :screen(screen) => screen.stroke(at, edit underside, edit shirt.layers)
+    :screen(screen) => screen.stroke(at, setup.width, edit underside, edit shirt.layers)
     :heater(heater) => {
       for edit layer in shirt.layers { layer.dry_under(heater) }
     }

@@ -1,4 +1,5 @@
 import ./screen { Screen }
+import ./setup { Station }
 import ./shirt { Smudge }
 import ./heat { Heater }
 import ./samples { blue, flash, red, screen_of, setup_of, white }
@@ -142,4 +143,15 @@ test "a screen holds at most a full coat of an ink, and the rest stays on the sh
   keeper = Screen { ..screen_of(blue, [0, 0, 0, 0]), release: 0 }
   expect first_shirt([:screen(sticky), :screen(keeper)]).pixels[0] == white
   expect second_shirt([:screen(sticky), :screen(keeper)]).pixels[0] == red
+}
+
+test "a smudge creeps down by one row for each stroke, and stops at the edge" {
+  dot = screen_of(red, [0, 255, 0, 0, 0, 0, 0, 0])
+  dragger = Screen { ..screen_of(blue, [0; 8]), smear: 100 }
+  var press = Press(Setup { ..setup_of([:screen(dot), :screen(dragger)]), height: 4 })
+  _ = press.print_one()
+  expect press.print_one().smudges[0].film == [0, 0, 0, 1000, 0, 0, 0, 0]
+  expect press.print_one().smudges[0].film == [0, 0, 0, 1000, 0, 500, 0, 0]
+  expect press.print_one().smudges[0].film == [0, 0, 0, 1000, 0, 500, 0, 250]
+  expect press.print_one().smudges[0].film == [0, 0, 0, 1000, 0, 500, 0, 375]
 }

@@ -73,4 +73,21 @@ fn split_off(edit trace: [Film], share: Percent) -> List<Film> {
   part
 }
 
+// Drags a share of each trace one row down the picture, as the squeegee does. So a smudge grows
+// into a streak as the run goes on.
+pub fn Underside.smear(edit self, width: Size, share: Percent) {
+  for edit slot in @traces {
+    if edit slot is some(trace) { drag(edit trace.film, width, share) }
+  }
+}
+
+fn drag(edit trace: [Film], width: Size, share: Percent) {
+  // It starts at the bottom, so that no ink moves twice in one stroke.
+  for to in reverse width..trace.size {
+    moved = min(share_of(trace[to - width], share), full_coat - trace[to])
+    trace[to - width] -= moved
+    trace[to] += moved
+  }
+}
+
 fn share_of(film: Film, share: Percent) -> Film { Film(u32(film) * share / 100) }
