@@ -17,10 +17,18 @@ pub fn ink_of(color: Color) -> Ink {
 }
 
 pub fn screen_of(color: Color, stencil: [u8]) -> Screen {
-  Screen { ink: ink_of(color), stencil, coat: 100, stroke_ms: 2000, release: 50, smear: 0 }
+  Screen {
+    ink: ink_of(color),
+    stencil,
+    coat: 100,
+    stroke_ms: 2000,
+    release: 50,
+    smear: 0,
+    clean_at: 750,
+  }
 }
 
 // The picture is two pixels by two, and a turn takes six seconds.
 pub fn setup_of(stations: [Station]) -> Setup {
-  Setup { width: 2, height: 2, stations, move_ms: 1000, load_ms: 5000 }
+  Setup { width: 2, height: 2, stations, move_ms: 1000, load_ms: 5000, clean_ms: 30_000 }
 }

@@ -14,9 +14,17 @@ pub data Screen {
   release: Percent,
   // How much of that ink each stroke drags one row down the picture.
   smear: Percent,
+  // It needs cleaning once the ink that it carries would be this thick, if it were spread over the
+  // whole picture. At 0, any ink at all is too much.
+  clean_at: Film,
 }
 
 const fully_open = 255
+
+pub fn Screen.needs_cleaning(self, underside: Underside) -> Bool {
+  total = underside.total()
+  total > 0 and total / @stencil.size >= @clean_at
+}
 
 // Prints on a shirt. Its layers are in order from the fabric up.
 pub fn Screen.stroke(

@@ -16,6 +16,8 @@ pub data Setup {
   move_ms: u32,
   // The time that it takes to pull a shirt off and put the next one on.
   load_ms: u32,
+  // The time that the press stands still while one screen is cleaned.
+  clean_ms: u32,
 }
 
 // `wrong_stencil_size` holds the screen's station.

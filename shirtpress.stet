@@ -65,6 +65,25 @@ fn Press.unload(edit self) -> Shirt? {
   shirt.finish(@setup.pixel_count())
 }
 
+// Returns the stations whose screens need cleaning, in order.
+export fn Press.dirty_screens(self) -> List<Size> {
+  var dirty = List<Size>()
+  for at, station in @setup.stations {
+    if station is :screen(screen) and screen.needs_cleaning(@undersides[at]) { dirty.push(at) }
+  }
+
+  dirty
+}
+
+// Stops the press, and wipes the screen at this station, whether or not it needed it. Returns
+// false, and does nothing, if there's no screen there.
+export fn Press.clean(edit self, station: Int) -> Bool {
+  if @setup.stations.get(station) is not some(:screen(_)) { return false }
+  @undersides[station] = Underside()
+  @elapsed_ms += @setup.clean_ms
+  true
+}
+
 pub data BoardView {
   number: Size,
   // The number of the shirt that's on it.

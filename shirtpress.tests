@@ -155,3 +155,33 @@ test "a smudge creeps down by one row for each stroke, and stops at the edge" {
   expect press.print_one().smudges[0].film == [0, 0, 0, 1000, 0, 500, 0, 250]
   expect press.print_one().smudges[0].film == [0, 0, 0, 1000, 0, 500, 0, 375]
 }
+
+test "a screen needs cleaning as soon as it reaches its limit" {
+  // It carries 2,000 after one shirt and 3,000 after two, over four pixels.
+  var press = Press(setup_of([red_dot, blue_dot]))
+  _ = press.print_one()
+  expect press.dirty_screens() == []
+  _ = press.print_one()
+  expect press.dirty_screens() == [1]
+}
+
+test "a screen that carries nothing never needs cleaning" {
+  fussy = Station.screen(Screen { ..screen_of(blue, [0, 255, 0, 0]), clean_at: 0 })
+  var press = Press(setup_of([fussy, fussy, red_dot, fussy]))
+  _ = press.print_one()
+  expect press.dirty_screens() == [3]
+}
+
+test "cleaning wipes one screen, and takes time" {
+  var press = Press(setup_of([red_dot, blue_dot, blue_dot]))
+  _ = press.print_one()
+  expect press.clean(1)
+  expect press.output().elapsed_ms == 4 * 6000 + 30_000
+  expect press.print_one().smudges.map(smudge => smudge.left_by) == [2]
+}
+
+test "only a screen can be cleaned" {
+  var press = Press(setup_of([:idle, :heater(flash)]))
+  expect not press.clean(each(-1, 0, 1, 2))
+  expect press.output().elapsed_ms == 0
+}

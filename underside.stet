@@ -11,6 +11,11 @@ pub type Underside {
 
 pub fn Underside.new() -> Underside { Underside {} }
 
+// Returns the ink that it carries, added up over every pixel.
+pub fn Underside.total(self) -> Int {
+  @traces.sum(slot => if slot is some(trace) { trace.film.sum(film => Int(film)) } else { 0 })
+}
+
 // Presses on a shirt's layers from the top down. `reach` says how deep it gets at each pixel, so
 // thick ink shields what's beneath it, whether it's wet or dry.
 pub fn Underside.pick_up(edit self, edit layers: [Layer], take reach: List<Film>) {
