@@ -1,6 +1,39 @@
-// Heaters, and what they do.
+// How boards warm up and cool down.
 
 pub type Celsius = i16 where it >= -273
 
+// A board drifts toward the temperature around it. This is the time, in milliseconds, in which it
+// gets 63% of the way there, so a smaller lag is faster.
+pub type Lag = u32 where it >= 1
+
 // A flash dryer. It only comes on over a shirt.
-pub data Heater { celsius: Celsius, on_ms: u32 }
+pub data Heater { celsius: Celsius, on_ms: u32, lag_ms: Lag }
+
+// Blows the room's air over a board, even while the press stands still.
+pub data Fan { lag_ms: Lag }
+
+pub data BoardHeat {
+  // Boards begin at this temperature, and cool toward it.
+  room: Celsius,
+  // A stop for cooling lasts until every board is down to this. It has to be above `room`.
+  resume_at: Celsius,
+  // A board needs cooling once it's this hot. It has to be above `resume_at`.
+  too_hot: Celsius,
+  // In still air.
+  lag_ms: Lag,
+}
+
+// Returns a board's temperature after it has spent some time in air at `around`.
+pub fn drift(celsius: F64, around: Celsius, lag_ms: Lag, ms: Size) -> F64 {
+  F64(around) + (celsius - F64(around)) * (-F64(ms) / F64(lag_ms)).exp()
+}
+
+// Returns how long a board takes to get down to `resume_at`.
+pub fn BoardHeat.cooling_ms(self, celsius: F64, lag_ms: Lag) -> Size {
+  require @room < @resume_at
+
+  if celsius <= F64(@resume_at) { return 0 }
+  lags = ((celsius - F64(@room)) / (F64(@resume_at) - F64(@room))).ln()
+  whole_ms = (lags * F64(lag_ms)).to_int() else panic("a board's temperature isn't a number")
+  whole_ms + 1
+}

@@ -1,6 +1,6 @@
 // Settings that the tests share.
 
-import ./heat { Heater }
+import ./heat { BoardHeat, Heater }
 import ./ink { Color, Ink }
 import ./screen { Screen }
 import ./setup { Setup, Station }
@@ -10,7 +10,7 @@ pub const red = Color { red: 255, green: 0, blue: 0 }
 pub const blue = Color { red: 0, green: 0, blue: 255 }
 
 // This is just enough to dry the inks below.
-pub const flash = Heater { celsius: 160, on_ms: 4000 }
+pub const flash = Heater { celsius: 160, on_ms: 4000, lag_ms: 60_000 }
 
 pub fn ink_of(color: Color) -> Ink {
   Ink { color, opacity: 100, tack: 20, dries_above: 100, heat_to_dry: 240 }
@@ -28,7 +28,17 @@ pub fn screen_of(color: Color, stencil: [u8]) -> Screen {
   }
 }
 
+pub const board_heat = BoardHeat { room: 20, resume_at: 40, too_hot: 60, lag_ms: 300_000 }
+
 // The picture is two pixels by two, and a turn takes six seconds.
 pub fn setup_of(stations: [Station]) -> Setup {
-  Setup { width: 2, height: 2, stations, move_ms: 1000, load_ms: 5000, clean_ms: 30_000 }
+  Setup {
+    width: 2,
+    height: 2,
+    stations,
+    move_ms: 1000,
+    load_ms: 5000,
+    clean_ms: 30_000,
+    board_heat,
+  }
 }

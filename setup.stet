@@ -1,9 +1,9 @@
 // What the caller says about a press before it turns.
 
-import ./heat { Heater }
+import ./heat { BoardHeat, Fan, Heater, Lag }
 import ./screen { Screen }
 
-pub type Station = idle | screen(Screen) | heater(Heater)
+pub type Station = idle | screen(Screen) | heater(Heater) | fan(Fan)
 
 pub data Setup {
   // The size of every stencil and of every finished picture, in pixels.
@@ -18,10 +18,16 @@ pub data Setup {
   load_ms: u32,
   // The time that the press stands still while one screen is cleaned.
   clean_ms: u32,
+  board_heat: BoardHeat,
 }
 
 // `wrong_stencil_size` holds the screen's station.
-pub type BadSetup = no_stations | takes_no_time | bad_picture_size | wrong_stencil_size(Size)
+pub type BadSetup =
+  | no_stations
+  | takes_no_time
+  | bad_picture_size
+  | wrong_stencil_size(Size)
+  | temperatures_out_of_order
 
 BadSetup is Shown {
   fn text(self) -> Text {
@@ -30,6 +36,7 @@ BadSetup is Shown {
       :takes_no_time => "moving the boards has to take some time"
       :bad_picture_size => "the picture has no pixels, or more than memory can hold"
       :wrong_stencil_size(at) => "the stencil at station {at} isn't the size of the picture"
+      :temperatures_out_of_order => "room, resume_at and too_hot must each be hotter than the last"
     }
   }
 }
@@ -41,6 +48,11 @@ pub fn Setup.check(self) fails BadSetup {
   if @stations.is_empty() { fail :no_stations }
   if @move_ms == 0 { fail :takes_no_time }
 
+  // Otherwise a stop for cooling would never end, or would end with the boards still too hot.
+  if not @board_heat.room < @board_heat.resume_at < @board_heat.too_hot {
+    fail :temperatures_out_of_order
+  }
+
   pixels = Size.of(i128(@width) * @height) else fail :bad_picture_size
   if pixels == 0 { fail :bad_picture_size }
   for at, station in @stations {
@@ -50,16 +62,24 @@ pub fn Setup.check(self) fails BadSetup {
 
 pub fn Setup.pixel_count(self) -> Size { Int(@width) * @height }
 
-// All the stations work at once, so the slowest one sets the pace, even when its board is bare.
-pub fn Setup.turn_ms(self) -> Int {
+// How long the boards stand at their stations in each turn. All the stations work at once, so the
+// slowest one sets the pace, even when its board is bare.
+pub fn Setup.dwell_ms(self) -> u32 {
   var slowest = @load_ms
   for station in @stations { slowest = max(slowest, station.work_ms()) }
-  Int(@move_ms) + slowest
+  slowest
+}
+
+pub fn Setup.turn_ms(self) -> Int { Int(@move_ms) + @dwell_ms() }
+
+// How fast a board cools at a station, or at the loading place, while no heater is on.
+pub fn Setup.cooling_lag(self, at: Size) -> Lag {
+  if @stations.get(at) is some(:fan(fan)) { fan.lag_ms } else { @board_heat.lag_ms }
 }
 
 fn Station.work_ms(self) -> u32 {
   match self {
-    :idle => 0
+    :idle | :fan(_) => 0
     :screen(screen) => screen.stroke_ms
     :heater(heater) => heater.on_ms
   }

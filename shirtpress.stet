@@ -1,11 +1,10 @@
 // Turns a rotating shirt press through its ink and drying stations.
 
+import ./board { Board }
 import ./ink { Color }
 import ./setup { BadSetup, Setup }
 import ./shirt { Shirt, Workpiece }
 import ./underside { Underside }
-
-type Board { number: Size, shirt: Workpiece? = none }
 
 pub type Press {
   setup: Setup,
@@ -23,7 +22,7 @@ export fn Press.new(setup: Setup) -> Press fails BadSetup {
   setup.check()
   Press {
     setup,
-    boards: List.filled_by(setup.stations.size + 1, number => Board { number }),
+    boards: List.filled_by(setup.stations.size + 1, number => Board(number, setup)),
     undersides: List.filled(setup.stations.size, Underside()),
   }
 }
@@ -34,7 +33,8 @@ export fn Press.new(setup: Setup) -> Press fails BadSetup {
 export fn Press.advance(edit self, fabric: Color?) -> Shirt? {
   if fabric is some(color) { @load(color) }
   rotate(edit @boards)
-  for at in 0..@setup.stations.size { work(@setup, at, edit @undersides[at], edit @boards[at]) }
+  for at in 0..@setup.stations.size { @boards[at].work(@setup, at, edit @undersides[at]) }
+  for at in 0..@boards.size { @boards[at].spend_turn(@setup, at) }
   @elapsed_ms += @setup.turn_ms()
   @unload()
 }
@@ -46,17 +46,6 @@ fn Press.load(edit self, fabric: Color) {
 
 fn rotate(edit boards: [Board]) {
   for at in reverse 1..boards.size { boards.swap(at - 1, at) }
-}
-
-fn work(setup: Setup, at: Size, edit underside: Underside, edit board: Board) {
-  edit shirt = board.shirt else return
-  match setup.stations[at] {
-    :idle => {}
-    :screen(screen) => screen.stroke(at, setup.width, edit underside, edit shirt.layers)
-    :heater(heater) => {
-      for edit layer in shirt.layers { layer.dry_under(heater) }
-    }
-  }
 }
 
 fn Press.unload(edit self) -> Shirt? {
@@ -80,19 +69,41 @@ export fn Press.dirty_screens(self) -> List<Size> {
 export fn Press.clean(edit self, station: Int) -> Bool {
   if @setup.stations.get(station) is not some(:screen(_)) { return false }
   @undersides[station] = Underside()
-  @elapsed_ms += @setup.clean_ms
+  @stand_still(@setup.clean_ms)
   true
+}
+
+// Returns whether any board is too hot.
+export fn Press.needs_cooling(self) -> Bool { @boards.any(board => board.is_too_hot(@setup)) }
+
+// Stops the press until every board is down to `resume_at`, and returns how many milliseconds that
+// took.
+export fn Press.cool(edit self) -> Size {
+  var longest: Size = 0
+  for at, board in @boards { longest = max(longest, board.cooling_ms(@setup, at)) }
+  @stand_still(longest)
+  longest
+}
+
+fn Press.stand_still(edit self, ms: Size) {
+  for at in 0..@boards.size { @boards[at].rest(@setup, at, ms) }
+  @elapsed_ms += ms
 }
 
 pub data BoardView {
   number: Size,
   // The number of the shirt that's on it.
   shirt: Int?,
+  celsius: F64,
 }
 
 // Returns the board at each station, and then the one at the loading place.
 export fn Press.view_boards(self) -> List<BoardView> {
-  @boards.map(board => BoardView { number: board.number, shirt: board.shirt?.number })
+  @boards.map(board => BoardView {
+    number: board.number,
+    shirt: board.shirt?.number,
+    celsius: board.celsius,
+  })
 }
 
 pub data Output {

@@ -1,8 +1,8 @@
 import ./screen { Screen }
 import ./setup { Station }
 import ./shirt { Smudge }
-import ./heat { Heater }
-import ./samples { blue, flash, red, screen_of, setup_of, white }
+import ./heat { BoardHeat, Fan, Heater }
+import ./samples { blue, board_heat, flash, red, screen_of, setup_of, white }
 
 test "a press needs a station, and time to turn" {
   expect Press(setup_of([])) fails :no_stations
@@ -93,7 +93,8 @@ test "a shirt is dry once every layer has had enough heat" {
 test "heat adds up, and a heater that's too cool neither gives nor takes any" {
   reds = Station.screen(screen_of(red, [255, 0, 0, 0]))
   half = Station.heater(Heater { ..flash, on_ms: 2000 })
-  cool = Station.heater(Heater { celsius: each(i16(100), i16(-273)), on_ms: u32.max_value() })
+  cool =
+    Station.heater(Heater { ..flash, celsius: each(i16(100), i16(-273)), on_ms: u32.max_value() })
   expect first_shirt([reds, half, cool, half]).is_dry
   expect not first_shirt([reds, half, cool]).is_dry
 }
@@ -184,4 +185,57 @@ test "only a screen can be cleaned" {
   var press = Press(setup_of([:idle, :heater(flash)]))
   expect not press.clean(each(-1, 0, 1, 2))
   expect press.output().elapsed_ms == 0
+}
+
+fn Press.hottest(self) -> F64 {
+  var hottest = -273.0
+  for board in @view_boards() {
+    if board.celsius > hottest { hottest = board.celsius }
+  }
+
+  hottest
+}
+
+test "the boards' temperatures have to be in order" {
+  bad = BoardHeat { ..board_heat, resume_at: each(i16(19), i16(20), i16(60), i16(61)) }
+  expect Press(Setup { ..setup_of([:idle]), board_heat: bad }) fails :temperatures_out_of_order
+}
+
+test "a heater warms a board only if there's a shirt on it" {
+  var press = Press(setup_of([:heater(flash)]))
+  _ = press.advance(none)
+  expect press.hottest() == 20.0
+  _ = press.advance(white)
+  expect press.hottest().to_fixed(3) == "29.029"  // 160 - 140 * e^(-4/60)
+}
+
+test "boards overheat gradually, and cooling brings them just down to the mark" {
+  var press = Press(setup_of([:heater(flash), :idle]))
+  for _ in 0..15 {
+    _ = press.advance(white)
+    expect not press.needs_cooling() and press.hottest() < 60.0
+  }
+
+  for _ in 0..4 { _ = press.advance(white) }
+  expect press.needs_cooling() and press.hottest() >= 60.0
+
+  stop_ms = press.cool()
+  expect 39.999 < press.hottest() <= 40.0
+  expect press.output().elapsed_ms == 19 * 6000 + stop_ms
+  expect not press.needs_cooling() and press.cool() == 0
+}
+
+test "a fan keeps the same press from overheating" {
+  var press = Press(setup_of([:heater(flash), :fan(Fan { lag_ms: 10_000 })]))
+  for _ in 0..500 {
+    _ = press.advance(white)
+    expect not press.needs_cooling()
+  }
+}
+
+test "boards cool while a screen is cleaned" {
+  var press = Press(setup_of([:heater(flash), red_dot]))
+  _ = press.advance(white)
+  expect press.clean(1)
+  expect press.hottest().to_fixed(3) == "28.170"  // 20 + 9.029 * e^(-30/300)
 }
