@@ -28,6 +28,9 @@ pub fn screen_of(color: Color, stencil: [u8]) -> Screen {
   }
 }
 
+pub const red_dot = Station.screen(screen_of(red, [255, 0, 0, 0]))
+pub const blue_dot = Station.screen(screen_of(blue, [0, 255, 0, 0]))
+
 pub const board_heat = BoardHeat { room: 20, resume_at: 40, too_hot: 60, lag_ms: 300_000 }
 
 // The picture is two pixels by two, and a turn takes six seconds.

@@ -1,241 +1,62 @@
-import ./screen { Screen }
-import ./setup { Station }
-import ./shirt { Smudge }
-import ./heat { BoardHeat, Fan, Heater }
-import ./samples { blue, board_heat, flash, red, screen_of, setup_of, white }
+import ./samples { blue_dot, flash, red_dot, setup_of, white }
 
-test "a press needs a station, and time to turn" {
-  expect Press(setup_of([])) fails :no_stations
-  expect Press(Setup { ..setup_of([:idle]), move_ms: 0 }) fails :takes_no_time
+fn order_of(shirts: Size, stops: Bool) -> Order {
+  Order { shirts, fabric: white, stops_to_clean: stops, stops_to_cool: stops }
 }
 
-test "all boards advance together by one station" {
-  var press = Press(setup_of([:idle, :idle]))
-  expect press.view_boards().map(board => board.number) == [0, 1, 2]
+test "an order delivers each shirt once, in order, and leaves the press empty" {
+  var press = Press(setup_of([red_dot, :heater(flash), blue_dot])), numbers = List<Int>()
   _ = press.advance(white)
-  expect press.view_boards().map(board => board.number) == [2, 0, 1]
-  _ = press.advance(none)
-  expect press.view_boards().map(board => board.number) == [1, 2, 0]
-  expect press.view_boards().map(board => board.shirt) == [none, 0, none]
+  count = each(0, 1, 3, 40)
+  _ = run(edit press, order_of(count, each(true, false)), shirt => numbers.push(shirt.number))
+  expect numbers == List.filled_by(count + 1, number => number)
+  expect press.is_empty() and press.output().shirts == count + 1
 }
 
-test "each shirt comes off one revolution after it was loaded" (loads: List<Color?>) {
-  var press = Press(setup_of([:idle, :idle, :idle])), finished = 0
-  for turn, fabric in loads {
-    shirt = press.advance(fabric)
-    expect shirt.map(done => done.pixels[0]) == if turn < 3 { none } else { loads[turn - 3] }
-    if shirt is some(done) {
-      expect done.number == finished
-      finished += 1
-    }
-  }
-}
-
-test "the rate counts the turns that fill the press" {
-  var press = Press(setup_of([:idle, :idle]))
-  expect press.output().shirts_per_hour == 0.0
-  for _ in 0..4 { _ = press.advance(white) }
-  expect press.output()
-    == Output { shirts: 2, elapsed_ms: 24_000, shirts_per_hour: 300.0, peak_shirts_per_hour: 600.0 }
-}
-
-// Sends one white shirt round by itself.
-fn Press.print_one(edit self) -> Shirt {
-  var shirt = @advance(white)
-  for _ in @setup.stations { shirt = @advance(none) }
-  shirt else panic("the shirt is still on the press")
-}
-
-fn first_shirt(stations: [Station]) -> Shirt {
-  var press = Press(setup_of(stations))
-  press.print_one()
-}
-
-test "a stencil has to fit the picture" {
-  short = screen_of(red, [255, 255, 255])
-  expect Press(setup_of([:idle, :screen(short)])) fails :wrong_stencil_size(1)
-  expect Press(Setup { ..setup_of([:idle]), width: 0 }) fails :bad_picture_size
-  huge = Setup { ..setup_of([:idle]), width: u32.max_value(), height: u32.max_value() }
-  expect Press(huge) fails :bad_picture_size
-}
-
-test "ink goes through the open mesh, and the later color lies on top" {
-  reds = Station.screen(screen_of(red, [255, 255, 0, 0]))
-  blues = Station.screen(screen_of(blue, [0, 255, 255, 0]))
-  expect first_shirt([reds, :heater(flash), blues]).pixels == [red, blue, blue, white]
-  expect first_shirt([blues, :heater(flash), reds]).pixels == [red, red, blue, white]
-}
-
-test "a halftone, a thin coat and a clear ink each let the fabric show" {
-  var screen = screen_of(red, [each(u8(51), u8(255)), 0, 0, 0])
-  if screen.stencil[0] == 255 {
-    if each(true, false) { screen.coat = 20 } else { screen.ink.opacity = 20 }
-  }
-
-  expect first_shirt([:screen(screen)]).pixels[0] == Color { red: 255, green: 204, blue: 204 }
-}
-
-test "the slowest station sets the pace" {
-  var screen = screen_of(red, [0, 0, 0, 0])
-  screen.stroke_ms = 9000
-  expect Press(setup_of([:screen(screen), :idle])).output().peak_shirts_per_hour == 360.0
-}
-
-test "a shirt is dry once every layer has had enough heat" {
-  reds = Station.screen(screen_of(red, [255, 0, 0, 0]))
-  expect not first_shirt([reds, :idle]).is_dry
-  expect first_shirt([reds, :heater(flash)]).is_dry
-  expect not first_shirt([reds, :heater(Heater { ..flash, on_ms: 3999 })]).is_dry
-  expect not first_shirt([reds, :heater(flash), reds]).is_dry
-  expect first_shirt([:screen(screen_of(red, [0, 0, 0, 0]))]).is_dry
-}
-
-test "heat adds up, and a heater that's too cool neither gives nor takes any" {
-  reds = Station.screen(screen_of(red, [255, 0, 0, 0]))
-  half = Station.heater(Heater { ..flash, on_ms: 2000 })
-  cool =
-    Station.heater(Heater { ..flash, celsius: each(i16(100), i16(-273)), on_ms: u32.max_value() })
-  expect first_shirt([reds, half, cool, half]).is_dry
-  expect not first_shirt([reds, half, cool]).is_dry
-}
-
-fn second_shirt(stations: [Station]) -> Shirt {
-  var press = Press(setup_of(stations))
-  _ = press.print_one()
-  press.print_one()
-}
-
-const red_dot = Station.screen(screen_of(red, [255, 0, 0, 0]))
-const blue_dot = Station.screen(screen_of(blue, [0, 255, 0, 0]))
-
-test "a screen lifts wet ink from one shirt, and leaves it on the next" {
-  first = first_shirt([red_dot, :idle, blue_dot])
-  expect first.smudges == []
-  expect first.pixels[0] == Color { red: 255, green: 51, blue: 51 }
-  expect second_shirt([red_dot, :idle, blue_dot]).smudges
-    == [Smudge { left_by: 2, printed_by: 0, film: [1000, 0, 0, 0] }]
-}
-
-test "dry ink never transfers, and half-dry ink does by half" {
-  dried = second_shirt([red_dot, :heater(flash), blue_dot])
-  expect dried.smudges == [] and dried.pixels == [red, blue, white, white]
-
-  half = Heater { ..flash, on_ms: 2000 }
-  expect second_shirt([red_dot, :heater(half), blue_dot]).smudges[0].film[0] == 500
-}
-
-test "open mesh picks nothing up, and a full coat shields what's beneath it" {
-  blue_over_red = Station.screen(screen_of(blue, [255, 0, 0, 0]))
-  expect second_shirt([red_dot, blue_over_red, blue_dot]).smudges
-    == [Smudge { left_by: 2, printed_by: 1, film: [1000, 0, 0, 0] }]
-}
-
-test "a smudge is wet, so a later screen passes it on in its own name" {
-  var press = Press(setup_of([red_dot, blue_dot, blue_dot]))
-  _ = press.print_one()
-  smudges = press.print_one().smudges
-  expect smudges.map(smudge => (smudge.left_by, smudge.printed_by)) == [(1, 0), (2, 0)]
-  expect smudges.map(smudge => smudge.film[0]) == [800, 800]
-}
-
-test "a screen holds at most a full coat of an ink, and the rest stays on the shirt" {
-  var sticky = screen_of(red, [255, 0, 0, 0])
-  sticky.ink.tack = 100
-  keeper = Screen { ..screen_of(blue, [0, 0, 0, 0]), release: 0 }
-  expect first_shirt([:screen(sticky), :screen(keeper)]).pixels[0] == white
-  expect second_shirt([:screen(sticky), :screen(keeper)]).pixels[0] == red
-}
-
-test "a smudge creeps down by one row for each stroke, and stops at the edge" {
-  dot = screen_of(red, [0, 255, 0, 0, 0, 0, 0, 0])
-  dragger = Screen { ..screen_of(blue, [0; 8]), smear: 100 }
-  var press = Press(Setup { ..setup_of([:screen(dot), :screen(dragger)]), height: 4 })
-  _ = press.print_one()
-  expect press.print_one().smudges[0].film == [0, 0, 0, 1000, 0, 0, 0, 0]
-  expect press.print_one().smudges[0].film == [0, 0, 0, 1000, 0, 500, 0, 0]
-  expect press.print_one().smudges[0].film == [0, 0, 0, 1000, 0, 500, 0, 250]
-  expect press.print_one().smudges[0].film == [0, 0, 0, 1000, 0, 500, 0, 375]
-}
-
-test "a screen needs cleaning as soon as it reaches its limit" {
-  // It carries 2,000 after one shirt and 3,000 after two, over four pixels.
-  var press = Press(setup_of([red_dot, blue_dot]))
-  _ = press.print_one()
-  expect press.dirty_screens() == []
-  _ = press.print_one()
-  expect press.dirty_screens() == [1]
-}
-
-test "a screen that carries nothing never needs cleaning" {
-  fussy = Station.screen(Screen { ..screen_of(blue, [0, 255, 0, 0]), clean_at: 0 })
-  var press = Press(setup_of([fussy, fussy, red_dot, fussy]))
-  _ = press.print_one()
-  expect press.dirty_screens() == [3]
-}
-
-test "cleaning wipes one screen, and takes time" {
-  var press = Press(setup_of([red_dot, blue_dot, blue_dot]))
-  _ = press.print_one()
-  expect press.clean(1)
-  expect press.output().elapsed_ms == 4 * 6000 + 30_000
-  expect press.print_one().smudges.map(smudge => smudge.left_by) == [2]
-}
-
-test "only a screen can be cleaned" {
-  var press = Press(setup_of([:idle, :heater(flash)]))
-  expect not press.clean(each(-1, 0, 1, 2))
+test "an order of no shirts takes no time" {
+  var press = Press(setup_of([red_dot]))
+  expect run(edit press, order_of(0, true), _ => {}) == []
   expect press.output().elapsed_ms == 0
 }
 
-fn Press.hottest(self) -> F64 {
-  var hottest = -273.0
-  for board in @view_boards() {
-    if board.celsius > hottest { hottest = board.celsius }
-  }
+test "a dirty screen is cleaned before the next shirt, but not after the last one" {
+  var press = Press(setup_of([red_dot, blue_dot])), smudged = List<Int>()
+  notices = run(edit press, order_of(4, true), shirt => {
+    if not shirt.smudges.is_empty() { smudged.push(shirt.number) }
+  })
 
-  hottest
+  expect notices == [
+    Notice { need: :cleaning(1), after_shirts: 1, at_ms: 18_000, stop_ms: 30_000 },
+    Notice { need: :cleaning(1), after_shirts: 3, at_ms: 60_000, stop_ms: none },
+  ]
+  expect smudged == [1, 3]
+  expect press.output().elapsed_ms == 6 * 6000 + 30_000
 }
 
-test "the boards' temperatures have to be in order" {
-  bad = BoardHeat { ..board_heat, resume_at: each(i16(19), i16(20), i16(60), i16(61)) }
-  expect Press(Setup { ..setup_of([:idle]), board_heat: bad }) fails :temperatures_out_of_order
+test "a need that's ignored is listed once, and costs no time" {
+  var press = Press(setup_of([:heater(flash), red_dot, blue_dot]))
+  notices = run(edit press, order_of(100, false), _ => {})
+  expect notices.map(notice => notice.need) == [:cleaning(2), :cooling]
+  expect notices.all(notice => notice.stop_ms is none)
+  expect press.output().elapsed_ms == 103 * 6000
 }
 
-test "a heater warms a board only if there's a shirt on it" {
-  var press = Press(setup_of([:heater(flash)]))
-  _ = press.advance(none)
-  expect press.hottest() == 20.0
-  _ = press.advance(white)
-  expect press.hottest().to_fixed(3) == "29.029"  // 160 - 140 * e^(-4/60)
+test "the rate counts every stop" {
+  var press = Press(setup_of([:heater(flash), red_dot, blue_dot]))
+  order = Order { ..order_of(100, true), stops_to_clean: each(true, false) }
+  notices = run(edit press, order, _ => {})
+  expect notices.any(notice => notice.stop_ms is not none)
+
+  elapsed_ms = 103 * 6000 + notices.sum(notice => notice.stop_ms else 0)
+  expect press.output().elapsed_ms == elapsed_ms
+  expect press.output().shirts_per_hour == 100.0 * 3_600_000.0 / F64(elapsed_ms)
 }
 
-test "boards overheat gradually, and cooling brings them just down to the mark" {
-  var press = Press(setup_of([:heater(flash), :idle]))
-  for _ in 0..15 {
-    _ = press.advance(white)
-    expect not press.needs_cooling() and press.hottest() < 60.0
-  }
-
-  for _ in 0..4 { _ = press.advance(white) }
-  expect press.needs_cooling() and press.hottest() >= 60.0
-
-  stop_ms = press.cool()
-  expect 39.999 < press.hottest() <= 40.0
-  expect press.output().elapsed_ms == 19 * 6000 + stop_ms
-  expect not press.needs_cooling() and press.cool() == 0
-}
-
-test "a fan keeps the same press from overheating" {
-  var press = Press(setup_of([:heater(flash), :fan(Fan { lag_ms: 10_000 })]))
-  for _ in 0..500 {
-    _ = press.advance(white)
-    expect not press.needs_cooling()
-  }
-}
-
-test "boards cool while a screen is cleaned" {
-  var press = Press(setup_of([:heater(flash), red_dot]))
-  _ = press.advance(white)
-  expect press.clean(1)
-  expect press.hottest().to_fixed(3) == "28.170"  // 20 + 9.029 * e^(-30/300)
+test "a hot board is still reported when a screen is cleaned in the same turn" {
+  var setup = setup_of([red_dot, blue_dot, :heater(flash)])
+  (setup.board_heat.resume_at, setup.board_heat.too_hot) = (21, 29)
+  var press = Press(setup)
+  notices = run(edit press, order_of(3, true), _ => {})
+  expect notices[..2].map(notice => (notice.need, notice.at_ms))
+    == [(:cleaning(1), 18_000), (:cooling, 18_000)]
 }
