@@ -67,12 +67,14 @@ test "ink goes through the open mesh, and the later color lies on top" {
 }
 
 test "a halftone, a thin coat and a clear ink each let the fabric show" {
-  var screen = screen_of(red, [each(u8(51), u8(255)), 0, 0, 0])
-  if screen.stencil[0] == 255 {
-    if each(true, false) { screen.coat = 20 } else { screen.ink.opacity = 20 }
-  }
+  halftone = screen_of(red, [51, 0, 0, 0])
+  thin = Screen { ..screen_of(red, [255, 0, 0, 0]), coat: 20 }
+  expect first_shirt([:screen(each(halftone, thin))]).pixels[0]
+    == Color { red: 255, green: 131, blue: 131 }  // 255 * 0.8^3
 
-  expect first_shirt([:screen(screen)]).pixels[0] == Color { red: 255, green: 204, blue: 204 }
+  var clear = screen_of(red, [255, 0, 0, 0])
+  clear.ink.opacity = 20
+  expect first_shirt([:screen(clear)]).pixels[0] == Color { red: 255, green: 204, blue: 204 }
 }
 
 test "the slowest station sets the pace" {
@@ -108,7 +110,7 @@ fn second_shirt(stations: [Station]) -> Shirt {
 test "a screen lifts wet ink from one shirt, and leaves it on the next" {
   first = first_shirt([red_dot, :idle, blue_dot])
   expect first.smudges == []
-  expect first.pixels[0] == Color { red: 255, green: 51, blue: 51 }
+  expect first.pixels[0] == Color { red: 255, green: 2, blue: 2 }  // 255 * 0.2^3
   expect second_shirt([red_dot, :idle, blue_dot]).smudges
     == [Smudge { left_by: 2, printed_by: 0, film: [1000, 0, 0, 0] }]
 }

@@ -56,10 +56,12 @@ fn paint(edit pixels: [Color], layer: Layer) {
   }
 }
 
-// Returns the color of a film of ink that lies over `beneath`.
+// Returns the color of a film of ink that lies over `beneath`. The first of a coat hides the most:
+// a fifth of one hides about half as much as all of it.
 fn seen_through(ink: Ink, film: Film, beneath: Color) -> Color {
   whole = 100 * full_coat
-  hidden = Int(ink.opacity) * film
+  missing = full_coat - Int(film)
+  hidden = ink.opacity * (full_coat - missing * missing * missing / (full_coat * full_coat))
   Color {
     red: mix(beneath.red, ink.color.red, hidden, whole),
     green: mix(beneath.green, ink.color.green, hidden, whole),

@@ -148,7 +148,7 @@ fn Model.look_at(self, shirt: ModelShirt) -> Shirt {
     var seen = shirt.fabric
     for dab in pile {
       ink = @ink_from(dab.source)
-      cover = dab.amount * ink.opacity
+      cover = (10_000 - (10_000 - dab.amount).pow(3) / 100_000_000) * ink.opacity
       seen.red = blend(seen.red, ink.color.red, cover)
       seen.green = blend(seen.green, ink.color.green, cover)
       seen.blue = blend(seen.blue, ink.color.blue, cover)
