@@ -1,0 +1,189 @@
+// A small studio program. It prints a sunset in each color order that it's given, says how each run
+// went, and draws some of the shirts side by side.
+#include <stdio.h>
+#include <stdlib.h>
+#include <string.h>
+#include "shirtpress.h"
+
+enum { SIDE = 128, PIXELS = SIDE * SIDE, SHIRTS = 120 };
+
+// The shirts that go in the picture, counting from 0.
+static const int SHOWN[] = {0, 4, 12, 40, SHIRTS - 1};
+enum { COLUMNS = sizeof SHOWN / sizeof *SHOWN, GAP = 4, TILE = SIDE + GAP, SHEET_WIDTH = COLUMNS * TILE };
+
+static const char USAGE[] =
+  "usage: studio PICTURE.ppm ORDER...\n"
+  "An order has a letter for each station: R, Y, B or W for the red, yellow, blue or white screen,\n"
+  "h for a heater, f for a fan, and . for nothing.\n";
+
+static const struct { char letter; const char *name; shirtpress_Color color; } INKS[] = {
+  {'R', "red", {226, 62, 54}},
+  {'Y', "yellow", {255, 205, 60}},
+  {'B', "blue", {30, 130, 200}},
+  {'W', "white", {250, 248, 240}},
+};
+enum { INK_COUNT = sizeof INKS / sizeof *INKS };
+
+static uint8_t stencils[INK_COUNT][PIXELS];
+
+static bool in_disc(int x, int y, int center_x, int center_y, int radius) {
+  return (x - center_x) * (x - center_x) + (y - center_y) * (y - center_y) < radius * radius;
+}
+
+// Returns the letter of the ink that belongs at a pixel, or 0 for bare fabric.
+static char artwork(int x, int y) {
+  bool is_sail = y < 86 && ((x > 88 && x - 88 < (y - 50) / 2) || (x < 87 && 87 - x < (y - 60) / 2));
+  bool is_hull = y >= 88 && y < 94 && abs(x - 89) < 19 - (y - 88);
+  if (is_sail || is_hull) return 'W';
+  if (!in_disc(x, y, 64, 60, 52)) return 0;
+  if (y >= 74) return (y + abs(x % 16 - 8) / 3) % 9 < 5 ? 'B' : 0;
+  if (in_disc(x, y, 56, 58, 25)) return y < 70 ? 'Y' : 0;
+  return !in_disc(x, y, 56, 58, 29) && y % 12 < 7 && y < 70 ? 'R' : 0;
+}
+
+static int find_ink(char letter) {
+  for (int ink = 0; ink < INK_COUNT; ink++) {
+    if (INKS[ink].letter == letter) return ink;
+  }
+  return -1;
+}
+
+static shirtpress_Station station_for(char letter) {
+  if (letter == '.') return (shirtpress_Station){.kind = shirtpress_Station_idle};
+  if (letter == 'f') return (shirtpress_Station){.kind = shirtpress_Station_fan, .fan = {.lag_ms = 40000}};
+  if (letter == 'h') {
+    shirtpress_Heater heater = {.celsius = 180, .on_ms = 4000, .lag_ms = 150000};
+    return (shirtpress_Station){.kind = shirtpress_Station_heater, .heater = heater};
+  }
+
+  int ink = find_ink(letter);
+  shirtpress_Screen screen = {
+    .ink = {.color = INKS[ink].color, .opacity = 100, .tack = 14, .dries_above = 110, .heat_to_dry = 260},
+    .stencil = {stencils[ink], PIXELS, 0},
+    .coat = 100,
+    .stroke_ms = 3000,
+    .release = 9,
+    .smear = 45,
+    .clean_at = 3500,
+  };
+  return (shirtpress_Station){.kind = shirtpress_Station_screen, .screen = screen};
+}
+
+typedef struct {
+  shirtpress_Color *row;  // This order's row of the picture.
+  int smudged;
+  int64_t worst_amount, worst_screen, worst_source;
+} Tally;
+
+// The shirt is only lent, so this copies what it wants to keep.
+static void take_shirt(void *context, const shirtpress_Shirt *shirt) {
+  Tally *tally = context;
+  tally->smudged += shirt->smudges.size > 0;
+  for (size_t i = 0; i < shirt->smudges.size; i++) {
+    const shirtpress_Smudge *smudge = &shirt->smudges.data[i];
+    int64_t amount = 0;
+    for (size_t pixel = 0; pixel < smudge->film.size; pixel++) amount += smudge->film.data[pixel];
+    if (amount <= tally->worst_amount) continue;
+    tally->worst_amount = amount;
+    tally->worst_screen = smudge->left_by;
+    tally->worst_source = smudge->printed_by;
+  }
+
+  for (int column = 0; column < COLUMNS; column++) {
+    if (SHOWN[column] != shirt->number) continue;
+    for (int y = 0; y < SIDE; y++) {
+      shirtpress_Color *line = tally->row + (y + GAP / 2) * SHEET_WIDTH + column * TILE + GAP / 2;
+      memcpy(line, shirt->pixels.data + y * SIDE, SIDE * sizeof *line);
+    }
+  }
+}
+
+static void report(const char *letters, shirtpress_Output output, const Tally *tally, shirtpress_NoticeList notices) {
+  printf("%s: %.0f shirts an hour, and %d of %d smudged\n", letters, output.shirts_per_hour, tally->smudged, SHIRTS);
+  if (tally->smudged > 0) {
+    printf("  the worst smudge is %s ink, left by the %s screen\n", INKS[find_ink(letters[tally->worst_source])].name,
+           INKS[find_ink(letters[tally->worst_screen])].name);
+  }
+
+  int cleanings = 0, coolings = 0;
+  for (size_t i = 0; i < notices.size; i++) {
+    shirtpress_Notice notice = notices.data[i];
+    if (!notice.stop_ms.is_some) continue;
+    if (notice.need.kind == shirtpress_Need_cooling) {
+      if (coolings++ == 0) printf("  the boards first need cooling after %d shirts\n", (int)notice.after_shirts);
+    } else if (cleanings++ == 0) {
+      printf("  the %s screen first needs cleaning after %d shirts\n", INKS[find_ink(letters[notice.need.cleaning])].name,
+             (int)notice.after_shirts);
+    }
+  }
+  printf("  stops: %d to clean, %d to cool\n", cleanings, coolings);
+}
+
+_Noreturn static void die(const char *what, const char *why) {
+  fprintf(stderr, "studio: %s: %s\n", what, why);
+  exit(1);
+}
+
+static void try_order(const char *letters, shirtpress_Color *row) {
+  size_t count = strlen(letters);
+  shirtpress_Station *stations = calloc(count, sizeof *stations);
+  if (!stations) die(letters, "out of memory");
+  for (size_t at = 0; at < count; at++) stations[at] = station_for(letters[at]);
+
+  shirtpress_Setup setup = {
+    .width = SIDE,
+    .height = SIDE,
+    .stations = {stations, count, 0},
+    .move_ms = 1500,
+    .load_ms = 4500,
+    .clean_ms = 45000,
+    .board_heat = {.room = 22, .resume_at = 50, .too_hot = 65, .lag_ms = 400000},
+  };
+
+  // Without shirtpress_TRY, a number that's out of its range would end the process.
+  shirtpress_Heap heap = {0};
+  shirtpress_PressOrBadSetup made;
+  if (shirtpress_TRY(&heap, made = shirtpress_Press_new(&setup)) != shirtpress_RETURNED) die(letters, shirtpress_stopped());
+  free(stations);
+  if (made.kind == shirtpress_PressOrBadSetup_failed) {
+    shirtpress_Text why = shirtpress_explain(&made.failed);
+    fprintf(stderr, "studio: %s: %.*s\n", letters, (int)why.size, why.data);
+    exit(1);
+  }
+
+  shirtpress_Order order = {.shirts = SHIRTS, .fabric = {24, 28, 48}, .stops_to_clean = true, .stops_to_cool = true};
+  Tally tally = {.row = row};
+  shirtpress_NoticeList notices;
+  if (shirtpress_TRY(&heap, notices = shirtpress_run(&made.ok, &order, take_shirt, &tally)) != shirtpress_RETURNED) {
+    die(letters, shirtpress_stopped());
+  }
+
+  report(letters, shirtpress_Press_output(&made.ok), &tally, notices);
+  shirtpress_free_heap(&heap);  // This frees the press and the notices.
+}
+
+int main(int argc, char **argv) {
+  bool is_valid = argc > 2;
+  for (int i = 2; i < argc; i++) is_valid &= argv[i][0] && strspn(argv[i], "RYBWhf.") == strlen(argv[i]);
+  if (!is_valid) {
+    fputs(USAGE, stderr);
+    return 2;
+  }
+
+  for (int pixel = 0; pixel < PIXELS; pixel++) {
+    int ink = find_ink(artwork(pixel % SIDE, pixel / SIDE));
+    if (ink >= 0) stencils[ink][pixel] = 255;
+  }
+
+  size_t rows = (size_t)argc - 2, row_size = SHEET_WIDTH * TILE;
+  shirtpress_Color *sheet = malloc(rows * row_size * sizeof *sheet);
+  if (!sheet) die(argv[1], "out of memory");
+  memset(sheet, 255, rows * row_size * sizeof *sheet);
+  for (size_t row = 0; row < rows; row++) try_order(argv[row + 2], sheet + row * row_size);
+
+  FILE *file = fopen(argv[1], "wb");
+  if (!file) die(argv[1], "can't be opened");
+  fprintf(file, "P6\n%d %zu\n255\n", SHEET_WIDTH, rows * TILE);
+  if (fwrite(sheet, row_size * sizeof *sheet, rows, file) != rows || fclose(file) != 0) die(argv[1], "can't be written");
+  free(sheet);
+}
