@@ -15,3 +15,6 @@ test "$(wc -c < dist/shirts.ppm)" -eq $((15 + 660 * 396 * 3))
 status=0
 dist/studio dist/shirts.ppm RYX 2> /dev/null || status=$?
 test "$status" -eq 2
+
+compile checks
+dist/checks

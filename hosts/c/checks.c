@@ -1,0 +1,132 @@
+// Tests the calls that studio.c doesn't make, and a large press.
+#include <stdio.h>
+#include <stdlib.h>
+#include <string.h>
+#include "shirtpress.h"
+
+#define CHECK(condition) \
+  ((condition) ? (void)0 : (fprintf(stderr, "checks.c:%d: failed: %s\n", __LINE__, #condition), exit(1)))
+
+static const shirtpress_Color WHITE = {255, 255, 255};
+
+static shirtpress_Station red_screen(uint8_t *stencil, size_t size) {
+  shirtpress_Screen screen = {
+    .ink = {.color = {255, 0, 0}, .opacity = 100, .tack = 20, .dries_above = 100, .heat_to_dry = 240},
+    .stencil = {stencil, size, 0},
+    .coat = 100,
+    .stroke_ms = 2000,
+    .release = 50,
+    .smear = 25,
+    .clean_at = 1000,
+  };
+  return (shirtpress_Station){.kind = shirtpress_Station_screen, .screen = screen};
+}
+
+static shirtpress_Setup setup_of(uint32_t width, uint32_t height, shirtpress_Station *stations, size_t count) {
+  return (shirtpress_Setup){
+    .width = width,
+    .height = height,
+    .stations = {stations, count, 0},
+    .move_ms = 1000,
+    .load_ms = 5000,
+    .clean_ms = 30000,
+    .board_heat = {.room = 20, .resume_at = 22, .too_hot = 25, .lag_ms = 300000},
+  };
+}
+
+static void turns_by_hand(void) {
+  uint8_t left[] = {255, 0}, right[] = {0, 255};
+  shirtpress_Station stations[] = {
+    red_screen(left, 2),
+    red_screen(right, 2),
+    {.kind = shirtpress_Station_heater, .heater = {.celsius = 160, .on_ms = 4000, .lag_ms = 60000}},
+  };
+  shirtpress_Setup setup = setup_of(2, 1, stations, 3);
+  shirtpress_PressOrBadSetup made = shirtpress_Press_new(&setup);
+  CHECK(made.kind == shirtpress_PressOrBadSetup_ok);
+  shirtpress_Press *press = &made.ok;
+  left[0] = 0;  // The press has its own copy.
+
+  for (int turn = 0; turn < 5; turn++) {
+    shirtpress_ShirtOrNone off = shirtpress_Press_advance(press, (shirtpress_ColorOrNone){turn < 2, WHITE});
+    CHECK(off.is_some == (turn >= 3));
+    if (off.is_some) CHECK(off.value.number == turn - 3 && off.value.is_dry && off.value.pixels.size == 2);
+    if (turn == 3) CHECK(off.value.smudges.size == 0);
+    if (turn == 4) {
+      CHECK(off.value.smudges.size == 1);
+      shirtpress_Smudge smudge = off.value.smudges.data[0];
+      CHECK(smudge.left_by == 1 && smudge.printed_by == 0 && smudge.film.data[0] == 1000 && smudge.film.data[1] == 0);
+    }
+    shirtpress_drop_ShirtOrNone(&off);
+  }
+  CHECK(shirtpress_Press_is_empty(press));
+
+  shirtpress_IntList dirty = shirtpress_Press_dirty_screens(press);
+  CHECK(dirty.size == 1 && dirty.data[0] == 1);
+  shirtpress_drop_IntList(&dirty);
+  CHECK(shirtpress_Press_clean(press, 1) && !shirtpress_Press_clean(press, 2) && !shirtpress_Press_clean(press, -1));
+
+  CHECK(shirtpress_Press_needs_cooling(press));
+  int64_t cooling_ms = shirtpress_Press_cool(press);
+  shirtpress_BoardViewList boards = shirtpress_Press_view_boards(press);
+  CHECK(boards.size == 4);
+  for (size_t at = 0; at < 4; at++) CHECK(boards.data[at].number == (int64_t)(at + 3) % 4 && boards.data[at].celsius <= 22);
+  shirtpress_drop_BoardViewList(&boards);
+
+  shirtpress_Output output = shirtpress_Press_output(press);
+  CHECK(output.shirts == 2 && output.elapsed_ms == 5 * 6000 + 30000 + cooling_ms);
+  shirtpress_drop_Press(press);
+}
+
+static void refuses_bad_setups(void) {
+  uint8_t stencil[] = {255, 0};
+  shirtpress_Station station = red_screen(stencil, 2);
+  shirtpress_Setup setup = setup_of(3, 1, &station, 1);
+  shirtpress_PressOrBadSetup made = shirtpress_Press_new(&setup);
+  CHECK(made.kind == shirtpress_PressOrBadSetup_failed && made.failed.kind == shirtpress_BadSetup_wrong_stencil_size);
+
+  const char *expected = "the stencil at station 0 isn't the size of the picture";
+  shirtpress_Text why = shirtpress_explain(&made.failed);
+  CHECK(why.size == strlen(expected) && memcmp(why.data, expected, why.size) == 0);
+  shirtpress_drop_Text(&why);
+
+  setup.width = 2;
+  station.screen.ink.tack = 101;
+  shirtpress_Heap heap = {0};
+  CHECK(shirtpress_TRY(&heap, made = shirtpress_Press_new(&setup)) != shirtpress_RETURNED);
+  shirtpress_free_heap(&heap);
+}
+
+enum { SIDE = 256, SCREENS = 16, SHIRTS = 100 };
+
+static void check_large_shirt(void *context, const shirtpress_Shirt *shirt) {
+  int64_t *count = context;
+  CHECK(shirt->number == (*count)++ && shirt->pixels.size == SIDE * SIDE);
+  if (shirt->number == SHIRTS - 1) CHECK(shirt->smudges.size == SCREENS * (SCREENS - 1) / 2);
+}
+
+// This is the most work for its size, since nothing is dried and every screen carries every earlier ink.
+static void runs_a_large_press(void) {
+  static uint8_t stencils[SCREENS][SIDE * SIDE];
+  shirtpress_Station stations[SCREENS];
+  for (int at = 0; at < SCREENS; at++) {
+    for (int pixel = at; pixel < SIDE * SIDE; pixel += SCREENS) stencils[at][pixel] = 255;
+    stations[at] = red_screen(stencils[at], SIDE * SIDE);
+  }
+
+  shirtpress_Setup setup = setup_of(SIDE, SIDE, stations, SCREENS);
+  shirtpress_PressOrBadSetup made = shirtpress_Press_new(&setup);
+  CHECK(made.kind == shirtpress_PressOrBadSetup_ok);
+  shirtpress_Order order = {.shirts = SHIRTS, .fabric = WHITE, .stops_to_clean = false, .stops_to_cool = false};
+  int64_t count = 0;
+  shirtpress_NoticeList notices = shirtpress_run(&made.ok, &order, check_large_shirt, &count);
+  CHECK(count == SHIRTS);
+  shirtpress_drop_NoticeList(&notices);
+  shirtpress_drop_Press(&made.ok);
+}
+
+int main(void) {
+  turns_by_hand();
+  refuses_bad_setups();
+  runs_a_large_press();
+}
