@@ -55,3 +55,19 @@ pub fn Layer.dry_under(edit self, heater: Heater) {
   degrees = Int(heater.celsius) - @ink.dries_above
   if degrees > 0 and not @is_dry() { @heat += degrees * heater.on_ms }
 }
+
+// How much ink these layers have that came through the stencil at `source`.
+pub spec fn ink_from(layers: [Layer], source: Int) -> Int {
+  layers.sum(layer => if layer.printed_by == source { layer.film.sum() } else { 0 })
+}
+
+// A screen may have taken some of this layer, but only if it was wet, and has changed nothing else.
+pub spec fn Layer.is_what_remains_of(self, before: Layer) -> Bool {
+  @ink == before.ink
+    and @printed_by == before.printed_by
+    and @left_by == before.left_by
+    and @heat == before.heat
+    and @film.size == before.film.size
+    and every at in 0..@film.size { @film[at] <= before.film[at] }
+    and (before.heat < 1000 * before.ink.heat_to_dry or @film == before.film)
+}

@@ -1,6 +1,6 @@
 // What one screen does to a shirt.
 
-import ./ink { Film, Ink, Layer, Percent, full_coat }
+import ./ink { Film, Ink, Layer, Percent, full_coat, ink_from }
 import ./underside { Underside }
 
 pub data Screen {
@@ -26,6 +26,14 @@ pub fn Screen.needs_cleaning(self, underside: Underside) -> Bool {
   total > 0 and total / @stencil.size >= @clean_at
 }
 
+pub spec fn Screen.is_print(self, layer: Layer, station: Int) -> Bool {
+  layer.ink == @ink
+    and layer.printed_by == station
+    and layer.left_by == station
+    and layer.film.size == @stencil.size
+    and every at in 0..@stencil.size { layer.film[at] == 100 * @coat * @stencil[at] / 255 }
+}
+
 // Prints on a shirt. Its layers are in order from the fabric up.
 pub fn Screen.stroke(
   self,
@@ -34,6 +42,25 @@ pub fn Screen.stroke(
   edit underside: Underside,
   edit layers: List<Layer>,
 ) {
+  // **Dry ink stays put,** and no layer that was already there gains any ink.
+  claim layers.size > (old layers).size
+  claim every at in 0..(old layers).size { layers[at].is_what_remains_of((old layers)[at]) }
+
+  // **No ink from nowhere,** and **every smudge is signed.** The new top layer is the stencil's
+  // print, and the other new ones are made of what the screen carried before this stroke.
+  claim @is_print(layers[layers.size - 1], station)
+  claim every at in (old layers).size..layers.size - 1 {
+    layers[at].left_by == station and (old underside).could_leave(layers[at])
+  }
+
+  // **No ink goes missing.** Between the shirt and the screen, only the print is new.
+  claim every source: Int {
+    ink_from(layers, source) + underside.carried(source)
+      == ink_from(old layers, source)
+        + (old underside).carried(source)
+        + if source == station { layers[layers.size - 1].film.sum() } else { 0 }
+  }
+
   // This comes first, so that a shirt only gets ink that was picked up from earlier shirts.
   smudges = underside.release(station, @release)
   underside.pick_up(edit layers, @reach())

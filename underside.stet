@@ -1,6 +1,6 @@
 // The underside of a screen, which picks up wet ink and leaves it on later shirts.
 
-import ./ink { Film, Ink, Layer, Percent, full_coat }
+import ./ink { Film, Ink, Layer, Percent, full_coat, ink_from }
 
 type Trace { ink: Ink, film: List<Film> }
 
@@ -9,7 +9,25 @@ pub type Underside {
   traces: List<Trace?> = [],
 }
 
-pub fn Underside.new() -> Underside { Underside {} }
+// How much it carries of the ink that came through the stencil at `source`.
+pub spec fn Underside.carried(self, source: Int) -> Int {
+  if 0 <= source < @traces.size and @traces[source] is some(trace) { trace.film.sum() } else { 0 }
+}
+
+// At every pixel, it carries at least as much of this layer's ink as the layer has.
+pub spec fn Underside.could_leave(self, layer: Layer) -> Bool {
+  layer.printed_by < @traces.size
+    and @traces[layer.printed_by] is some(trace)
+    and trace.ink == layer.ink
+    and trace.film.size == layer.film.size
+    and every at in 0..layer.film.size { layer.film[at] <= trace.film[at] }
+}
+
+pub fn Underside.new() -> Underside {
+  claim every source: Int { result.carried(source) == 0 }
+
+  Underside {}
+}
 
 // Returns the ink that it carries, added up over every pixel.
 pub fn Underside.total(self) -> Int {
@@ -19,13 +37,32 @@ pub fn Underside.total(self) -> Int {
 // Presses on a shirt's layers from the top down. `reach` says how deep it gets at each pixel, so
 // thick ink shields what's beneath it, whether it's wet or dry.
 pub fn Underside.pick_up(edit self, edit layers: [Layer], take reach: List<Film>) {
+  claim every at in 0..layers.size { layers[at].is_what_remains_of((old layers)[at]) }
+  claim every source: Int {
+    ink_from(layers, source) + @carried(source)
+      == ink_from(old layers, source) + (old self).carried(source)
+  }
+
   for at in reverse 0..layers.size {
+    invariant every i in 0..at { layers[i] == (old layers)[i] }
+    invariant every i in at..layers.size { layers[i].is_what_remains_of((old layers)[i]) }
+    invariant every source: Int {
+      ink_from(layers, source) + @carried(source)
+        == ink_from(old layers, source) + (old self).carried(source)
+    }
+
     edit layer = layers[at]
     if layer.is_dry() { use_up(edit reach, layer.film) } else { @lift_from(edit layer, edit reach) }
   }
 }
 
 fn Underside.lift_from(edit self, edit layer: Layer, edit reach: [Film]) {
+  claim layer.is_what_remains_of(old layer)
+  claim every source: Int {
+    @carried(source) - (old self).carried(source)
+      == if source == layer.printed_by { (old layer).film.sum() - layer.film.sum() } else { 0 }
+  }
+
   @traces.grow_to(layer.printed_by + 1, none)
   edit slot = @traces[layer.printed_by]
   if slot is none {
@@ -39,6 +76,9 @@ fn Underside.lift_from(edit self, edit layer: Layer, edit reach: [Film]) {
 
 fn lift(edit film: [Film], edit trace: [Film], edit reach: [Film], grip: Percent) {
   require trace.size == film.size, reach.size == film.size
+  claim every at in 0..film.size { film[at] <= (old film)[at] }
+  claim if grip == 0 { film == old film }
+  claim film.sum() + trace.sum() == (old film).sum() + (old trace).sum()
 
   for at in 0..film.size {
     touched = min(film[at], reach[at])
@@ -57,8 +97,23 @@ fn use_up(edit reach: [Film], film: [Film]) {
 
 // Gives up a share of each trace, as smudges in the name of the screen at `station`.
 pub fn Underside.release(edit self, station: Size, share: Percent) -> List<Layer> {
+  claim every smudge in result { smudge.left_by == station and (old self).could_leave(smudge) }
+  claim every source: Int {
+    ink_from(result, source) + @carried(source) == (old self).carried(source)
+  }
+
   var smudges = List<Layer>()
   for printed_by in 0..@traces.size {
+    invariant @traces.size == (old self).traces.size
+    invariant every i in printed_by..@traces.size { @traces[i] == (old self).traces[i] }
+    invariant every smudge in smudges {
+      smudge.left_by == station and (old self).could_leave(smudge)
+    }
+
+    invariant every source: Int {
+      ink_from(smudges, source) + @carried(source) == (old self).carried(source)
+    }
+
     edit trace = @traces[printed_by] else continue
     film = split_off(edit trace.film, share)
     smudge = Layer { ink: trace.ink, printed_by, left_by: station, film }
@@ -69,6 +124,10 @@ pub fn Underside.release(edit self, station: Size, share: Percent) -> List<Layer
 }
 
 fn split_off(edit trace: [Film], share: Percent) -> List<Film> {
+  claim result.size == trace.size
+  claim every at in 0..trace.size { result[at] <= (old trace)[at] }
+  claim result.sum() + trace.sum() == (old trace).sum()
+
   var part = List.filled(trace.size, Film(0))
   for at in 0..trace.size {
     part[at] = share_of(trace[at], share)
@@ -81,12 +140,16 @@ fn split_off(edit trace: [Film], share: Percent) -> List<Film> {
 // Drags a share of each trace one row down the picture, as the squeegee does. So a smudge grows
 // into a streak as the run goes on.
 pub fn Underside.smear(edit self, width: Size, share: Percent) {
+  claim every source: Int { @carried(source) == (old self).carried(source) }
+
   for edit slot in @traces {
     if edit slot is some(trace) { drag(edit trace.film, width, share) }
   }
 }
 
 fn drag(edit trace: [Film], width: Size, share: Percent) {
+  claim trace.sum() == (old trace).sum()
+
   // It starts at the bottom, so that no ink moves twice in one stroke.
   for to in reverse width..trace.size {
     moved = min(share_of(trace[to - width], share), full_coat - trace[to])
