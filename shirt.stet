@@ -26,7 +26,42 @@ pub data Shirt {
   is_dry: Bool,
 }
 
+spec fn Smudge.is_from(self, layer: Layer) -> Bool {
+  @left_by == layer.left_by and @printed_by == layer.printed_by and @film == layer.film
+}
+
+spec fn is_stray(layer: Layer) -> Bool {
+  layer.left_by != layer.printed_by and any film in layer.film { film > 0 }
+}
+
+// These are all the smudges in those layers, under the same names, and nothing else.
+spec fn are_smudges_in(smudges: [Smudge], layers: [Layer]) -> Bool {
+  every smudge in smudges {
+    any layer in layers { is_stray(layer) and smudge.is_from(layer) }
+  }
+    and every layer in layers {
+      if is_stray(layer) {
+        any smudge in smudges { smudge.is_from(layer) }
+      }
+    }
+}
+
+spec fn is_bare(layers: [Layer], at: Int) -> Bool {
+  every layer in layers { at < layer.film.size and layer.film[at] == 0 }
+}
+
+// It has the workpiece's number and smudges, and shows plain fabric wherever that has no ink.
+pub spec fn Shirt.shows(self, piece: Workpiece) -> Bool {
+  @number == piece.number
+    and are_smudges_in(@smudges, piece.layers)
+    and every at in 0..@pixels.size {
+      if is_bare(piece.layers, at) { @pixels[at] == piece.fabric }
+    }
+}
+
 pub fn Workpiece.finish(take self, pixel_count: Size) -> Shirt {
+  claim result.shows(old self) and result.pixels.size == pixel_count
+
   var pixels = List.filled(pixel_count, @fabric)
   for layer in @layers { paint(edit pixels, layer) }
   is_dry = @layers.all(layer => layer.is_dry() or not layer.has_ink())
@@ -34,8 +69,12 @@ pub fn Workpiece.finish(take self, pixel_count: Size) -> Shirt {
 }
 
 fn smudges_in(take layers: List<Layer>) -> List<Smudge> {
+  claim are_smudges_in(result, old layers)
+
   var smudges = List<Smudge>()
-  for layer in take layers {
+  for at, layer in take layers {
+    invariant are_smudges_in(smudges, (old layers)[..at])
+
     if layer.is_smudge() and layer.has_ink() {
       smudges.push(Smudge {
         left_by: layer.left_by,
@@ -50,6 +89,9 @@ fn smudges_in(take layers: List<Layer>) -> List<Smudge> {
 
 fn paint(edit pixels: [Color], layer: Layer) {
   require layer.film.size == pixels.size
+  claim every at in 0..pixels.size {
+    if layer.film[at] == 0 { pixels[at] == (old pixels)[at] }
+  }
 
   for at, film in layer.film {
     if film > 0 { pixels[at] = seen_through(layer.ink, film, pixels[at]) }
