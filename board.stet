@@ -1,7 +1,7 @@
 // One board, and what happens to it and its shirt at a station.
 
 import ./heat { drift }
-import ./setup { Setup }
+import ./setup { Setup, Station }
 import ./shirt { Workpiece }
 import ./underside { Underside }
 
@@ -11,8 +11,34 @@ pub fn Board.new(number: Size, setup: Setup) -> Board {
   Board { number, celsius: F64(setup.board_heat.room) }
 }
 
+// What a station may do in one turn. Only a screen moves ink, and a heater only adds heat.
+pub spec fn is_work(
+  station: Station,
+  at: Int,
+  before: Workpiece?,
+  after: Workpiece?,
+  underside_before: Underside,
+  underside_after: Underside,
+) -> Bool {
+  is_underside_kept = identical(underside_after, underside_before)
+  came = before else return after is none and is_underside_kept
+  left = after else return false
+  left.number == came.number and left.fabric == came.fabric and match station {
+    :idle | :fan(_) => left.layers == came.layers and is_underside_kept
+    :screen(screen) =>
+      screen.is_stroke(at, came.layers, left.layers, underside_before, underside_after)
+    :heater(_) => is_underside_kept
+      and left.layers.size == came.layers.size
+      and every i in 0..left.layers.size { left.layers[i].is_only_warmer_than(came.layers[i]) }
+  }
+}
+
 // Lets the station at `at` work on this board's shirt.
 pub fn Board.work(edit self, setup: Setup, at: Size, edit underside: Underside) {
+  require at < setup.stations.size
+  claim is_work(setup.stations[at], at, old @shirt, @shirt, old underside, underside)
+  claim @number == old @number
+
   edit shirt = @shirt else return
   match setup.stations[at] {
     :idle | :fan(_) => {}

@@ -71,3 +71,7 @@ pub spec fn Layer.is_what_remains_of(self, before: Layer) -> Bool {
     and every at in 0..@film.size { @film[at] <= before.film[at] }
     and (before.heat < 1000 * before.ink.heat_to_dry or @film == before.film)
 }
+
+pub spec fn Layer.is_only_warmer_than(self, before: Layer) -> Bool {
+  @heat >= before.heat and self == Layer { ..before, heat: @heat }
+}

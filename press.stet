@@ -1,6 +1,6 @@
 // A press, which its caller turns one station at a time.
 
-import ./board { Board }
+import ./board { Board, is_work }
 import ./ink { Color }
 import ./setup { BadSetup, Setup }
 import ./shirt { Shirt, Workpiece }
@@ -16,9 +16,18 @@ pub type Press {
   finished: Int = 0,
   elapsed_ms: Int = 0,
 } where boards.size == setup.stations.size + 1 and undersides.size == setup.stations.size
+  claim every method { identical(@setup, old @setup) }
+  // A new shirt is never put on top of another.
+  claim @boards[@setup.stations.size].shirt is none
 
 // Makes an empty press, with a copy of the setup. Board i begins at station i.
 export fn Press.new(setup: Setup) -> Press fails BadSetup {
+  claim if succeeds {
+    result.is_empty() and every underside in result.undersides {
+      every source: Int { underside.carried(source) == 0 }
+    }
+  }
+
   setup.check()
   Press {
     setup,
@@ -27,31 +36,74 @@ export fn Press.new(setup: Setup) -> Press fails BadSetup {
   }
 }
 
+// The shirt that the next turn brings to this place.
+spec fn Press.arriving_at(self, at: Int, fabric: Color?) -> Workpiece? {
+  if 0 < at <= @boards.size { return @boards[at - 1].shirt }
+  Workpiece { number: @loaded, fabric: try fabric }
+}
+
 // Loads a shirt of this fabric, or leaves the board bare if there's none. Then moves every board on
 // by one station, and lets the stations work. Returns the shirt that came back to the loading
 // place, if one did.
 export fn Press.advance(edit self, fabric: Color?) -> Shirt? {
-  if fabric is some(color) { @load(color) }
+  spec before = old self
+
+  // **One station at a time.** Each board takes the next one's place, and carries its shirt there.
+  claim every at in 0..@boards.size {
+    @boards[if at + 1 == @boards.size { 0 } else { at + 1 }].number == before.boards[at].number
+  }
+
+  claim every at in 0..@setup.stations.size {
+    is_work(
+      @setup.stations[at],
+      at,
+      before.arriving_at(at, fabric),
+      @boards[at].shirt,
+      before.undersides[at],
+      @undersides[at],
+    )
+  }
+
+  claim if before.arriving_at(@setup.stations.size, fabric) is some(piece) {
+    result is some(shirt) and shirt.shows(piece)
+  } else {
+    result is none
+  }
+
+  claim @loaded == before.loaded + if fabric is none { 0 } else { 1 }
+  claim @finished == before.finished + if result is none { 0 } else { 1 }
+  claim @elapsed_ms == before.elapsed_ms + @setup.turn_ms()
+
+  loading_place = @setup.stations.size
+  if fabric is some(color) {
+    @boards[loading_place].shirt = Workpiece { number: @loaded, fabric: color }
+    @loaded += 1
+  }
+
   rotate(edit @boards)
   for at in 0..@setup.stations.size { @boards[at].work(@setup, at, edit @undersides[at]) }
   for at in 0..@boards.size { @boards[at].spend_turn(@setup, at) }
   @elapsed_ms += @setup.turn_ms()
-  @unload()
-}
 
-fn Press.load(edit self, fabric: Color) {
-  @boards[@setup.stations.size].shirt = Workpiece { number: @loaded, fabric }
-  @loaded += 1
+  shirt = try @boards[loading_place].shirt.take()
+  @finished += 1
+  shirt.finish(@setup.pixel_count())
 }
 
 fn rotate(edit boards: [Board]) {
-  for at in reverse 1..boards.size { boards.swap(at - 1, at) }
-}
+  claim every at in 0..boards.size {
+    identical(boards[at], (old boards)[if at == 0 { boards.size - 1 } else { at - 1 }])
+  }
 
-fn Press.unload(edit self) -> Shirt? {
-  shirt = try @boards[@setup.stations.size].shirt.take()
-  @finished += 1
-  shirt.finish(@setup.pixel_count())
+  for at in reverse 1..boards.size {
+    // The last board is on its way to the front, and the ones that it has passed are in place.
+    invariant every i in 0..boards.size {
+      from = if i < at - 1 { i } else if i == at - 1 { boards.size - 1 } else { i - 1 }
+      identical(boards[i], (old boards)[from])
+    }
+
+    boards.swap(at - 1, at)
+  }
 }
 
 // Returns whether every board is bare.

@@ -26,12 +26,43 @@ pub fn Screen.needs_cleaning(self, underside: Underside) -> Bool {
   total > 0 and total / @stencil.size >= @clean_at
 }
 
-pub spec fn Screen.is_print(self, layer: Layer, station: Int) -> Bool {
+spec fn Screen.is_print(self, layer: Layer, station: Int) -> Bool {
   layer.ink == @ink
     and layer.printed_by == station
     and layer.left_by == station
     and layer.film.size == @stencil.size
     and every at in 0..@stencil.size { layer.film[at] == 100 * @coat * @stencil[at] / 255 }
+}
+
+// What a stroke may do to a shirt's layers, and to the screen's underside.
+pub spec fn Screen.is_stroke(
+  self,
+  station: Int,
+  before: [Layer],
+  after: [Layer],
+  underside_before: Underside,
+  underside_after: Underside,
+) -> Bool {
+  if after.size <= before.size { return false }
+  top = after[after.size - 1]
+
+  // **Dry ink stays put,** and no layer that was already there gains any ink.
+  only_wet_is_lifted = every at in 0..before.size { after[at].is_what_remains_of(before[at]) }
+
+  // **No ink from nowhere,** and **every smudge is signed.** Beneath the stencil's print, each new
+  // layer has this screen's name, and is made of what it carried before the stroke.
+  smudges_are_its_own = every at in before.size..after.size - 1 {
+    after[at].left_by == station and underside_before.could_leave(after[at])
+  }
+
+  // **No ink goes missing.** Between the shirt and the screen, only the print is new.
+  ink_adds_up = every source: Int {
+    printed = if source == station { top.film.sum() } else { 0 }
+    ink_from(after, source) + underside_after.carried(source)
+      == ink_from(before, source) + underside_before.carried(source) + printed
+  }
+
+  @is_print(top, station) and only_wet_is_lifted and smudges_are_its_own and ink_adds_up
 }
 
 // Prints on a shirt. Its layers are in order from the fabric up.
@@ -42,24 +73,7 @@ pub fn Screen.stroke(
   edit underside: Underside,
   edit layers: List<Layer>,
 ) {
-  // **Dry ink stays put,** and no layer that was already there gains any ink.
-  claim layers.size > (old layers).size
-  claim every at in 0..(old layers).size { layers[at].is_what_remains_of((old layers)[at]) }
-
-  // **No ink from nowhere,** and **every smudge is signed.** The new top layer is the stencil's
-  // print, and the other new ones are made of what the screen carried before this stroke.
-  claim @is_print(layers[layers.size - 1], station)
-  claim every at in (old layers).size..layers.size - 1 {
-    layers[at].left_by == station and (old underside).could_leave(layers[at])
-  }
-
-  // **No ink goes missing.** Between the shirt and the screen, only the print is new.
-  claim every source: Int {
-    ink_from(layers, source) + underside.carried(source)
-      == ink_from(old layers, source)
-        + (old underside).carried(source)
-        + if source == station { layers[layers.size - 1].film.sum() } else { 0 }
-  }
+  claim @is_stroke(station, old layers, layers, old underside, underside)
 
   // This comes first, so that a shirt only gets ink that was picked up from earlier shirts.
   smudges = underside.release(station, @release)
