@@ -113,8 +113,25 @@ pub fn Press.has_shirt_before(self, station: Size) -> Bool {
   @boards.first_items(station).any(board => board.shirt is not none)
 }
 
+spec fn Press.is_dirty(self, at: Int) -> Bool {
+  @setup.stations.get(at) is some(:screen(screen))
+    and @undersides[at].all_carried() >= max(1, screen.clean_at * screen.stencil.size)
+}
+
+// Every board is where it was, with its shirt as it was.
+spec fn Press.has_boards_of(self, before: Press) -> Bool {
+  @boards.size == before.boards.size and every at in 0..@boards.size {
+    @boards[at].number == before.boards[at].number and @boards[at].shirt == before.boards[at].shirt
+  }
+}
+
 // Returns the stations whose screens need cleaning, in order.
 export fn Press.dirty_screens(self) -> List<Size> {
+  claim every at in result { at < @setup.stations.size and @is_dirty(at) }
+  claim every at in 0..@setup.stations.size {
+    if @is_dirty(at) { result.has(at) }
+  }
+
   var dirty = List<Size>()
   for at, station in @setup.stations {
     if station is :screen(screen) and screen.needs_cleaning(@undersides[at]) { dirty.push(at) }
@@ -126,6 +143,17 @@ export fn Press.dirty_screens(self) -> List<Size> {
 // Stops the press, and wipes the screen at this station, whether or not it needed it. Returns
 // false, and does nothing, if there's no screen there.
 export fn Press.clean(edit self, station: Int) -> Bool {
+  claim result == (@setup.stations.get(station) is some(:screen(_)))
+  claim @has_boards_of(old self)
+  claim @elapsed_ms == old @elapsed_ms + if result { @setup.clean_ms } else { 0 }
+  claim if result {
+    every source: Int { @undersides[station].carried(source) == 0 }
+  }
+
+  claim every at in 0..@undersides.size {
+    if at != station { identical(@undersides[at], (old @undersides)[at]) }
+  }
+
   if @setup.stations.get(station) is not some(:screen(_)) { return false }
   @undersides[station] = Underside()
   @stand_still(@setup.clean_ms)
@@ -138,6 +166,9 @@ export fn Press.needs_cooling(self) -> Bool { @boards.any(board => board.is_too_
 // Stops the press until every board is down to `resume_at`, and returns how many milliseconds that
 // took.
 export fn Press.cool(edit self) -> Size {
+  claim @has_boards_of(old self) and identical(@undersides, old @undersides)
+  claim @elapsed_ms == old @elapsed_ms + result
+
   var longest: Size = 0
   for at, board in @boards { longest = max(longest, board.cooling_ms(@setup, at)) }
   @stand_still(longest)

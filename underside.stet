@@ -29,8 +29,14 @@ pub fn Underside.new() -> Underside {
   Underside {}
 }
 
+pub spec fn Underside.all_carried(self) -> Int {
+  @traces.sum(slot => if slot is some(trace) { trace.film.sum() } else { 0 })
+}
+
 // Returns the ink that it carries, added up over every pixel.
 pub fn Underside.total(self) -> Int {
+  claim result == @all_carried()
+
   @traces.sum(slot => if slot is some(trace) { trace.film.sum(film => Int(film)) } else { 0 })
 }
 
