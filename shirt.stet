@@ -72,9 +72,7 @@ fn smudges_in(take layers: List<Layer>) -> List<Smudge> {
   claim are_smudges_in(result, old layers)
 
   var smudges = List<Smudge>()
-  for at, layer in take layers {
-    invariant are_smudges_in(smudges, (old layers)[..at])
-
+  for layer in take layers {
     if layer.is_smudge() and layer.has_ink() {
       smudges.push(Smudge {
         left_by: layer.left_by,

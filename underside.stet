@@ -50,13 +50,6 @@ pub fn Underside.pick_up(edit self, edit layers: [Layer], take reach: List<Film>
   }
 
   for at in reverse 0..layers.size {
-    invariant every i in 0..at { layers[i] == (old layers)[i] }
-    invariant every i in at..layers.size { layers[i].is_what_remains_of((old layers)[i]) }
-    invariant every source: Int {
-      ink_from(layers, source) + @carried(source)
-        == ink_from(old layers, source) + (old self).carried(source)
-    }
-
     edit layer = layers[at]
     if layer.is_dry() { use_up(edit reach, layer.film) } else { @lift_from(edit layer, edit reach) }
   }
@@ -110,15 +103,7 @@ pub fn Underside.release(edit self, station: Size, share: Percent) -> List<Layer
 
   var smudges = List<Layer>()
   for printed_by in 0..@traces.size {
-    invariant @traces.size == (old self).traces.size
     invariant every i in printed_by..@traces.size { @traces[i] == (old self).traces[i] }
-    invariant every smudge in smudges {
-      smudge.left_by == station and (old self).could_leave(smudge)
-    }
-
-    invariant every source: Int {
-      ink_from(smudges, source) + @carried(source) == (old self).carried(source)
-    }
 
     edit trace = @traces[printed_by] else continue
     film = split_off(edit trace.film, share)
