@@ -13,3 +13,21 @@
 5. **No ink goes missing.** What a shirt loses, the screen gains, and the other way round, until the screen is cleaned.
 6. **I'm told in time.** I hear of a dirty screen or a hot board as soon as it reaches my limit, and not before.
 7. **The rate is honest.** It counts every turn and every stop.
+
+## Other rules
+- A closed part of a screen touches only the top full coat of ink on the shirt, wet or dry. A partly open part reaches less deep, and open mesh picks nothing up.
+- A screen lifts the ink's `tack` share of what it touches. That share falls steadily to nothing as the ink dries.
+- A screen holds at most a full coat of each earlier screen's ink at each pixel. The rest stays on the shirt.
+- In a stroke, a screen gives up some of its old traces, picks up new ones, drags them down a row, and prints. So the first shirt has no smudges, and a screen's print lies over its own smudges.
+- Ink that's dragged to the bottom row stays there.
+- A smudge is fully wet when it lands, so a later screen can pass it on, in that screen's name.
+- Every smudge is listed, however faint, even if it lies on its own color or under another.
+- Amounts are rounded down, so a very thin trace stays on a screen until it's cleaned.
+- A film that's a share f of a full coat hides 1 - (1 - f)^3 of what a full coat would. Colors are mixed as their bytes stand, with no gamma.
+- A heater dries every layer on the shirt alike, whatever its thickness. A hot board doesn't dry ink or change a print.
+- A wet shirt may come off the press, since curing comes afterward. It's marked as not dry.
+- Every turn takes the same time, which is the move plus the slowest station or the loading.
+- A station does nothing to a bare board, except that a fan cools it.
+- A press that's turned by hand never stops by itself, however dirty or hot it is.
+- Screens are cleaned one after another, and the boards cool meanwhile. If cooling is due in the same turn, it follows the cleaning.
+- `run` doesn't stop to clean a screen that no more shirts will reach, or to cool an empty press. It still lists the need.
