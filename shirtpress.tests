@@ -1,4 +1,6 @@
-import ./samples { blue_dot, flash, red_dot, setup_of, white }
+import ./samples { blue, blue_dot, flash, red_dot, screen_of, setup_of, white }
+import ./screen { Screen }
+import ./setup { Station }
 
 fn order_of(shirts: Size, stops: Bool) -> Order {
   Order { shirts, fabric: white, stops_to_clean: stops, stops_to_cool: stops }
@@ -59,4 +61,74 @@ test "a hot board is still reported when a screen is cleaned in the same turn" {
   notices = run(edit press, order_of(3, true), _ => {})
   expect notices[..2].map(notice => (notice.need, notice.at_ms))
     == [(:cleaning(1), 18_000), (:cooling, 18_000)]
+}
+
+// Each need, the turn that it came up in, and whether the press stopped for it.
+fn timeline(notices: [Notice]) -> List<(Need, Int, Bool)> {
+  notices.map(notice => {
+    stopped_ms =
+      notices.sum(other => if other.at_ms < notice.at_ms { other.stop_ms else 0 } else { 0 })
+    (notice.need, (notice.at_ms - stopped_ms) / 6000, notice.stop_ms is not none)
+  })
+}
+
+// It needs cleaning after any wet shirt.
+const fussy = Station.screen(Screen { ..screen_of(blue, [0, 255, 0, 0]), clean_at: 0 })
+
+// One flash makes a board too hot, and it stays so for some turns.
+fn hot_press(stations: [Station]) -> Press {
+  var setup = setup_of(stations)
+  (setup.board_heat.resume_at, setup.board_heat.too_hot) = (21, 25)
+  Press(setup)
+}
+
+test "every shirt of an order has its fabric" (fabric: Color) {
+  var press = Press(setup_of([:idle])), seen = List<Color>()
+  _ = run(edit press, Order { ..order_of(3, true), fabric }, shirt => seen.extend(shirt.pixels))
+  expect seen == List.filled(3 * 4, fabric)
+}
+
+test "two screens that reach their limits in one turn are both cleaned" {
+  var press = Press(setup_of([red_dot, fussy, fussy]))
+  notices = run(edit press, order_of(3, true), shirt => { expect shirt.smudges == [] })
+  expect timeline(notices) == [
+    (:cleaning(1), 2, true),
+    (:cleaning(1), 3, true),
+    (:cleaning(2), 3, true),
+    (:cleaning(1), 4, false),
+    (:cleaning(2), 4, true),
+    (:cleaning(2), 5, false),
+  ]
+}
+
+test "each kind of stop has its own setting" {
+  var press = hot_press([red_dot, fussy, :heater(flash)])
+  (stops_to_clean, stops_to_cool) = (each(true, false), each(true, false))
+  notices = run(edit press, Order { ..order_of(5, true), stops_to_clean, stops_to_cool }, _ => {})
+  expect timeline(notices)[0] == (:cleaning(1), 2, stops_to_clean)
+  expect timeline(notices).has((:cooling, 3, stops_to_cool))
+}
+
+test "a screen is cleaned after the last shirt is loaded, if a shirt has yet to reach it" {
+  var press = Press(setup_of([red_dot, :idle, :idle, fussy]))
+  notices = run(edit press, order_of(2, true), shirt => { expect shirt.smudges == [] })
+  expect timeline(notices) == [(:cleaning(3), 4, true), (:cleaning(3), 5, false)]
+}
+
+test "boards are cooled after the last shirt is loaded, but not once the press is empty" {
+  var press = hot_press([:heater(flash)])
+  expect timeline(run(edit press, order_of(1, true), _ => {})) == [(:cooling, 1, true)]
+
+  _ = run(edit press, order_of(1, false), _ => {})
+  before = press.output()
+  expect run(edit press, order_of(0, true), _ => {})
+    == [Notice { need: :cooling, after_shirts: 2, at_ms: before.elapsed_ms, stop_ms: none }]
+  expect press.output() == before
+}
+
+test "what the last order left undone is done before the next one's first shirt" {
+  var press = hot_press([red_dot, fussy, :heater(flash)])
+  _ = run(edit press, order_of(1, false), _ => {})
+  notices = run(edit press, order_of(1, true), shirt => { expect shirt.smudges == [] })
+  expect timeline(notices)[..2] == [(:cleaning(1), 4, true), (:cooling, 4, true)]
 }

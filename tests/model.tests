@@ -8,6 +8,7 @@ import ../press { Press }
 import ../screen { Screen }
 import ../setup { Setup, Station }
 import ../shirt { Shirt, Smudge }
+import ../shirtpress { Need, Notice, Order, run }
 
 const width = 2
 const pixels = 6
@@ -22,6 +23,7 @@ data Model {
   carried: Map<(Int, Int, Int), Int> = Map(),  // By screen, source and pixel.
   turns: Int = 0,
   loaded: Int = 0,
+  finished: Int = 0,
   elapsed_ms: Int = 0,
 }
 
@@ -29,6 +31,16 @@ fn Model.place_of(self, board: Int) -> Int { (board + @turns) % @shirts.size }
 
 fn Model.station_of(self, board: Int) -> Station {
   @setup.stations.get(@place_of(board)) else :idle
+}
+
+// How many shirts this station has worked on.
+fn Model.count_past(self, at: Int) -> Int {
+  var count = @finished
+  for board, shirt in @shirts {
+    if shirt is not none and @place_of(board) >= at { count += 1 }
+  }
+
+  count
 }
 
 fn Model.held(self, screen: Int, source: Int, pixel: Int) -> Int {
@@ -80,6 +92,7 @@ fn Model.advance(edit self, fabric: Color?) -> Shirt? {
 
     if @place_of(board) == loading_place {
       finished = @look_at(shirt)
+      @finished += 1
     } else {
       @shirts[board] = shirt
     }
@@ -195,54 +208,129 @@ fn Model.dirty_screens(self) -> List<Int> {
   dirty
 }
 
-type Step = load(Color) | skip | clean(u8) | cool
-
 const tolerance = 0.000_001
 
-fn compare(setup: Setup, steps: [Step]) {
+// A press and its model, which are turned by hand together, and compared after every call.
+data Pair { press: Press, model: Model }
+
+fn Pair.new(setup: Setup) -> Pair {
   boards = setup.stations.size + 1
-  var press = Press(setup)
-  var model = Model {
+  model = Model {
     setup,
     temperatures: List.filled(boards, F64(setup.board_heat.room)),
     shirts: List.filled(boards, none),
   }
 
-  for step in steps {
-    match step {
-      :load(fabric) => { expect press.advance(fabric) == model.advance(fabric) }
-      :skip => { expect press.advance(none) == model.advance(none) }
-      :clean(at) => {
-        is_screen = setup.stations.get(at) is some(:screen(_))
-        expect press.clean(at) == is_screen
-        model.carried.retain((key, _) => key.0 != at)
-        if is_screen { model.wait(setup.clean_ms) }
-      }
-      :cool => {
-        // The stop is long enough, and a millisecond less wouldn't be.
-        mark = F64(setup.board_heat.resume_at)
-        ms = press.cool()
-        if ms > 0 {
-          model.wait(ms - 1)
-          expect model.temperatures.any(celsius => celsius > mark - tolerance)
-          model.wait(1)
+  Pair { press: Press(setup), model }
+}
+
+fn Pair.advance(edit self, fabric: Color?) -> Shirt? {
+  shirt = @model.advance(fabric)
+  expect @press.advance(fabric) == shirt
+  @compare()
+  shirt
+}
+
+fn Pair.clean(edit self, at: Int) {
+  is_screen = @model.setup.stations.get(at) is some(:screen(_))
+  expect @press.clean(at) == is_screen
+  @model.carried.retain((key, _) => key.0 != at)
+  if is_screen { @model.wait(@model.setup.clean_ms) }
+  @compare()
+}
+
+fn Pair.cool(edit self) {
+  // The stop is long enough, and a millisecond less wouldn't be.
+  mark = F64(@model.setup.board_heat.resume_at)
+  ms = @press.cool()
+  if ms > 0 {
+    @model.wait(ms - 1)
+    expect @model.temperatures.any(celsius => celsius > mark - tolerance)
+    @model.wait(1)
+  }
+
+  expect @model.temperatures.all(celsius => celsius < mark + tolerance)
+  @compare()
+}
+
+// This goes by the press's temperatures, since the model's may round to the other side of the
+// limit.
+fn Pair.is_hot(self) -> Bool {
+  @press.view_boards().any(view => view.celsius >= F64(@model.setup.board_heat.too_hot))
+}
+
+fn Pair.compare(self) {
+  views = @press.view_boards()
+  expect views.size == @model.shirts.size
+  for place, view in views {
+    expect @model.place_of(view.number) == place
+      and view.shirt == @model.shirts[view.number]?.number
+    expect (view.celsius - @model.temperatures[view.number]).abs() < tolerance
+  }
+
+  expect @press.needs_cooling() == @is_hot()
+  expect @press.dirty_screens().map(at => Int(at)) == @model.dirty_screens()
+  expect @press.is_empty() == (@model.finished == @model.loaded)
+
+  output = @press.output()
+  expect output.shirts == @model.finished and output.elapsed_ms == @model.elapsed_ms
+  hours = F64(@model.elapsed_ms) / 1000.0 / 60.0 / 60.0
+  expect (output.shirts_per_hour * hours - F64(@model.finished)).abs() < tolerance
+}
+
+// Gives the order to `run` on a copy of the press, and then prints it by hand as NOTES.md says.
+fn Pair.run(edit self, order: Order) {
+  var automatic = copy @press, delivered = List<Shirt>()
+  listed = run(edit automatic, order, shirt => delivered.push(shirt))
+
+  var shirts = List<Shirt>(), notices = List<Notice>()
+  last = @model.loaded + order.shirts
+  @see_to_needs(order, last, edit notices)
+  while @model.finished < last {
+    fabric: Color? = if @model.loaded < last { order.fabric } else { none }
+    if @advance(fabric) is some(shirt) { shirts.push(shirt) }
+    @see_to_needs(order, last, edit notices)
+  }
+
+  expect listed == notices
+  expect delivered == shirts
+  expect automatic == @press
+}
+
+fn Pair.see_to_needs(edit self, order: Order, last: Int, edit notices: List<Notice>) {
+  after_shirts = @model.finished
+  at_ms = @model.elapsed_ms
+  var needs = @model.dirty_screens().map(at => Need.cleaning(at))
+  if @is_hot() { needs.push(:cooling) }
+
+  for need in needs {
+    started_ms = @model.elapsed_ms
+    match need {
+      :cleaning(at) if order.stops_to_clean and @model.count_past(at) < last => @clean(at)
+      :cooling if order.stops_to_cool and @model.finished < last => @cool()
+      else => {
+        if not notices.any(notice => notice.need == need and notice.stop_ms is none) {
+          notices.push(Notice { need, after_shirts, at_ms, stop_ms: none })
         }
 
-        expect model.temperatures.all(celsius => celsius < mark + tolerance)
+        continue
       }
     }
 
-    views = press.view_boards()
-    expect views.size == boards
-    for place, view in views {
-      expect model.place_of(view.number) == place
-        and view.shirt == model.shirts[view.number]?.number
-      expect (view.celsius - model.temperatures[view.number]).abs() < tolerance
-    }
+    notices.push(Notice { need, after_shirts, at_ms, stop_ms: @model.elapsed_ms - started_ms })
+  }
+}
 
-    expect press.needs_cooling() == views.any(view => view.celsius >= F64(setup.board_heat.too_hot))
-    expect press.dirty_screens().map(at => Int(at)) == model.dirty_screens()
-    expect press.output().elapsed_ms == model.elapsed_ms
+type Step = load(Color) | skip | clean(u8) | cool
+
+fn Pair.take_steps(edit self, steps: [Step]) {
+  for step in steps {
+    match step {
+      :load(fabric) => { _ = @advance(fabric) }
+      :skip => { _ = @advance(none) }
+      :clean(at) => @clean(at)
+      :cool => @cool()
+    }
   }
 }
 
@@ -301,20 +389,27 @@ test "a busy press agrees with the model" (seed: u64) {
   }
 
   board_heat = BoardHeat { room: 20, resume_at: 35, too_hot: 50, lag_ms: 200_000 }
-  compare(setup_with(stations, board_heat, [1000, 3000, 20_000]), steps)
+  var pair = Pair(setup_with(stations, board_heat, [1000, 3000, 20_000]))
+  pair.take_steps(steps)
+
+  // The first order finds shirts on the press, and the others find what the last one left undone.
+  for _ in 0..3 {
+    pair.run(Order {
+      shirts: rng.below(10),
+      fabric: any_color(edit rng),
+      stops_to_clean: rng.below(3) > 0,
+      stops_to_cool: rng.below(3) > 0,
+    })
+  }
 }
 
-test "so does one with settings at the ends of their ranges" (
-  first: Screen,
-  others: List<Station>,
+// A press refuses a stencil of another size, unordered temperatures and a move that takes no time.
+fn mended_setup(
+  take stations: List<Station>,
   stencil: [u8; pixels],
   heat: BoardHeat,
   times: [u32; 3],
-  steps: List<Step>,
-) {
-  // A press refuses a stencil of another size, unordered temperatures and a move that takes no
-  // time.
-  var stations = [Station.screen(first)] + others
+) -> Setup {
   for at in 0..stations.size {
     if edit stations[at] is :screen(screen) {
       screen.stencil = List.filled_by(pixels, pixel => stencil[(pixel + at) % pixels])
@@ -327,6 +422,35 @@ test "so does one with settings at the ends of their ranges" (
     board_heat = BoardHeat { ..heat, room: -273, resume_at: -272, too_hot: 32_767 }
   }
 
-  drain = List.filled(stations.size, Step.skip)
-  compare(setup_with(stations, board_heat, [max(times[0], 1), times[1], times[2]]), steps + drain)
+  setup_with(stations, board_heat, [max(times[0], 1), times[1], times[2]])
+}
+
+test "so does one with settings at the ends of their ranges" (
+  first: Screen,
+  others: List<Station>,
+  stencil: [u8; pixels],
+  heat: BoardHeat,
+  times: [u32; 3],
+  steps: List<Step>,
+) {
+  var pair = Pair(mended_setup([Station.screen(first)] + others, stencil, heat, times))
+  pair.take_steps(steps + List.filled(1 + others.size, Step.skip))
+}
+
+// An order takes many turns, and the model is slow.
+type FewStations = List<Station> where it.size <= 8
+type SmallOrder = Order where it.shirts <= 12
+
+test "so does a whole order, with such settings" (
+  first: Screen,
+  others: FewStations,
+  stencil: [u8; pixels],
+  heat: BoardHeat,
+  times: [u32; 3],
+  steps: [Step; 4],
+  orders: [SmallOrder; 2],
+) {
+  var pair = Pair(mended_setup([Station.screen(first)] + others, stencil, heat, times))
+  pair.take_steps(steps)
+  for order in orders { pair.run(order) }
 }
