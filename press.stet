@@ -16,12 +16,15 @@ pub type Press {
   finished: Int = 0,
   elapsed_ms: Int = 0,
 } where boards.size == setup.stations.size + 1 and undersides.size == setup.stations.size
+  claim @setup.is_valid()
   claim every method { identical(@setup, old @setup) }
   // A new shirt is never put on top of another.
   claim @boards[@setup.stations.size].shirt is none
 
 // Makes an empty press, with a copy of the setup. Board i begins at station i.
 export fn Press.new(setup: Setup) -> Press fails BadSetup {
+  claim succeeds == setup.is_valid()
+  claim if succeeds { identical(result.setup, setup) }
   claim if succeeds {
     result.is_empty() and every underside in result.undersides {
       every source: Int { underside.carried(source) == 0 }

@@ -44,7 +44,19 @@ BadSetup is Shown {
 // Returns a sentence that says what's wrong, for a person to read.
 export fn explain(problem: BadSetup) -> Text { "{problem}" }
 
+pub spec fn Setup.is_valid(self) -> Bool {
+  @stations.size > 0
+    and @move_ms > 0
+    and @board_heat.room < @board_heat.resume_at < @board_heat.too_hot
+    and 0 < @width * @height <= 1 << 56
+    and every station in @stations {
+      if station is :screen(screen) { screen.stencil.size == @width * @height }
+    }
+}
+
 pub fn Setup.check(self) fails BadSetup {
+  claim succeeds == @is_valid()
+
   if @stations.is_empty() { fail :no_stations }
   if @move_ms == 0 { fail :takes_no_time }
 
@@ -65,12 +77,30 @@ pub fn Setup.pixel_count(self) -> Size { Int(@width) * @height }
 // How long the boards stand at their stations in each turn. All the stations work at once, so the
 // slowest one sets the pace, even when its board is bare.
 pub fn Setup.dwell_ms(self) -> u32 {
+  claim @is_dwell(result)
+
   var slowest = @load_ms
   for station in @stations { slowest = max(slowest, station.work_ms()) }
   slowest
 }
 
-pub fn Setup.turn_ms(self) -> Int { Int(@move_ms) + @dwell_ms() }
+pub fn Setup.turn_ms(self) -> Int {
+  claim @is_dwell(result - @move_ms)
+
+  Int(@move_ms) + @dwell_ms()
+}
+
+// It's long enough for the loading and for every station, and no longer.
+spec fn Setup.is_dwell(self, ms: Int) -> Bool {
+  ms >= @load_ms
+    and every station in @stations { ms >= station.needed_ms() }
+    and (ms == @load_ms or any station in @stations { ms == station.needed_ms() })
+}
+
+spec fn Station.needed_ms(self) -> Int {
+  if self is :screen(screen) { return screen.stroke_ms }
+  if self is :heater(heater) { heater.on_ms } else { 0 }
+}
 
 // How fast a board cools at a station, or at the loading place, while no heater is on.
 pub fn Setup.cooling_lag(self, at: Size) -> Lag {
