@@ -8,6 +8,7 @@ import ./underside { Underside }
 
 pub type Press {
   setup: Setup,
+  first_setup: ProofOnly<Setup>,
   // boards[i] is at station i, and the last board is at the loading place.
   boards: List<Board>,
   // One for each station. It stays clean if there's no screen there.
@@ -17,7 +18,8 @@ pub type Press {
   elapsed_ms: Int = 0,
 } where boards.size == setup.stations.size + 1 and undersides.size == setup.stations.size
   claim @setup.is_valid()
-  claim every method { identical(@setup, old @setup) }
+  // The setup never changes.
+  claim identical(@setup, @first_setup)
   // A new shirt is never put on top of another.
   claim @boards[@setup.stations.size].shirt is none
 
@@ -34,6 +36,7 @@ export fn Press.new(setup: Setup) -> Press fails BadSetup {
   setup.check()
   Press {
     setup,
+    first_setup: proof_only(setup),
     boards: List.filled_by(setup.stations.size + 1, number => Board(number, setup)),
     undersides: List.filled(setup.stations.size, Underside()),
   }
@@ -73,6 +76,7 @@ export fn Press.advance(edit self, fabric: Color?) -> Shirt? {
     result is none
   }
 
+  claim identical(@setup, before.setup)
   claim @loaded == before.loaded + if fabric is none { 0 } else { 1 }
   claim @finished == before.finished + if result is none { 0 } else { 1 }
   claim @elapsed_ms == before.elapsed_ms + @setup.turn_ms()
@@ -147,7 +151,7 @@ export fn Press.dirty_screens(self) -> List<Size> {
 // false, and does nothing, if there's no screen there.
 export fn Press.clean(edit self, station: Int) -> Bool {
   claim result == (@setup.stations.get(station) is some(:screen(_)))
-  claim @has_boards_of(old self)
+  claim identical(@setup, old @setup) and @has_boards_of(old self)
   claim @elapsed_ms == old @elapsed_ms + if result { @setup.clean_ms } else { 0 }
   claim if result {
     every source: Int { @undersides[station].carried(source) == 0 }
@@ -169,7 +173,8 @@ export fn Press.needs_cooling(self) -> Bool { @boards.any(board => board.is_too_
 // Stops the press until every board is down to `resume_at`, and returns how many milliseconds that
 // took.
 export fn Press.cool(edit self) -> Size {
-  claim @has_boards_of(old self) and identical(@undersides, old @undersides)
+  claim identical(@setup, old @setup) and @has_boards_of(old self)
+  claim identical(@undersides, old @undersides)
   claim @elapsed_ms == old @elapsed_ms + result
 
   var longest: Size = 0

@@ -294,7 +294,11 @@ fn Pair.run(edit self, order: Order) {
 
   expect listed == notices
   expect delivered == shirts
-  expect automatic == @press
+  expect automatic.view_boards() == @press.view_boards()
+
+  // What its screens carry shows on the shirts that follow.
+  @press = automatic
+  @compare()
 }
 
 fn Pair.see_to_needs(edit self, order: Order, last: Int, edit notices: List<Notice>) {
