@@ -33,9 +33,33 @@ pub spec fn is_work(
   }
 }
 
+// Each layer has the ink of the screen that it's said to be printed by, and was left by that screen
+// or a later one, among the first `visited` stations.
+pub spec fn is_sound_shirt(shirt: Workpiece?, setup: Setup, visited: Int) -> Bool {
+  piece = shirt else return true
+  every layer in piece.layers {
+    layer.printed_by <= layer.left_by < visited
+      and setup.ink_at(layer.printed_by) == layer.ink
+      and setup.ink_at(layer.left_by) is not none
+      and layer.film.size == setup.width * setup.height
+  }
+}
+
+// Only a screen carries ink, and only that of earlier screens, each filed under its own station.
+pub spec fn is_sound_underside(underside: Underside, setup: Setup, at: Int) -> Bool {
+  underside.has_size(setup.width * setup.height) and every source: Int {
+    if underside.filed_ink(source) is some(ink) {
+      source < at and setup.ink_at(source) == ink and setup.ink_at(at) is not none
+    }
+  }
+}
+
 // Lets the station at `at` work on this board's shirt.
 pub fn Board.work(edit self, setup: Setup, at: Size, edit underside: Underside) {
   require at < setup.stations.size
+  proved require setup.is_valid()
+  proved require is_sound_shirt(@shirt, setup, at), is_sound_underside(underside, setup, at)
+  claim is_sound_shirt(@shirt, setup, at + 1) and is_sound_underside(underside, setup, at)
   claim is_work(setup.stations[at], at, old @shirt, @shirt, old underside, underside)
   claim @number == old @number
 

@@ -1,6 +1,6 @@
 // A press, which its caller turns one station at a time.
 
-import ./board { Board, is_work }
+import ./board { Board, is_sound_shirt, is_sound_underside, is_work }
 import ./ink { Color }
 import ./setup { BadSetup, Setup }
 import ./shirt { Shirt, Workpiece }
@@ -22,6 +22,9 @@ pub type Press {
   claim identical(@setup, @first_setup)
   // A new shirt is never put on top of another.
   claim @boards[@setup.stations.size].shirt is none
+  // All the ink on the shirts and the screens is filed under the screen that printed it.
+  claim every at in 0..@boards.size { is_sound_shirt(@boards[at].shirt, @setup, at + 1) }
+  claim every at in 0..@undersides.size { is_sound_underside(@undersides[at], @setup, at) }
 
 // Makes an empty press, with a copy of the setup. Board i begins at station i.
 export fn Press.new(setup: Setup) -> Press fails BadSetup {

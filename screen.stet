@@ -73,7 +73,10 @@ pub fn Screen.stroke(
   edit underside: Underside,
   edit layers: List<Layer>,
 ) {
+  proved require underside.has_size(@stencil.size)
+  proved require every layer in layers { layer.film.size == @stencil.size }
   claim @is_stroke(station, old layers, layers, old underside, underside)
+  claim underside.has_size(@stencil.size) and underside.has_inks_of(old underside, old layers)
 
   // This comes first, so that a shirt only gets ink that was picked up from earlier shirts.
   smudges = underside.release(station, @release)

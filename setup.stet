@@ -1,6 +1,7 @@
 // What the caller says about a press before it turns.
 
 import ./heat { BoardHeat, Fan, Heater, Lag }
+import ./ink { Ink }
 import ./screen { Screen }
 
 pub type Station = idle | screen(Screen) | heater(Heater) | fan(Fan)
@@ -70,6 +71,10 @@ pub fn Setup.check(self) fails BadSetup {
   for at, station in @stations {
     if station is :screen(screen) and screen.stencil.size != pixels { fail :wrong_stencil_size(at) }
   }
+}
+
+pub spec fn Setup.ink_at(self, at: Int) -> Ink? {
+  if @stations.get(at) is some(:screen(screen)) { screen.ink } else { none }
 }
 
 pub fn Setup.pixel_count(self) -> Size { Int(@width) * @height }

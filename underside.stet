@@ -14,6 +14,37 @@ pub spec fn Underside.carried(self, source: Int) -> Int {
   if 0 <= source < @traces.size and @traces[source] is some(trace) { trace.film.sum() } else { 0 }
 }
 
+// The ink that it has filed under the station `source`.
+pub spec fn Underside.filed_ink(self, source: Int) -> Ink? {
+  if 0 <= source < @traces.size and @traces[source] is some(trace) { trace.ink } else { none }
+}
+
+pub spec fn Underside.has_size(self, pixels: Int) -> Bool {
+  every slot in @traces {
+    if slot is some(trace) { trace.film.size == pixels }
+  }
+}
+
+// It has filed nothing new, apart from these layers' inks under their own stations.
+pub spec fn Underside.has_inks_of(self, before: Underside, layers: [Layer]) -> Bool {
+  every source: Int {
+    @filed_ink(source) == before.filed_ink(source) or any layer in layers {
+      layer.printed_by == source and @filed_ink(source) == layer.ink
+    }
+  }
+}
+
+// At most its amounts have changed.
+spec fn Underside.has_files_of(self, before: Underside) -> Bool {
+  @traces.size == before.traces.size and every at in 0..@traces.size {
+    if before.traces[at] is some(was) {
+      @traces[at] is some(now) and now.ink == was.ink and now.film.size == was.film.size
+    } else {
+      @traces[at] is none
+    }
+  }
+}
+
 // At every pixel, it carries at least as much of this layer's ink as the layer has.
 pub spec fn Underside.could_leave(self, layer: Layer) -> Bool {
   layer.printed_by < @traces.size
@@ -24,7 +55,9 @@ pub spec fn Underside.could_leave(self, layer: Layer) -> Bool {
 }
 
 pub fn Underside.new() -> Underside {
-  claim every source: Int { result.carried(source) == 0 }
+  claim every source: Int {
+    result.carried(source) == 0 and result.filed_ink(source) is none
+  }
 
   Underside {}
 }
@@ -43,6 +76,8 @@ pub fn Underside.total(self) -> Int {
 // Presses on a shirt's layers from the top down. `reach` says how deep it gets at each pixel, so
 // thick ink shields what's beneath it, whether it's wet or dry.
 pub fn Underside.pick_up(edit self, edit layers: [Layer], take reach: List<Film>) {
+  proved require @has_size(reach.size), every layer in layers { layer.film.size == reach.size }
+  claim @has_size(reach.size) and @has_inks_of(old self, old layers)
   claim every at in 0..layers.size { layers[at].is_what_remains_of((old layers)[at]) }
   claim every source: Int {
     ink_from(layers, source) + @carried(source)
@@ -56,6 +91,8 @@ pub fn Underside.pick_up(edit self, edit layers: [Layer], take reach: List<Film>
 }
 
 fn Underside.lift_from(edit self, edit layer: Layer, edit reach: [Film]) {
+  proved require @has_size(reach.size), layer.film.size == reach.size
+  claim @has_size(reach.size) and @has_inks_of(old self, [old layer])
   claim layer.is_what_remains_of(old layer)
   claim every source: Int {
     @carried(source) - (old self).carried(source)
@@ -96,6 +133,7 @@ fn use_up(edit reach: [Film], film: [Film]) {
 
 // Gives up a share of each trace, as smudges in the name of the screen at `station`.
 pub fn Underside.release(edit self, station: Size, share: Percent) -> List<Layer> {
+  claim @has_files_of(old self)
   claim every smudge in result { smudge.left_by == station and (old self).could_leave(smudge) }
   claim every source: Int {
     ink_from(result, source) + @carried(source) == (old self).carried(source)
@@ -131,6 +169,7 @@ fn split_off(edit trace: [Film], share: Percent) -> List<Film> {
 // Drags a share of each trace one row down the picture, as the squeegee does. So a smudge grows
 // into a streak as the run goes on.
 pub fn Underside.smear(edit self, width: Size, share: Percent) {
+  claim @has_files_of(old self)
   claim every source: Int { @carried(source) == (old self).carried(source) }
 
   for edit slot in @traces {
