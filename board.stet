@@ -1,7 +1,7 @@
 // One board, and what happens to it and its shirt at a station.
 
 import ./heat { drift }
-import ./setup { Setup, Station }
+import ./setup { Setup }
 import ./shirt { Workpiece }
 import ./underside { Underside }
 
@@ -13,20 +13,21 @@ pub fn Board.new(number: Size, setup: Setup) -> Board {
 
 // What a station may do in one turn. Only a screen moves ink, and a heater only adds heat.
 pub spec fn is_work(
-  station: Station,
+  setup: Setup,
   at: Int,
   before: Workpiece?,
   after: Workpiece?,
   underside_before: Underside,
   underside_after: Underside,
 ) -> Bool {
+  station = setup.stations.get(at) else return false
   is_underside_kept = identical(underside_after, underside_before)
   came = before else return after is none and is_underside_kept
   left = after else return false
   left.number == came.number and left.fabric == came.fabric and match station {
     :idle | :fan(_) => left.layers == came.layers and is_underside_kept
     :screen(screen) =>
-      screen.is_stroke(at, came.layers, left.layers, underside_before, underside_after)
+      screen.is_stroke(at, setup.width, came.layers, left.layers, underside_before, underside_after)
     :heater(_) => is_underside_kept
       and left.layers.size == came.layers.size
       and every i in 0..left.layers.size { left.layers[i].is_only_warmer_than(came.layers[i]) }
@@ -60,7 +61,7 @@ pub fn Board.work(edit self, setup: Setup, at: Size, edit underside: Underside) 
   proved require setup.is_valid()
   proved require is_sound_shirt(@shirt, setup, at), is_sound_underside(underside, setup, at)
   claim is_sound_shirt(@shirt, setup, at + 1) and is_sound_underside(underside, setup, at)
-  claim is_work(setup.stations[at], at, old @shirt, @shirt, old underside, underside)
+  claim is_work(setup, at, old @shirt, @shirt, old underside, underside)
   claim @number == old @number
 
   edit shirt = @shirt else return

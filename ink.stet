@@ -61,6 +61,11 @@ pub spec fn ink_from(layers: [Layer], source: Int) -> Int {
   layers.sum(layer => if layer.printed_by == source { layer.film.sum() } else { 0 })
 }
 
+// The same, at one pixel.
+pub spec fn ink_from_at(layers: [Layer], source: Int, at: Int) -> Int {
+  layers.sum(layer => if layer.printed_by == source { layer.film.get(at) else 0 } else { 0 })
+}
+
 // A screen may have taken some of this layer, but only if it was wet, and has changed nothing else.
 pub spec fn Layer.is_what_remains_of(self, before: Layer) -> Bool {
   @ink == before.ink

@@ -64,7 +64,7 @@ export fn Press.advance(edit self, fabric: Color?) -> Shirt? {
 
   claim every at in 0..@setup.stations.size {
     is_work(
-      @setup.stations[at],
+      @setup,
       at,
       before.arriving_at(at, fabric),
       @boards[at].shirt,

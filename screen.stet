@@ -1,6 +1,6 @@
 // What one screen does to a shirt.
 
-import ./ink { Film, Ink, Layer, Percent, full_coat, ink_from }
+import ./ink { Film, Ink, Layer, Percent, full_coat, ink_from, ink_from_at }
 import ./underside { Underside }
 
 pub data Screen {
@@ -38,6 +38,7 @@ spec fn Screen.is_print(self, layer: Layer, station: Int) -> Bool {
 pub spec fn Screen.is_stroke(
   self,
   station: Int,
+  width: Int,
   before: [Layer],
   after: [Layer],
   underside_before: Underside,
@@ -62,7 +63,36 @@ pub spec fn Screen.is_stroke(
       == ink_from(before, source) + underside_before.carried(source) + printed
   }
 
-  @is_print(top, station) and only_wet_is_lifted and smudges_are_its_own and ink_adds_up
+  // Fully open mesh lifts nothing.
+  only_closed_mesh_lifts = every at in 0..before.size {
+    every pixel, opening in @stencil {
+      if opening == 255 { after[at].film.get(pixel) == before[at].film.get(pixel) }
+    }
+  }
+
+  // What it carries at a pixel was there already, was lifted there, or was dragged from the row
+  // above.
+  remains = after[..before.size]
+  traces_stay_in_place = every source: Int {
+    every pixel in 0..@stencil.size {
+      here = gathered(underside_before, before, remains, source, pixel)
+      above = gathered(underside_before, before, remains, source, pixel - width)
+      underside_after.carried_at(source, pixel)
+        <= here + if @smear > 0 and pixel >= width { above } else { 0 }
+    }
+  }
+
+  @is_print(top, station)
+    and only_wet_is_lifted
+    and smudges_are_its_own
+    and ink_adds_up
+    and only_closed_mesh_lifts
+    and traces_stay_in_place
+}
+
+// What a screen had of one ink at one pixel, plus what the shirt has lost of it there.
+spec fn gathered(had: Underside, before: [Layer], remains: [Layer], source: Int, at: Int) -> Int {
+  had.carried_at(source, at) + ink_from_at(before, source, at) - ink_from_at(remains, source, at)
 }
 
 // Prints on a shirt. Its layers are in order from the fabric up.
@@ -75,7 +105,7 @@ pub fn Screen.stroke(
 ) {
   proved require underside.has_size(@stencil.size)
   proved require every layer in layers { layer.film.size == @stencil.size }
-  claim @is_stroke(station, old layers, layers, old underside, underside)
+  claim @is_stroke(station, width, old layers, layers, old underside, underside)
   claim underside.has_size(@stencil.size) and underside.has_inks_of(old underside, old layers)
 
   // This comes first, so that a shirt only gets ink that was picked up from earlier shirts.

@@ -1,6 +1,6 @@
 // The underside of a screen, which picks up wet ink and leaves it on later shirts.
 
-import ./ink { Film, Ink, Layer, Percent, full_coat, ink_from }
+import ./ink { Film, Ink, Layer, Percent, full_coat, ink_from, ink_from_at }
 
 type Trace { ink: Ink, film: List<Film> }
 
@@ -12,6 +12,11 @@ pub type Underside {
 // How much it carries of the ink that came through the stencil at `source`.
 pub spec fn Underside.carried(self, source: Int) -> Int {
   if 0 <= source < @traces.size and @traces[source] is some(trace) { trace.film.sum() } else { 0 }
+}
+
+// The same, at one pixel.
+pub spec fn Underside.carried_at(self, source: Int, at: Int) -> Int {
+  if @traces.get(source) is some(some(trace)) { trace.film.get(at) else 0 } else { 0 }
 }
 
 // The ink that it has filed under the station `source`.
@@ -79,6 +84,19 @@ pub fn Underside.pick_up(edit self, edit layers: [Layer], take reach: List<Film>
   proved require @has_size(reach.size), every layer in layers { layer.film.size == reach.size }
   claim @has_size(reach.size) and @has_inks_of(old self, old layers)
   claim every at in 0..layers.size { layers[at].is_what_remains_of((old layers)[at]) }
+  claim every at in 0..layers.size {
+    every pixel in 0..reach.size {
+      if reach[pixel] == 0 { layers[at].film[pixel] == (old layers)[at].film[pixel] }
+    }
+  }
+
+  claim every source: Int {
+    every pixel in 0..reach.size {
+      ink_from_at(layers, source, pixel) + @carried_at(source, pixel)
+        == ink_from_at(old layers, source, pixel) + (old self).carried_at(source, pixel)
+    }
+  }
+
   claim every source: Int {
     ink_from(layers, source) + @carried(source)
       == ink_from(old layers, source) + (old self).carried(source)
@@ -94,6 +112,17 @@ fn Underside.lift_from(edit self, edit layer: Layer, edit reach: [Film]) {
   proved require @has_size(reach.size), layer.film.size == reach.size
   claim @has_size(reach.size) and @has_inks_of(old self, [old layer])
   claim layer.is_what_remains_of(old layer)
+  claim every at in 0..reach.size {
+    if (old reach)[at] == 0 { reach[at] == 0 and layer.film[at] == (old layer).film[at] }
+  }
+
+  claim every source: Int {
+    every at in 0..reach.size {
+      @carried_at(source, at) - (old self).carried_at(source, at)
+        == if source == layer.printed_by { (old layer).film[at] - layer.film[at] } else { 0 }
+    }
+  }
+
   claim every source: Int {
     @carried(source) - (old self).carried(source)
       == if source == layer.printed_by { (old layer).film.sum() - layer.film.sum() } else { 0 }
@@ -113,6 +142,11 @@ fn Underside.lift_from(edit self, edit layer: Layer, edit reach: [Film]) {
 fn lift(edit film: [Film], edit trace: [Film], edit reach: [Film], grip: Percent) {
   require trace.size == film.size, reach.size == film.size
   claim every at in 0..film.size { film[at] <= (old film)[at] }
+  claim every at in 0..film.size { film[at] + trace[at] == (old film)[at] + (old trace)[at] }
+  claim every at in 0..film.size {
+    if (old reach)[at] == 0 { reach[at] == 0 and film[at] == (old film)[at] }
+  }
+
   claim if grip == 0 { film == old film }
   claim film.sum() + trace.sum() == (old film).sum() + (old trace).sum()
 
@@ -127,6 +161,7 @@ fn lift(edit film: [Film], edit trace: [Film], edit reach: [Film], grip: Percent
 
 fn use_up(edit reach: [Film], film: [Film]) {
   require reach.size == film.size
+  claim every at in 0..reach.size { reach[at] <= (old reach)[at] }
 
   for at in 0..reach.size { reach[at] -= min(reach[at], film[at]) }
 }
@@ -134,6 +169,10 @@ fn use_up(edit reach: [Film], film: [Film]) {
 // Gives up a share of each trace, as smudges in the name of the screen at `station`.
 pub fn Underside.release(edit self, station: Size, share: Percent) -> List<Layer> {
   claim @has_files_of(old self)
+  claim every source: Int {
+    every at: Int { @carried_at(source, at) <= (old self).carried_at(source, at) }
+  }
+
   claim every smudge in result { smudge.left_by == station and (old self).could_leave(smudge) }
   claim every source: Int {
     ink_from(result, source) + @carried(source) == (old self).carried(source)
@@ -154,7 +193,7 @@ pub fn Underside.release(edit self, station: Size, share: Percent) -> List<Layer
 
 fn split_off(edit trace: [Film], share: Percent) -> List<Film> {
   claim result.size == trace.size
-  claim every at in 0..trace.size { result[at] <= (old trace)[at] }
+  claim every at in 0..trace.size { result[at] + trace[at] == (old trace)[at] }
   claim result.sum() + trace.sum() == (old trace).sum()
 
   var part = List.filled(trace.size, Film(0))
@@ -171,17 +210,35 @@ fn split_off(edit trace: [Film], share: Percent) -> List<Film> {
 pub fn Underside.smear(edit self, width: Size, share: Percent) {
   claim @has_files_of(old self)
   claim every source: Int { @carried(source) == (old self).carried(source) }
+  claim every source: Int {
+    every at: Size {
+      @carried_at(source, at)
+        <= (old self).carried_at(source, at)
+          + if share > 0 { (old self).carried_at(source, at - width) } else { 0 }
+    }
+  }
 
-  for edit slot in @traces {
+  for source, edit slot in @traces {
+    invariant every i in source..@traces.size { @traces[i] == (old self).traces[i] }
+
     if edit slot is some(trace) { drag(edit trace.film, width, share) }
   }
 }
 
 fn drag(edit trace: [Film], width: Size, share: Percent) {
   claim trace.sum() == (old trace).sum()
+  claim every at in 0..trace.size {
+    trace[at]
+      <= (old trace)[at] + if share > 0 and at >= width { (old trace)[at - width] } else { 0 }
+  }
 
   // It starts at the bottom, so that no ink moves twice in one stroke.
   for to in reverse width..trace.size {
+    invariant every at in 0..trace.size {
+      from_above = if share > 0 and at >= max(to, width) { (old trace)[at - width] } else { 0 }
+      trace[at] <= (old trace)[at] + from_above
+    }
+
     moved = min(share_of(trace[to - width], share), full_coat - trace[to])
     trace[to - width] -= moved
     trace[to] += moved
