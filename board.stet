@@ -94,5 +94,7 @@ pub fn Board.rest(edit self, setup: Setup, at: Size, ms: Size) {
 pub fn Board.is_too_hot(self, setup: Setup) -> Bool { @celsius >= F64(setup.board_heat.too_hot) }
 
 pub fn Board.cooling_ms(self, setup: Setup, at: Size) -> Size {
+  proved require setup.is_valid()
+
   setup.board_heat.cooling_ms(@celsius, setup.cooling_lag(at))
 }

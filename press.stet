@@ -1,6 +1,7 @@
 // A press, which its caller turns one station at a time.
 
 import ./board { Board, is_sound_shirt, is_sound_underside, is_work }
+import ./heat { temperature_is_impossible }
 import ./ink { Color }
 import ./setup { BadSetup, Setup }
 import ./shirt { Shirt, Workpiece }
@@ -20,6 +21,8 @@ pub type Press {
   claim @setup.is_valid()
   // The setup never changes.
   claim identical(@setup, @first_setup)
+  // A turn takes time, so the counts can't overflow before the clock does.
+  claim 0 <= @loaded <= @elapsed_ms and 0 <= @finished <= @elapsed_ms
   // A new shirt is never put on top of another.
   claim @boards[@setup.stations.size].shirt is none
   // All the ink on the shirts and the screens is filed under the screen that printed it.
@@ -57,6 +60,8 @@ spec fn Press.arriving_at(self, at: Int, fabric: Color?) -> Workpiece? {
 export fn Press.advance(edit self, fabric: Color?) -> Shirt? {
   spec before = old self
 
+  claim never panics except [clock_is_full]
+
   // **One station at a time.** Each board takes the next one's place, and carries its shirt there.
   claim every at in 0..@boards.size {
     @boards[if at + 1 == @boards.size { 0 } else { at + 1 }].number == before.boards[at].number
@@ -84,6 +89,7 @@ export fn Press.advance(edit self, fabric: Color?) -> Shirt? {
   claim @finished == before.finished + if result is none { 0 } else { 1 }
   claim @elapsed_ms == before.elapsed_ms + @setup.turn_ms()
 
+  @elapsed_ms = later_by(@elapsed_ms, @setup.turn_ms())
   loading_place = @setup.stations.size
   if fabric is some(color) {
     @boards[loading_place].shirt = Workpiece { number: @loaded, fabric: color }
@@ -93,7 +99,6 @@ export fn Press.advance(edit self, fabric: Color?) -> Shirt? {
   rotate(edit @boards)
   for at in 0..@setup.stations.size { @boards[at].work(@setup, at, edit @undersides[at]) }
   for at in 0..@boards.size { @boards[at].spend_turn(@setup, at) }
-  @elapsed_ms += @setup.turn_ms()
 
   shirt = try @boards[loading_place].shirt.take()
   @finished += 1
@@ -153,6 +158,7 @@ export fn Press.dirty_screens(self) -> List<Size> {
 // Stops the press, and wipes the screen at this station, whether or not it needed it. Returns
 // false, and does nothing, if there's no screen there.
 export fn Press.clean(edit self, station: Int) -> Bool {
+  claim never panics except [clock_is_full]
   claim result == (@setup.stations.get(station) is some(:screen(_)))
   claim identical(@setup, old @setup) and @has_boards_of(old self)
   claim @elapsed_ms == old @elapsed_ms + if result { @setup.clean_ms } else { 0 }
@@ -176,6 +182,7 @@ export fn Press.needs_cooling(self) -> Bool { @boards.any(board => board.is_too_
 // Stops the press until every board is down to `resume_at`, and returns how many milliseconds that
 // took.
 export fn Press.cool(edit self) -> Size {
+  claim never panics except [clock_is_full, temperature_is_impossible]
   claim identical(@setup, old @setup) and @has_boards_of(old self)
   claim identical(@undersides, old @undersides)
   claim @elapsed_ms == old @elapsed_ms + result
@@ -188,8 +195,12 @@ export fn Press.cool(edit self) -> Size {
 
 fn Press.stand_still(edit self, ms: Size) {
   for at in 0..@boards.size { @boards[at].rest(@setup, at, ms) }
-  @elapsed_ms += ms
+  @elapsed_ms = later_by(@elapsed_ms, ms)
 }
+
+fn later_by(now_ms: Int, ms: Int) -> Int { now_ms.checked_add(ms) else clock_is_full() }
+
+pub fn clock_is_full() -> never { panic("the press has run for 292 million years") }
 
 pub data BoardView {
   number: Size,

@@ -238,3 +238,23 @@ test "boards cool while a screen is cleaned" {
   expect press.clean(1)
   expect press.hottest().to_fixed(3) == "28.170"  // 20 + 9.029 * e^(-30/300)
 }
+
+test "a board cools from the hottest heater, at the ends of every range" {
+  (room, resume_at) =
+    each((i16(-273), i16(-272)), (i16(-273), i16(32_765)), (i16(32_764), i16(32_765)))
+  lag_ms = each(u32(1), u32.max_value())
+  furnace = Heater { celsius: 32_767, on_ms: u32.max_value(), lag_ms: 1 }
+  heat = BoardHeat { room, resume_at, too_hot: 32_767, lag_ms }
+  var press = Press(Setup { ..setup_of([:heater(furnace)]), board_heat: heat })
+  _ = press.advance(white)
+  expect press.hottest() == 32_767.0 and press.needs_cooling()
+  expect press.cool() > 0
+  expect F64(room) <= press.hottest() <= F64(resume_at) and not press.needs_cooling()
+}
+
+test "the clock runs to its last millisecond" {
+  var press = Press(setup_of([red_dot]))
+  press.elapsed_ms = Int.max_value() - 6000
+  _ = press.advance(white)
+  expect press.output().elapsed_ms == Int.max_value()
+}

@@ -22,6 +22,8 @@ pub data Screen {
 const fully_open = 255
 
 pub fn Screen.needs_cleaning(self, underside: Underside) -> Bool {
+  proved require @stencil.size > 0
+
   total = underside.total()
   total > 0 and total / @stencil.size >= @clean_at
 }

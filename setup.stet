@@ -77,7 +77,11 @@ pub spec fn Setup.ink_at(self, at: Int) -> Ink? {
   if @stations.get(at) is some(:screen(screen)) { screen.ink } else { none }
 }
 
-pub fn Setup.pixel_count(self) -> Size { Int(@width) * @height }
+pub fn Setup.pixel_count(self) -> Size {
+  proved require @is_valid()
+
+  Int(@width) * @height
+}
 
 // How long the boards stand at their stations in each turn. All the stations work at once, so the
 // slowest one sets the pace, even when its board is bare.

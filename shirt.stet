@@ -60,6 +60,7 @@ pub spec fn Shirt.shows(self, piece: Workpiece) -> Bool {
 }
 
 pub fn Workpiece.finish(take self, pixel_count: Size) -> Shirt {
+  proved require every layer in @layers { layer.film.size == pixel_count }
   claim result.shows(old self) and result.pixels.size == pixel_count
 
   var pixels = List.filled(pixel_count, @fabric)
@@ -99,16 +100,19 @@ fn paint(edit pixels: [Color], layer: Layer) {
 // Returns the color of a film of ink that lies over `beneath`. The first of a coat hides the most:
 // a fifth of one hides about half as much as all of it.
 fn seen_through(ink: Ink, film: Film, beneath: Color) -> Color {
-  whole = 100 * full_coat
   missing = full_coat - Int(film)
   hidden = ink.opacity * (full_coat - missing * missing * missing / (full_coat * full_coat))
   Color {
-    red: mix(beneath.red, ink.color.red, hidden, whole),
-    green: mix(beneath.green, ink.color.green, hidden, whole),
-    blue: mix(beneath.blue, ink.color.blue, hidden, whole),
+    red: mix(beneath.red, ink.color.red, hidden),
+    green: mix(beneath.green, ink.color.green, hidden),
+    blue: mix(beneath.blue, ink.color.blue, hidden),
   }
 }
 
-fn mix(from: u8, to: u8, part: Int, whole: Int) -> u8 {
+const whole = 100 * full_coat
+
+fn mix(from: u8, to: u8, part: Int) -> u8 {
+  require 0 <= part <= whole
+
   u8((from * (whole - part) + to * part + whole / 2) / whole)
 }

@@ -72,10 +72,15 @@ pub spec fn Underside.all_carried(self) -> Int {
 }
 
 // Returns the ink that it carries, added up over every pixel.
-pub fn Underside.total(self) -> Int {
+pub fn Underside.total(self) -> i128 {
   claim result == @all_carried()
 
-  @traces.sum(slot => if slot is some(trace) { trace.film.sum(film => Int(film)) } else { 0 })
+  var total: i128 = 0
+  for slot in @traces {
+    if slot is some(trace) { total += trace.film.sum(film => Int(film)) }
+  }
+
+  total
 }
 
 // Presses on a shirt's layers from the top down. `reach` says how deep it gets at each pixel, so
