@@ -1,7 +1,7 @@
 // A press, which its caller turns one station at a time.
 
 import ./board { Board, is_sound_shirt, is_sound_underside, is_work }
-import ./heat { temperature_is_impossible }
+import ./heat { drift, temperature_is_impossible }
 import ./ink { Color }
 import ./setup { BadSetup, Setup }
 import ./shirt { Shirt, Workpiece }
@@ -133,6 +133,23 @@ spec fn Press.is_dirty(self, at: Int) -> Bool {
     and @undersides[at].all_carried() >= max(1, screen.clean_at * screen.stencil.size)
 }
 
+spec fn Press.is_hot(self) -> Bool {
+  any board in @boards { board.celsius >= F64(@setup.board_heat.too_hot) }
+}
+
+// Every board has stood in the air of its own station for this long.
+spec fn Press.has_rested(self, before: Press, ms: Size) -> Bool {
+  @boards.size == before.boards.size and every at, board in before.boards {
+    lag_ms = if @setup.stations.get(at) is some(:fan(fan)) {
+      fan.lag_ms
+    } else {
+      @setup.board_heat.lag_ms
+    }
+
+    identical(@boards[at].celsius, drift(board.celsius, @setup.board_heat.room, lag_ms, ms))
+  }
+}
+
 // Every board is where it was, with its shirt as it was.
 spec fn Press.has_boards_of(self, before: Press) -> Bool {
   @boards.size == before.boards.size and every at in 0..@boards.size {
@@ -163,7 +180,10 @@ export fn Press.clean(edit self, station: Int) -> Bool {
   claim identical(@setup, old @setup) and @has_boards_of(old self)
   claim @elapsed_ms == old @elapsed_ms + if result { @setup.clean_ms } else { 0 }
   claim if result {
-    every source: Int { @undersides[station].carried(source) == 0 }
+    @has_rested(old self, @setup.clean_ms)
+      and every source: Int { @undersides[station].carried(source) == 0 }
+  } else {
+    identical(self, old self)
   }
 
   claim every at in 0..@undersides.size {
@@ -177,7 +197,11 @@ export fn Press.clean(edit self, station: Int) -> Bool {
 }
 
 // Returns whether any board is too hot.
-export fn Press.needs_cooling(self) -> Bool { @boards.any(board => board.is_too_hot(@setup)) }
+export fn Press.needs_cooling(self) -> Bool {
+  claim result == @is_hot()
+
+  @boards.any(board => board.is_too_hot(@setup))
+}
 
 // Stops the press until every board is down to `resume_at`, and returns how many milliseconds that
 // took.
@@ -185,10 +209,25 @@ export fn Press.cool(edit self) -> Size {
   claim never panics except [clock_is_full, temperature_is_impossible]
   claim identical(@setup, old @setup) and @has_boards_of(old self)
   claim identical(@undersides, old @undersides)
-  claim @elapsed_ms == old @elapsed_ms + result
+  claim @elapsed_ms == old @elapsed_ms + result and @has_rested(old self, result)
+
+  // It stops if any board is above the mark, for as long as the slowest one takes.
+  claim (result == 0)
+    == every board in old @boards { board.celsius <= F64(@setup.board_heat.resume_at) }
+  claim every at, board in old @boards { result >= board.cooling_ms(@setup, at) }
+  claim any at, board in old @boards { result == board.cooling_ms(@setup, at) }
 
   var longest: Size = 0
-  for at, board in @boards { longest = max(longest, board.cooling_ms(@setup, at)) }
+  for at, board in @boards {
+    invariant if at == 0 {
+      longest == 0
+    } else {
+      any i in 0..at { longest == @boards[i].cooling_ms(@setup, i) }
+    }
+
+    longest = max(longest, board.cooling_ms(@setup, at))
+  }
+
   @stand_still(longest)
   longest
 }
@@ -211,6 +250,12 @@ pub data BoardView {
 
 // Returns the board at each station, and then the one at the loading place.
 export fn Press.view_boards(self) -> List<BoardView> {
+  claim result.size == @boards.size and every at, board in @boards {
+    result[at].number == board.number
+      and result[at].shirt == board.shirt?.number
+      and identical(result[at].celsius, board.celsius)
+  }
+
   @boards.map(board => BoardView {
     number: board.number,
     shirt: board.shirt?.number,
@@ -229,8 +274,24 @@ pub data Output {
 
 const hour_ms = 3_600_000.0
 
+// At this rate, that time gives that many shirts, to one part in a trillion.
+spec fn is_rate(per_hour: F64, shirts: Int, ms: Int) -> Bool {
+  (per_hour * F64(ms) / 1000.0 / 3600.0 - F64(shirts)).abs() <= F64(shirts) * 1e-12
+}
+
 // Returns how many shirts have come off the press, and how fast.
 export fn Press.output(self) -> Output {
+  claim result.shirts == @finished and result.elapsed_ms == @elapsed_ms
+
+  // **The rate is honest.** It's the shirts over the time, apart from rounding.
+  claim if @finished == 0 {
+    result.shirts_per_hour == 0.0
+  } else {
+    is_rate(result.shirts_per_hour, @finished, @elapsed_ms)
+  }
+
+  claim is_rate(result.peak_shirts_per_hour, 1, @setup.turn_ms())
+
   Output {
     shirts: @finished,
     elapsed_ms: @elapsed_ms,
