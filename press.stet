@@ -25,9 +25,28 @@ pub type Press {
   claim 0 <= @loaded <= @elapsed_ms and 0 <= @finished <= @elapsed_ms
   // A new shirt is never put on top of another.
   claim @boards[@setup.stations.size].shirt is none
+  // No shirt is lost or overtaken.
+  claim is_queue(@boards, @finished, @loaded)
   // All the ink on the shirts and the screens is filed under the screen that printed it.
   claim every at in 0..@boards.size { is_sound_shirt(@boards[at].shirt, @setup, at + 1) }
   claim every at in 0..@undersides.size { is_sound_underside(@undersides[at], @setup, at) }
+
+// The boards hold each shirt from `first` up to `end`, once, and the oldest is farthest along.
+spec fn is_queue(boards: [Board], first: Int, end: Int) -> Bool {
+  are_in_order = every at, board in boards {
+    if board.shirt is some(shirt) {
+      first <= shirt.number < end and every behind in 0..at {
+        if boards[behind].shirt is some(later) { later.number > shirt.number }
+      }
+    }
+  }
+
+  first <= end and are_in_order and every number in first..end { holds(boards, number) }
+}
+
+spec fn holds(boards: [Board], number: Int) -> Bool {
+  any board in boards { board.shirt?.number == number }
+}
 
 // Makes an empty press, with a copy of the setup. Board i begins at station i.
 export fn Press.new(setup: Setup) -> Press fails BadSetup {
@@ -79,11 +98,14 @@ export fn Press.advance(edit self, fabric: Color?) -> Shirt? {
   }
 
   claim if before.arriving_at(@setup.stations.size, fabric) is some(piece) {
-    result is some(shirt) and shirt.shows(piece)
+    result is some(shirt)
+      and shirt.shows(piece)
+      and shirt.pixels.size == @setup.width * @setup.height
   } else {
     result is none
   }
 
+  claim if result is some(shirt) { shirt.number == before.finished }
   claim identical(@setup, before.setup)
   claim @loaded == before.loaded + if fabric is none { 0 } else { 1 }
   claim @finished == before.finished + if result is none { 0 } else { 1 }
@@ -122,7 +144,11 @@ fn rotate(edit boards: [Board]) {
 }
 
 // Returns whether every board is bare.
-export fn Press.is_empty(self) -> Bool { @boards.all(board => board.shirt is none) }
+export fn Press.is_empty(self) -> Bool {
+  claim result == (@finished == @loaded)
+
+  @boards.all(board => board.shirt is none)
+}
 
 pub fn Press.has_shirt_before(self, station: Size) -> Bool {
   @boards.first_items(station).any(board => board.shirt is not none)
@@ -159,6 +185,10 @@ spec fn Press.has_boards_of(self, before: Press) -> Bool {
 
 // Returns the stations whose screens need cleaning, in order.
 export fn Press.dirty_screens(self) -> List<Size> {
+  claim every i in 0..result.size {
+    every j in 0..i { result[j] < result[i] }
+  }
+
   claim every at in result { at < @setup.stations.size and @is_dirty(at) }
   claim every at in 0..@setup.stations.size {
     if @is_dirty(at) { result.has(at) }

@@ -50,10 +50,16 @@ spec fn is_bare(layers: [Layer], at: Int) -> Bool {
   every layer in layers { at < layer.film.size and layer.film[at] == 0 }
 }
 
-// It has the workpiece's number and smudges, and shows plain fabric wherever that has no ink.
+spec fn is_wet(layer: Layer) -> Bool {
+  layer.heat < 1000 * layer.ink.heat_to_dry and any film in layer.film { film > 0 }
+}
+
+// It has the workpiece's number, smudges and dryness, and shows plain fabric wherever that has no
+// ink.
 pub spec fn Shirt.shows(self, piece: Workpiece) -> Bool {
   @number == piece.number
     and are_smudges_in(@smudges, piece.layers)
+    and @is_dry == every layer in piece.layers { not is_wet(layer) }
     and every at in 0..@pixels.size {
       if is_bare(piece.layers, at) { @pixels[at] == piece.fabric }
     }
