@@ -8,15 +8,15 @@ import ./shirt { Shirt, Workpiece }
 import ./underside { Underside }
 
 pub type Press {
-  setup: Setup,
+  pub readonly setup: Setup,
   first_setup: ProofOnly<Setup>,
   // boards[i] is at station i, and the last board is at the loading place.
   boards: List<Board>,
   // One for each station. It stays clean if there's no screen there.
   undersides: List<Underside>,
-  loaded: Int = 0,
-  finished: Int = 0,
-  elapsed_ms: Int = 0,
+  pub readonly loaded: Int = 0,
+  pub readonly finished: Int = 0,
+  pub readonly elapsed_ms: Int = 0,
 } where boards.size == setup.stations.size + 1 and undersides.size == setup.stations.size
   claim @setup.is_valid()
   // The setup never changes.
@@ -151,15 +151,22 @@ export fn Press.is_empty(self) -> Bool {
 }
 
 pub fn Press.has_shirt_before(self, station: Size) -> Bool {
+  claim result == @is_awaiting_shirt(station)
+
   @boards.first_items(station).any(board => board.shirt is not none)
 }
 
-spec fn Press.is_dirty(self, at: Int) -> Bool {
+// A shirt on the press has yet to reach this station.
+pub spec fn Press.is_awaiting_shirt(self, station: Int) -> Bool {
+  any at, board in @boards { at < station and board.shirt is not none }
+}
+
+pub spec fn Press.is_dirty(self, at: Int) -> Bool {
   @setup.stations.get(at) is some(:screen(screen))
     and @undersides[at].all_carried() >= max(1, screen.clean_at * screen.stencil.size)
 }
 
-spec fn Press.is_hot(self) -> Bool {
+pub spec fn Press.is_hot(self) -> Bool {
   any board in @boards { board.celsius >= F64(@setup.board_heat.too_hot) }
 }
 
@@ -176,11 +183,16 @@ spec fn Press.has_rested(self, before: Press, ms: Size) -> Bool {
   }
 }
 
-// Every board is where it was, with its shirt as it was.
-spec fn Press.has_boards_of(self, before: Press) -> Bool {
-  @boards.size == before.boards.size and every at in 0..@boards.size {
-    @boards[at].number == before.boards[at].number and @boards[at].shirt == before.boards[at].shirt
-  }
+// It has the same setup and counts, and every board is where it was, with its shirt as it was.
+pub spec fn Press.has_shirts_of(self, before: Press) -> Bool {
+  identical(@setup, before.setup)
+    and @loaded == before.loaded
+    and @finished == before.finished
+    and @boards.size == before.boards.size
+    and every at in 0..@boards.size {
+      @boards[at].number == before.boards[at].number
+        and @boards[at].shirt == before.boards[at].shirt
+    }
 }
 
 // Returns the stations whose screens need cleaning, in order.
@@ -207,7 +219,7 @@ export fn Press.dirty_screens(self) -> List<Size> {
 export fn Press.clean(edit self, station: Int) -> Bool {
   claim never panics except [clock_is_full]
   claim result == (@setup.stations.get(station) is some(:screen(_)))
-  claim identical(@setup, old @setup) and @has_boards_of(old self)
+  claim identical(@setup, old @setup) and @has_shirts_of(old self)
   claim @elapsed_ms == old @elapsed_ms + if result { @setup.clean_ms } else { 0 }
   claim if result {
     @has_rested(old self, @setup.clean_ms)
@@ -216,6 +228,7 @@ export fn Press.clean(edit self, station: Int) -> Bool {
     identical(self, old self)
   }
 
+  claim not @is_dirty(station)
   claim every at in 0..@undersides.size {
     if at != station { identical(@undersides[at], (old @undersides)[at]) }
   }
@@ -237,7 +250,7 @@ export fn Press.needs_cooling(self) -> Bool {
 // took.
 export fn Press.cool(edit self) -> Size {
   claim never panics except [clock_is_full, temperature_is_impossible]
-  claim identical(@setup, old @setup) and @has_boards_of(old self)
+  claim identical(@setup, old @setup) and @has_shirts_of(old self)
   claim identical(@undersides, old @undersides)
   claim @elapsed_ms == old @elapsed_ms + result and @has_rested(old self, result)
 

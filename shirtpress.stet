@@ -4,8 +4,9 @@
 // A failed guard would end the studio's process. This covers every module of the library.
 must only panic explicitly
 
+import ./heat { temperature_is_impossible }
 import ./ink { Color }
-import ./press { Press }
+import ./press { Press, clock_is_full }
 import ./shirt { Shirt }
 
 pub data Order {
@@ -33,21 +34,43 @@ pub data Notice {
 // press. Returns when cleaning or cooling was needed, in order. A need that the press doesn't stop
 // for is only listed the first time.
 export fn run(edit press: Press, order: Order, deliver: fn(Shirt)) -> List<Notice> {
+  spec before = old press
+  spec end = before.loaded + order.shirts
+
+  claim never panics except [clock_is_full, temperature_is_impossible]
+  claim identical(press.setup, before.setup)
+
+  // It loads just the order's shirts, with no gaps, and turns until the last one is off.
+  claim press.loaded == end and press.finished == end
+  claim before Press.advance(now, fabric) {
+    now.finished < end and fabric == if now.loaded < end { order.fabric } else { none }
+  }
+
+  // It never turns while a screen that it should have cleaned is dirty.
+  claim before Press.advance(now, _) {
+    every station: Size {
+      not (now.is_dirty(station) and is_due(now, :cleaning(station), order, end))
+    }
+  }
+
+  // If a turn leaves a board hot, then cooling is the last thing that's done before the next.
+  claim before Press.advance(now, _) {
+    if order.stops_to_cool and was_left_hot(before) { is_just_cooled(now) }
+  }
+
+  // It makes no stop that the order didn't ask for, or that no shirt would gain from.
+  claim before Press.clean(now, station) {
+    station >= 0 and now.is_dirty(station) and is_due(now, :cleaning(station), order, end)
+  }
+
+  claim before Press.cool(now) { was_left_hot(before) and is_due(now, :cooling, order, end) }
+
   var notices = List<Notice>(), passed_over = List<Need>(), to_load = order.shirts
   loop {
-    output = press.output()
-    for need in needs_of(press) {
-      var stop_ms: Int? = none
-      if order.stops_for(need) and is_worth_a_stop(press, need, to_load) {
-        stop_ms = attend_to(edit press, need)
-      } else {
-        if passed_over.has(need) { continue }
-        passed_over.push(need)
-      }
+    invariant press.loaded + to_load == end and identical(press.setup, before.setup)
+    invariant was_left_hot(before) == press.is_hot()
 
-      notices.push(Notice { need, after_shirts: output.shirts, at_ms: output.elapsed_ms, stop_ms })
-    }
-
+    see_to_needs(edit press, order, to_load, edit notices, edit passed_over)
     if to_load == 0 and press.is_empty() { return notices }
 
     fabric: Color? = if to_load > 0 { order.fabric } else { none }
@@ -56,8 +79,91 @@ export fn run(edit press: Press, order: Order, deliver: fn(Shirt)) -> List<Notic
   }
 }
 
+// Lists what the press needs at the end of a turn, and makes the stops that are due.
+fn see_to_needs(
+  edit press: Press,
+  order: Order,
+  to_load: Size,
+  edit notices: List<Notice>,
+  edit passed_over: List<Need>,
+) {
+  spec before = old press
+  spec end = before.loaded + to_load
+
+  claim press.has_shirts_of(before)
+  claim every station: Size {
+    not (press.is_dirty(station) and is_due(press, :cleaning(station), order, end))
+  }
+
+  claim before Press.clean(now, station) {
+    station >= 0 and now.is_dirty(station) and is_due(now, :cleaning(station), order, end)
+  }
+
+  claim if before.is_hot() and is_due(before, :cooling, order, end) { is_just_cooled(press) }
+  claim before Press.cool(now) { before.is_hot() and is_due(now, :cooling, order, end) }
+
+  output = press.output()
+  needs = needs_of(press)
+  for at, need in needs {
+    invariant press.has_shirts_of(before)
+    invariant if at > 0 and needs[at - 1] is :cooling and is_due(before, :cooling, order, end) {
+      is_just_cooled(press)
+    }
+
+    invariant every station: Size {
+      press.is_dirty(station)
+        == (before.is_dirty(station)
+          and not (is_due(before, :cleaning(station), order, end)
+            and any i in 0..at { needs[i] == :cleaning(station) }))
+    }
+
+    var stop_ms: Int? = none
+    if order.stops_for(need) and is_worth_a_stop(press, need, to_load) {
+      stop_ms = attend_to(edit press, need)
+    } else {
+      if passed_over.has(need) { continue }
+      passed_over.push(need)
+    }
+
+    notices.push(Notice { need, after_shirts: output.shirts, at_ms: output.elapsed_ms, stop_ms })
+  }
+}
+
+spec fn has_need(press: Press, need: Need) -> Bool {
+  match need {
+    :cleaning(station) => press.is_dirty(station)
+    :cooling => press.is_hot()
+  }
+}
+
+spec fn is_due(press: Press, need: Need, order: Order, end: Int) -> Bool {
+  match need {
+    :cleaning(station) =>
+      order.stops_to_clean and (press.loaded < end or press.is_awaiting_shirt(station))
+    :cooling => order.stops_to_cool and press.finished < end
+  }
+}
+
+// The latest turn left a board hot. If there hasn't been one, the press came that way.
+spec fn was_left_hot(at_start: Press) -> Bool {
+  if Press.advance called {
+    last Press.advance(turned, _) returned _ and turned.is_hot()
+  } else {
+    at_start.is_hot()
+  }
+}
+
+spec fn is_just_cooled(press: Press) -> Bool {
+  any Press.cool(cooled) returned _ { identical(cooled, press) }
+}
+
 // Cooling comes last, since the boards also cool while screens are cleaned.
 fn needs_of(press: Press) -> List<Need> {
+  claim every need: Need { result.has(need) == has_need(press, need) }
+  claim every i in 0..result.size {
+    every j in 0..i { result[j] != result[i] and result[j] != :cooling }
+  }
+
   var needs = press.dirty_screens().map(station => Need.cleaning(station))
   if press.needs_cooling() { needs.push(:cooling) }
   needs
@@ -80,6 +186,14 @@ fn is_worth_a_stop(press: Press, need: Need, to_load: Size) -> Bool {
 
 // Returns how long it took.
 fn attend_to(edit press: Press, need: Need) -> Int {
+  proved require if need is :cleaning(station) { press.is_dirty(station) }
+  claim press.has_shirts_of(old press) and press.elapsed_ms == old press.elapsed_ms + result
+  claim every station: Size {
+    press.is_dirty(station) == ((old press).is_dirty(station) and need != :cleaning(station))
+  }
+
+  claim if need is :cooling { is_just_cooled(press) }
+
   started_ms = press.output().elapsed_ms
   match need {
     :cleaning(station) => {
