@@ -65,10 +65,34 @@ export fn run(edit press: Press, order: Order, deliver: fn(Shirt)) -> List<Notic
 
   claim before Press.cool(now) { was_left_hot(before) and is_due(now, :cooling, order, end) }
 
+  // **I'm told in time,** of what the press needs at the start and after each turn, and of nothing
+  // else.
+  claim tells_all(result, before, order, end)
+  claim tells_only(result, before, order, end)
+
+  // **The rate is honest.** The clock counts every turn, and every stop that's listed.
+  claim press.elapsed_ms
+    == before.elapsed_ms + Press.advance.calls.size * before.setup.turn_ms() + stopped_ms(result)
+
   var notices = List<Notice>(), passed_over = List<Need>(), to_load = order.shirts
   loop {
     invariant press.loaded + to_load == end and identical(press.setup, before.setup)
     invariant was_left_hot(before) == press.is_hot()
+    invariant are_passed_over(passed_over, notices, press)
+    invariant tells_only(notices, before, order, end)
+    invariant if Press.advance called {
+      tells_needs(notices, before, order, end)
+        and any Press.advance(turned, _) returned _ { identical(turned, press) }
+    } else {
+      identical(press, before)
+    }
+
+    invariant every Press.advance(turned, _) returned _ {
+      identical(turned, press) or tells_needs(notices, turned, order, end)
+    }
+
+    invariant press.elapsed_ms
+      == before.elapsed_ms + Press.advance.calls.size * before.setup.turn_ms() + stopped_ms(notices)
 
     see_to_needs(edit press, order, to_load, edit notices, edit passed_over)
     if to_load == 0 and press.is_empty() { return notices }
@@ -102,10 +126,20 @@ fn see_to_needs(
   claim if before.is_hot() and is_due(before, :cooling, order, end) { is_just_cooled(press) }
   claim before Press.cool(now) { before.is_hot() and is_due(now, :cooling, order, end) }
 
+  proved require are_passed_over(passed_over, notices, press)
+  claim are_passed_over(passed_over, notices, press)
+  claim extends(notices, old notices, before, order, end)
+    and tells_needs(notices, before, order, end)
+  claim press.elapsed_ms - before.elapsed_ms == stopped_ms(notices) - stopped_ms(old notices)
+
   output = press.output()
   needs = needs_of(press)
   for at, need in needs {
-    invariant press.has_shirts_of(before)
+    invariant press.has_shirts_of(before) and press.elapsed_ms >= before.elapsed_ms
+    invariant are_passed_over(passed_over, notices, before)
+    invariant extends(notices, old notices, before, order, end)
+    invariant every i in 0..at { tells(notices, needs[i], before, order, end) }
+    invariant press.elapsed_ms - before.elapsed_ms == stopped_ms(notices) - stopped_ms(old notices)
     invariant if at > 0 and needs[at - 1] is :cooling and is_due(before, :cooling, order, end) {
       is_just_cooled(press)
     }
@@ -157,6 +191,66 @@ spec fn is_just_cooled(press: Press) -> Bool {
   any Press.cool(cooled) returned _ { identical(cooled, press) }
 }
 
+// The press had this need at this time, and the notice has a stop just if one was due.
+spec fn is_about(notice: Notice, press: Press, order: Order, end: Int) -> Bool {
+  has_need(press, notice.need)
+    and notice.after_shirts == press.finished
+    and notice.at_ms == press.elapsed_ms
+    and (notice.stop_ms is not none) == is_due(press, notice.need, order, end)
+}
+
+// A stop has a notice of its own. A need that's passed over may have been listed earlier.
+spec fn tells(notices: [Notice], need: Need, press: Press, order: Order, end: Int) -> Bool {
+  if is_due(press, need, order, end) {
+    any notice in notices { notice.need == need and is_about(notice, press, order, end) }
+  } else {
+    is_passed_over(notices, need, press.elapsed_ms)
+  }
+}
+
+spec fn is_passed_over(notices: [Notice], need: Need, by_ms: Int) -> Bool {
+  any notice in notices {
+    notice.need == need and notice.stop_ms is none and notice.at_ms <= by_ms
+  }
+}
+
+spec fn are_passed_over(needs: [Need], notices: [Notice], press: Press) -> Bool {
+  every need in needs { is_passed_over(notices, need, press.elapsed_ms) }
+}
+
+spec fn tells_needs(notices: [Notice], press: Press, order: Order, end: Int) -> Bool {
+  every need: Need {
+    if has_need(press, need) { tells(notices, need, press, order, end) }
+  }
+}
+
+spec fn tells_all(notices: [Notice], at_start: Press, order: Order, end: Int) -> Bool {
+  tells_needs(notices, at_start, order, end)
+    and every Press.advance(turned, _) returned _ { tells_needs(notices, turned, order, end) }
+}
+
+spec fn tells_only(notices: [Notice], at_start: Press, order: Order, end: Int) -> Bool {
+  every notice in notices {
+    is_about(notice, at_start, order, end)
+      or any Press.advance(turned, _) returned _ { is_about(notice, turned, order, end) }
+  }
+}
+
+// The earlier notices are kept, and the new ones are about this press.
+spec fn extends(
+  notices: [Notice],
+  earlier: [Notice],
+  press: Press,
+  order: Order,
+  end: Int,
+) -> Bool {
+  notices.size >= earlier.size
+    and notices[..earlier.size] == earlier
+    and every at in earlier.size..notices.size { is_about(notices[at], press, order, end) }
+}
+
+spec fn stopped_ms(notices: [Notice]) -> Int { notices.sum(notice => notice.stop_ms else 0) }
+
 // Cooling comes last, since the boards also cool while screens are cleaned.
 fn needs_of(press: Press) -> List<Need> {
   claim every need: Need { result.has(need) == has_need(press, need) }
@@ -187,7 +281,9 @@ fn is_worth_a_stop(press: Press, need: Need, to_load: Size) -> Bool {
 // Returns how long it took.
 fn attend_to(edit press: Press, need: Need) -> Int {
   proved require if need is :cleaning(station) { press.is_dirty(station) }
-  claim press.has_shirts_of(old press) and press.elapsed_ms == old press.elapsed_ms + result
+  claim press.has_shirts_of(old press)
+    and press.elapsed_ms == old press.elapsed_ms + result
+    and result >= 0
   claim every station: Size {
     press.is_dirty(station) == ((old press).is_dirty(station) and need != :cleaning(station))
   }
@@ -197,7 +293,7 @@ fn attend_to(edit press: Press, need: Need) -> Int {
   started_ms = press.output().elapsed_ms
   match need {
     :cleaning(station) => {
-      if not press.clean(station) { panic("only a screen gets dirty") }
+      if not press.clean(station) { never }
     }
     :cooling => { _ = press.cool() }
   }
