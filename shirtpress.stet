@@ -75,7 +75,12 @@ export fn run(edit press: Press, order: Order, deliver: fn(Shirt)) -> List<Notic
     == before.elapsed_ms + Press.advance.calls.size * before.setup.turn_ms() + stopped_ms(result)
 
   var notices = List<Notice>(), passed_over = List<Need>(), to_load = order.shirts
+  spec var bare_stations = 0
   loop {
+    // Once the order is loaded, each turn leaves one more station bare for good.
+    decreases (to_load, press.setup.stations.size - bare_stations)
+    invariant 0 <= bare_stations <= press.setup.stations.size
+      and not press.is_awaiting_shirt(bare_stations)
     invariant press.loaded + to_load == end and identical(press.setup, before.setup)
     invariant was_left_hot(before) == press.is_hot()
     invariant are_passed_over(passed_over, notices, press)
@@ -98,6 +103,7 @@ export fn run(edit press: Press, order: Order, deliver: fn(Shirt)) -> List<Notic
     if to_load == 0 and press.is_empty() { return notices }
 
     fabric: Color? = if to_load > 0 { order.fabric } else { none }
+    spec bare_stations = if to_load > 0 { 0 } else { bare_stations + 1 }
     if to_load > 0 { to_load -= 1 }
     if press.advance(fabric) is some(shirt) { deliver(shirt) }
   }
