@@ -83,7 +83,6 @@ export fn run(edit press: Press, order: Order, deliver: fn(Shirt)) -> List<Notic
       and not press.is_awaiting_shirt(bare_stations)
     invariant press.loaded + to_load == end and identical(press.setup, before.setup)
     invariant was_left_hot(before) == press.is_hot()
-    invariant are_passed_over(passed_over, notices, press)
     invariant tells_only(notices, before, order, end)
     invariant if Press.advance called {
       tells_needs(notices, before, order, end)

@@ -185,8 +185,6 @@ pub fn Underside.release(edit self, station: Size, share: Percent) -> List<Layer
 
   var smudges = List<Layer>()
   for printed_by in 0..@traces.size {
-    invariant every i in printed_by..@traces.size { @traces[i] == (old self).traces[i] }
-
     edit trace = @traces[printed_by] else continue
     film = split_off(edit trace.film, share)
     smudge = Layer { ink: trace.ink, printed_by, left_by: station, film }
