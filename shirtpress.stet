@@ -119,6 +119,7 @@ fn see_to_needs(
   spec before = old press
   spec end = before.loaded + to_load
 
+  proved require are_passed_over(passed_over, notices, press)
   claim press.has_shirts_of(before)
   claim every station: Size {
     not (press.is_dirty(station) and is_due(press, :cleaning(station), order, end))
@@ -131,7 +132,6 @@ fn see_to_needs(
   claim if before.is_hot() and is_due(before, :cooling, order, end) { is_just_cooled(press) }
   claim before Press.cool(now) { before.is_hot() and is_due(now, :cooling, order, end) }
 
-  proved require are_passed_over(passed_over, notices, press)
   claim are_passed_over(passed_over, notices, press)
   claim extends(notices, old notices, before, order, end)
     and tells_needs(notices, before, order, end)
@@ -168,6 +168,59 @@ fn see_to_needs(
   }
 }
 
+// Cooling comes last, since the boards also cool while screens are cleaned.
+fn needs_of(press: Press) -> List<Need> {
+  claim every need: Need { result.has(need) == has_need(press, need) }
+  claim every i in 0..result.size {
+    every j in 0..i { result[j] != result[i] and result[j] != :cooling }
+  }
+
+  var needs = press.dirty_screens().map(station => Need.cleaning(station))
+  if press.needs_cooling() { needs.push(:cooling) }
+  needs
+}
+
+fn Order.stops_for(self, need: Need) -> Bool {
+  match need {
+    :cleaning(_) => @stops_to_clean
+    :cooling => @stops_to_cool
+  }
+}
+
+// A stop that no shirt would gain from would only lower the rate.
+fn is_worth_a_stop(press: Press, need: Need, to_load: Size) -> Bool {
+  to_load > 0 or match need {
+    :cleaning(station) => press.has_shirt_before(station)
+    :cooling => not press.is_empty()
+  }
+}
+
+// Returns how long it took.
+fn attend_to(edit press: Press, need: Need) -> Int {
+  proved require if need is :cleaning(station) { press.is_dirty(station) }
+  claim press.has_shirts_of(old press)
+    and press.elapsed_ms == old press.elapsed_ms + result
+    and result >= 0
+  claim every station: Size {
+    press.is_dirty(station) == ((old press).is_dirty(station) and need != :cleaning(station))
+  }
+
+  claim if need is :cooling { is_just_cooled(press) }
+
+  started_ms = press.output().elapsed_ms
+  match need {
+    :cleaning(station) => {
+      if not press.clean(station) { never }
+    }
+    :cooling => { _ = press.cool() }
+  }
+
+  press.output().elapsed_ms - started_ms
+}
+
+// The rest of this file is the terms that the claims above use. In them, `end` is the count of
+// shirts that the press will have finished when the order is done.
+
 spec fn has_need(press: Press, need: Need) -> Bool {
   match need {
     :cleaning(station) => press.is_dirty(station)
@@ -175,6 +228,7 @@ spec fn has_need(press: Press, need: Need) -> Bool {
   }
 }
 
+// The order asks for such stops, and some shirt would gain from this one.
 spec fn is_due(press: Press, need: Need, order: Order, end: Int) -> Bool {
   match need {
     :cleaning(station) =>
@@ -255,53 +309,3 @@ spec fn extends(
 }
 
 spec fn stopped_ms(notices: [Notice]) -> Int { notices.sum(notice => notice.stop_ms else 0) }
-
-// Cooling comes last, since the boards also cool while screens are cleaned.
-fn needs_of(press: Press) -> List<Need> {
-  claim every need: Need { result.has(need) == has_need(press, need) }
-  claim every i in 0..result.size {
-    every j in 0..i { result[j] != result[i] and result[j] != :cooling }
-  }
-
-  var needs = press.dirty_screens().map(station => Need.cleaning(station))
-  if press.needs_cooling() { needs.push(:cooling) }
-  needs
-}
-
-fn Order.stops_for(self, need: Need) -> Bool {
-  match need {
-    :cleaning(_) => @stops_to_clean
-    :cooling => @stops_to_cool
-  }
-}
-
-// A stop that no shirt would gain from would only lower the rate.
-fn is_worth_a_stop(press: Press, need: Need, to_load: Size) -> Bool {
-  to_load > 0 or match need {
-    :cleaning(station) => press.has_shirt_before(station)
-    :cooling => not press.is_empty()
-  }
-}
-
-// Returns how long it took.
-fn attend_to(edit press: Press, need: Need) -> Int {
-  proved require if need is :cleaning(station) { press.is_dirty(station) }
-  claim press.has_shirts_of(old press)
-    and press.elapsed_ms == old press.elapsed_ms + result
-    and result >= 0
-  claim every station: Size {
-    press.is_dirty(station) == ((old press).is_dirty(station) and need != :cleaning(station))
-  }
-
-  claim if need is :cooling { is_just_cooled(press) }
-
-  started_ms = press.output().elapsed_ms
-  match need {
-    :cleaning(station) => {
-      if not press.clean(station) { never }
-    }
-    :cooling => { _ = press.cool() }
-  }
-
-  press.output().elapsed_ms - started_ms
-}
