@@ -58,6 +58,14 @@ pub spec fn Screen.is_stroke(
     after[at].left_by == station and underside_before.could_leave(after[at])
   }
 
+  // Nor do its smudges together have more of an ink, at any pixel, than it carried there.
+  smudges = after[before.size..after.size - 1]
+  smudges_are_within_its_traces = every source: Int {
+    every pixel in 0..@stencil.size {
+      ink_from_at(smudges, source, pixel) <= underside_before.carried_at(source, pixel)
+    }
+  }
+
   // **No ink goes missing.** Between the shirt and the screen, only the print is new.
   ink_adds_up = every source: Int {
     printed = if source == station { top.film.sum() } else { 0 }
@@ -87,6 +95,7 @@ pub spec fn Screen.is_stroke(
   @is_print(top, station)
     and only_wet_is_lifted
     and smudges_are_its_own
+    and smudges_are_within_its_traces
     and ink_adds_up
     and only_closed_mesh_lifts
     and traces_stay_in_place

@@ -175,7 +175,9 @@ fn use_up(edit reach: [Film], film: [Film]) {
 pub fn Underside.release(edit self, station: Size, share: Percent) -> List<Layer> {
   claim @has_files_of(old self)
   claim every source: Int {
-    every at: Int { @carried_at(source, at) <= (old self).carried_at(source, at) }
+    every at: Int {
+      ink_from_at(result, source, at) + @carried_at(source, at) == (old self).carried_at(source, at)
+    }
   }
 
   claim every smudge in result { smudge.left_by == station and (old self).could_leave(smudge) }
