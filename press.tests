@@ -1,5 +1,5 @@
 import ./screen { Screen }
-import ./setup { Station }
+import ./setup { Station, explain }
 import ./shirt { Smudge }
 import ./heat { BoardHeat, Fan, Heater }
 import ./samples { blue, blue_dot, board_heat, flash, red, red_dot, screen_of, setup_of, white }
@@ -7,6 +7,14 @@ import ./samples { blue, blue_dot, board_heat, flash, red, red_dot, screen_of, s
 test "a press needs a station, and time to turn" {
   expect Press(setup_of([])) fails :no_stations
   expect Press(Setup { ..setup_of([:idle]), move_ms: 0 }) fails :takes_no_time
+}
+
+test explain {
+  :no_stations => "the press has no stations"
+  :takes_no_time => "moving the boards has to take some time"
+  :bad_picture_size => "the picture has no pixels, or more than memory can hold"
+  :wrong_stencil_size(3) => "the stencil at station 3 isn't the size of the picture"
+  :temperatures_out_of_order => "room, resume_at and too_hot must each be hotter than the last"
 }
 
 test "all boards advance together by one station" {
@@ -154,6 +162,17 @@ test "a smudge creeps down by one row for each stroke, and stops at the edge" {
   expect press.print_one().smudges[0].film == [0, 0, 0, 1000, 0, 500, 0, 0]
   expect press.print_one().smudges[0].film == [0, 0, 0, 1000, 0, 500, 0, 250]
   expect press.print_one().smudges[0].film == [0, 0, 0, 1000, 0, 500, 0, 375]
+}
+
+test "a smudge creeps straight down, however wide the picture is" {
+  width = each(u32(1), u32(3), u32(5))
+  pixels = 2 * Int(width)
+  dot = screen_of(red, List.filled_by(pixels, at => if at == 0 { u8(255) } else { u8(0) }))
+  dragger = Screen { ..screen_of(blue, List.filled(pixels, u8(0))), smear: 100 }
+  var press = Press(Setup { ..setup_of([:screen(dot), :screen(dragger)]), width })
+  _ = press.print_one()
+  film = press.print_one().smudges[0].film
+  expect film[width] == 1000 and film.count(amount => amount > 0) == 1
 }
 
 test "a screen needs cleaning as soon as it reaches its limit" {
