@@ -30,4 +30,5 @@
 - A station does nothing to a bare board, except that a fan cools it.
 - A press that's turned by hand never stops by itself, however dirty or hot it is.
 - Screens are cleaned one after another, and the boards cool meanwhile. If cooling is due in the same turn, it follows the cleaning.
+- `run` first sees to what the press already needs, such as a screen that the last order left dirty.
 - `run` doesn't stop to clean a screen that no more shirts will reach, or to cool an empty press. It still lists the need.

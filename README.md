@@ -37,14 +37,38 @@ A screen is named by its place in `Setup.stations`, from 0. A number outside its
 Four screens of 128 by 128 pixels take under a millisecond a shirt. Sixteen of 256 by 256, with nothing dried, take about 55 ms a shirt and 150 MB.
 
 ## What's proved
-These hold for every `Press_advance` that returns, including those that `run` makes.
-- All boards advance together by one station, and take their shirts with them. The shirt from the last station is the one that you get.
-- A new press is bare and clean. A shirt only gains ink at a screen. That's either the stencil's print, or no more, at any pixel, than the screen was already carrying.
+The proofs are about the Stet source, and calls that return. They assume that memory doesn't run out, and that `run`'s callback returns and leaves the press alone.
+
+**A press**
+- `Press_new` refuses exactly the setups that have no stations, a move that takes no time, temperatures out of order, a picture of no pixels or over 2^56, or a stencil of another size. A new press is bare and clean, and its setup never changes.
+- All boards advance together by one station, and take their shirts with them. Shirts come off once each, in the order that they were loaded.
+
+**Ink**
+- A shirt only gains ink at a screen. That's either the stencil's print, or no more, at any pixel, than the screen was already carrying.
+- A screen carries only the inks of earlier screens, each under the station that printed it. It lifts nothing where its mesh is fully open. What it carries at a pixel was there before the stroke, was lifted there, or was dragged from the row above.
 - Each color adds up: the ink that a screen carries changes by exactly what it took from the shirt, less what it left there.
 - A layer that's dry never loses ink, and never becomes wet again.
-- A smudge is laid down in the name of the screen that left it, and keeps that name. A finished shirt lists all of its smudges and no others, and shows plain fabric wherever it has no ink.
+- A smudge is laid down in the name of the screen that left it, and keeps that name. A finished shirt lists all of its smudges and no others, is called dry just if all of its ink is, and shows plain fabric wherever it has no ink.
 
-It's also proved that `Press_dirty_screens` lists exactly the screens that have reached their limit, that cleaning empties just that screen, and that neither cleaning nor cooling moves a board or changes a shirt. Each adds its time to the clock.
+These are limits on where ink can go. A screen that picked nothing up would keep them too, so the amounts are left to tests.
+
+**Limits and time**
+- `Press_dirty_screens` lists exactly the screens that have reached their limit, and `Press_needs_cooling` is true just when a board has reached `too_hot`.
+- Cleaning empties just that screen. `Press_cool` takes time just if a board is above `resume_at`, and then as long as the cooling formula gives for the slowest board. Neither moves a board or changes a shirt.
+- A turn adds the move, and the loading or the slowest station, to the clock, and a stop adds its own time. The rate is the finished shirts over that clock, to one part in a trillion.
+
+**`run`**
+- It loads just the order's shirts, in its fabric and with no gaps, and ends as soon as the press is empty.
+- If the order stops to clean, the press never turns while a dirty screen has a shirt still to come. If it stops to cool, then after a turn that leaves a board hot, `Press_cool` is the last thing that's called before the next. It makes no stop without such a need.
+- Each need is listed with the time and the count of shirts at which it came up, unless it's passed over and was passed over before. No notice is false. The clock moves on by just the turns and the listed stops.
+
+**Crashes.** No index, sum, division or conversion can fail. The library has two panics of its own, which end the process as a number out of range does. One is for a clock that passes 2^63 ms, which is 292 million years. The other is for a board that's hotter than any heater can be, and that it's never reached is only tested.
 
 ## What's only tested
-How much ink moves and where it streaks, how fast it dries, the colors in the picture, a shirt's `is_dry`, the boards' temperatures, when they need cooling and for how long, and the length of a turn are compared with a separate, plain model in tests/model.tests. `run`'s stops and notices, the rate and the refusal of bad setups have example tests, and test/hosts.sh runs the C callers. Number ranges are checked on every call. It isn't proved that no call panics, and nothing has been measured against a real press.
+The prover can't follow the formulas for heat, which use `exp` and `ln`. So the boards' temperatures are only tested, and so is that a stop for cooling really brings every board down to `resume_at`, which is to a millionth of a degree.
+
+Those are compared with a separate, plain model in tests/model.tests. So are how much ink moves, how fast it dries, the colors in the picture, the order of smudges and of notices, that no notice is repeated, each stop's own length, and that `run` hands every shirt to your callback. Which reason a bad setup is given has example tests, and test/hosts.sh runs the C callers.
+
+The ranges of the numbers that you pass are checked on every call. Nothing has been measured against a real press.
+
+Read the proofs' verdicts in the header that `stet release` writes. `stet build`, which test/hosts.sh uses, proves nothing, so its header lists every claim as not proved.
