@@ -10,10 +10,10 @@ test "a press needs a station, and time to turn" {
 }
 
 test explain {
-  :no_stations => "the press has no stations"
-  :takes_no_time => "moving the boards has to take some time"
-  :bad_picture_size => "the picture has no pixels, or more than memory can hold"
-  :wrong_stencil_size(3) => "the stencil at station 3 isn't the size of the picture"
+  :no_stations               => "the press has no stations"
+  :takes_no_time             => "moving the boards has to take some time"
+  :bad_picture_size          => "the picture has no pixels, or more than memory can hold"
+  :wrong_stencil_size(3)     => "the stencil at station 3 isn't the size of the picture"
   :temperatures_out_of_order => "room, resume_at and too_hot must each be hotter than the last"
 }
 
