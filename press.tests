@@ -243,6 +243,16 @@ test "boards overheat gradually, and cooling brings them just down to the mark" 
   expect not press.needs_cooling() and press.cool() == 0
 }
 
+test "cooling reaches the mark, even if that takes almost exactly a whole number of milliseconds" {
+  heat = BoardHeat { ..board_heat, resume_at: 58, lag_ms: 12_251_203 }
+  var press =
+    Press(Setup { ..setup_of([:heater(Heater { ..flash, lag_ms: 1 })]), board_heat: heat })
+  _ = press.advance(white)
+  _ = press.cool()
+  expect press.hottest() <= 58.0
+  expect press.cool() == 0
+}
+
 test "a fan keeps the same press from overheating" {
   var press = Press(setup_of([:heater(flash), :fan(Fan { lag_ms: 10_000 })]))
   for _ in 0..500 {
