@@ -170,6 +170,10 @@ pub spec fn Press.is_hot(self) -> Bool {
   any board in @boards { board.celsius >= F64(@setup.board_heat.too_hot) }
 }
 
+pub spec fn Press.is_cool(self) -> Bool {
+  every board in @boards { board.celsius <= F64(@setup.board_heat.resume_at) }
+}
+
 // Every board has stood in the air of its own station for this long.
 spec fn Press.has_rested(self, before: Press, ms: Size) -> Bool {
   @boards.size == before.boards.size and every at, board in before.boards {
@@ -254,9 +258,11 @@ export fn Press.cool(edit self) -> Size {
   claim identical(@undersides, old @undersides)
   claim @elapsed_ms == old @elapsed_ms + result and @has_rested(old self, result)
 
+  // Printing never resumes on a board that's above the mark.
+  claim @is_cool()
+
   // It stops if any board is above the mark, for as long as the slowest one takes.
-  claim (result == 0)
-    == every board in old @boards { board.celsius <= F64(@setup.board_heat.resume_at) }
+  claim (result == 0) == (old self).is_cool()
   claim every at, board in old @boards { result >= board.cooling_ms(@setup, at) }
   claim any at, board in old @boards { result == board.cooling_ms(@setup, at) }
 
