@@ -54,7 +54,7 @@ These are limits on where ink can go. A screen that picked nothing up would keep
 
 **Limits and time**
 - `Press_dirty_screens` lists exactly the screens that have reached their limit, and `Press_needs_cooling` is true just when a board has reached `too_hot`.
-- Cleaning empties just that screen. `Press_cool` takes time just if a board is above `resume_at`, and then as long as the cooling formula gives for the slowest board. Neither moves a board or changes a shirt.
+- Cleaning empties just that screen. `Press_cool` takes time just if a board is above `resume_at`, and leaves none above it. By the cooling formula, a millisecond less wouldn't have been enough. Neither moves a board or changes a shirt.
 - A turn adds the move, and the loading or the slowest station, to the clock, and a stop adds its own time. The rate is the finished shirts over that clock, to one part in a trillion.
 
 **`run`**
@@ -62,10 +62,10 @@ These are limits on where ink can go. A screen that picked nothing up would keep
 - If the order stops to clean, the press never turns while a dirty screen has a shirt still to come. If it stops to cool, then after a turn that leaves a board hot, `Press_cool` is the last thing that's called before the next. It makes no stop without such a need.
 - Each need is listed with the time and the count of shirts at which it came up, unless it's passed over and was passed over before. No need is listed that the press didn't have then. The clock moves on by just the turns and the listed stops.
 
-**Crashes.** No index, sum, division or conversion can fail. The library has two panics of its own, which end the process as a number out of range does. One is for a clock that passes 2^63 ms, which is 292 million years. The other is for a board that's hotter than any heater can be, and that it's never reached is only tested.
+**Crashes.** No index, sum, division or conversion can fail. The library has two panics of its own, which end the process as a number out of range does. One is for a clock that passes 2^63 ms, which is 292 million years. The other is for a board that would never cool, as it's hotter than any heater can be. `Press_cool` checks for that on every call, and that it never happens is only tested.
 
 ## What's only tested
-The prover can't follow the formulas for heat, which use `exp` and `ln`. So the boards' temperatures are only tested, and so is that a stop for cooling really brings every board down to `resume_at`, which is to a millionth of a degree.
+The prover can't follow the formula for heat, which uses `exp`. So the boards' temperatures are only tested, to a millionth of a degree.
 
 Those are compared with a separate, plain model in tests/model.tests. So are how much ink moves, how fast it dries, the colors in the picture, the order of smudges and of notices, that no notice is repeated, each stop's own length, and that `run` hands every shirt to your callback. Which reason a bad setup is given has example tests, and test/hosts.sh runs the C callers.
 

@@ -88,13 +88,11 @@ pub fn Board.spend_turn(edit self, setup: Setup, at: Size) {
 
 // Lets the board stand at `at`, with no heater on.
 pub fn Board.rest(edit self, setup: Setup, at: Size, ms: Size) {
-  @celsius = drift(@celsius, setup.board_heat.room, setup.cooling_lag(at), ms)
+  @celsius = @celsius_after_rest(setup, at, ms)
+}
+
+pub fn Board.celsius_after_rest(self, setup: Setup, at: Size, ms: Size) -> F64 {
+  drift(@celsius, setup.board_heat.room, setup.cooling_lag(at), ms)
 }
 
 pub fn Board.is_too_hot(self, setup: Setup) -> Bool { @celsius >= F64(setup.board_heat.too_hot) }
-
-pub fn Board.cooling_ms(self, setup: Setup, at: Size) -> Size {
-  proved require setup.is_valid()
-
-  setup.board_heat.cooling_ms(@celsius, setup.cooling_lag(at))
-}

@@ -28,19 +28,9 @@ pub fn drift(celsius: F64, around: Celsius, lag_ms: Lag, ms: Size) -> F64 {
   F64(around) + (celsius - F64(around)) * (-F64(ms) / F64(lag_ms)).exp()
 }
 
-// Returns how long a board takes to get down to `resume_at`.
-pub fn BoardHeat.cooling_ms(self, celsius: F64, lag_ms: Lag) -> Size {
-  require @room < @resume_at
+// Any board has cooled by then. The hottest heater is 33,040 degrees above the coldest room, and
+// `resume_at` is at least one degree above it. That's under 11 lags.
+pub const longest_cooling_ms = 11 * Int(u32.max_value())
 
-  if celsius <= F64(@resume_at) { return 0 }
-  lags = ((celsius - F64(@room)) / (F64(@resume_at) - F64(@room))).ln()
-  whole_ms = (lags * F64(lag_ms)).to_int(0, longest_cooling_ms) else temperature_is_impossible()
-  whole_ms + 1
-}
-
-// The hottest heater is 33,040 degrees above the coldest room, and `resume_at` is at least one
-// degree above it. That's under 11 lags.
-const longest_cooling_ms = 11 * Int(u32.max_value())
-
-// The prover can't follow `exp` and `ln`, so only tests show that this is never reached.
+// The prover can't follow `exp`, so only tests show that this is never reached.
 pub fn temperature_is_impossible() -> never { panic("a board is hotter than any heater") }

@@ -1,7 +1,7 @@
 // A press, which its caller turns one station at a time.
 
 import ./board { Board, is_sound_shirt, is_sound_underside, is_work }
-import ./heat { drift, temperature_is_impossible }
+import ./heat { drift, longest_cooling_ms, temperature_is_impossible }
 import ./ink { Color }
 import ./setup { BadSetup, Setup }
 import ./shirt { Shirt, Workpiece }
@@ -174,16 +174,26 @@ pub spec fn Press.is_cool(self) -> Bool {
   every board in @boards { board.celsius <= F64(@setup.board_heat.resume_at) }
 }
 
-// Every board has stood in the air of its own station for this long.
+// How hot the board at `at` would be, once it had stood in that station's air for this long.
+spec fn Press.rested_celsius(self, at: Int, board: Board, ms: Size) -> F64 {
+  lag_ms = if @setup.stations.get(at) is some(:fan(fan)) {
+    fan.lag_ms
+  } else {
+    @setup.board_heat.lag_ms
+  }
+
+  drift(board.celsius, @setup.board_heat.room, lag_ms, ms)
+}
+
 spec fn Press.has_rested(self, before: Press, ms: Size) -> Bool {
   @boards.size == before.boards.size and every at, board in before.boards {
-    lag_ms = if @setup.stations.get(at) is some(:fan(fan)) {
-      fan.lag_ms
-    } else {
-      @setup.board_heat.lag_ms
-    }
+    identical(@boards[at].celsius, before.rested_celsius(at, board, ms))
+  }
+}
 
-    identical(@boards[at].celsius, drift(board.celsius, @setup.board_heat.room, lag_ms, ms))
+spec fn Press.would_be_cool(self, ms: Size) -> Bool {
+  every at, board in @boards {
+    @rested_celsius(at, board, ms) <= F64(@setup.board_heat.resume_at)
   }
 }
 
@@ -256,29 +266,47 @@ export fn Press.cool(edit self) -> Size {
   claim never panics except [clock_is_full, temperature_is_impossible]
   claim identical(@setup, old @setup) and @has_shirts_of(old self)
   claim identical(@undersides, old @undersides)
-  claim @elapsed_ms == old @elapsed_ms + result and @has_rested(old self, result)
+  claim @elapsed_ms == old @elapsed_ms + result
+  claim if result == 0 { identical(self, old self) } else { @has_rested(old self, result) }
 
   // Printing never resumes on a board that's above the mark.
   claim @is_cool()
 
-  // It stops if any board is above the mark, for as long as the slowest one takes.
+  // It stops just if a board is above the mark, and a millisecond less wouldn't do.
   claim (result == 0) == (old self).is_cool()
-  claim every at, board in old @boards { result >= board.cooling_ms(@setup, at) }
-  claim any at, board in old @boards { result == board.cooling_ms(@setup, at) }
+  claim if result > 1 { not (old self).would_be_cool(result - 1) }
 
-  var longest: Size = 0
-  for at, board in @boards {
-    invariant if at == 0 {
-      longest == 0
-    } else {
-      any i in 0..at { longest == @boards[i].cooling_ms(@setup, i) }
-    }
+  if @boards.all(board => board.celsius <= F64(@setup.board_heat.resume_at)) { return 0 }
+  ms = @cooling_ms()
+  @stand_still(ms)
+  ms
+}
 
-    longest = max(longest, board.cooling_ms(@setup, at))
+// Searches by halves. Solving for the time with `ln` would round differently from the cooling
+// itself, and could stop short.
+fn Press.cooling_ms(self) -> Size {
+  claim result > 0 and @would_be_cool(result)
+  claim if result > 1 { not @would_be_cool(result - 1) }
+
+  if not @cools_within(longest_cooling_ms) { temperature_is_impossible() }
+  var too_short: Size = 0, enough: Size = longest_cooling_ms
+  while too_short + 1 < enough {
+    middle = (too_short + enough) / 2
+    if @cools_within(middle) { enough = middle } else { too_short = middle }
   }
 
-  @stand_still(longest)
-  longest
+  enough
+}
+
+fn Press.cools_within(self, ms: Size) -> Bool {
+  claim result == @would_be_cool(ms)
+
+  for at, board in @boards {
+    is_cool = board.celsius_after_rest(@setup, at, ms) <= F64(@setup.board_heat.resume_at)
+    if not is_cool { return false }
+  }
+
+  true
 }
 
 fn Press.stand_still(edit self, ms: Size) {

@@ -250,6 +250,7 @@ fn Pair.cool(edit self) {
   }
 
   expect @model.temperatures.all(celsius => celsius < mark + tolerance)
+  expect @press.view_boards().all(view => view.celsius <= mark)
   @compare()
 }
 
