@@ -268,6 +268,16 @@ test "boards cool while a screen is cleaned" {
   expect press.hottest().to_fixed(3) == "28.170"  // 20 + 9.029 * e^(-30/300)
 }
 
+test "cleaning doesn't tip a board over its limit, however close it was" {
+  heater = Heater { celsius: 60, on_ms: 3650, lag_ms: 100 }
+  heat = BoardHeat { ..board_heat, room: -10 }
+  var press = Press(Setup { ..setup_of([:heater(heater), red_dot]), clean_ms: 0, board_heat: heat })
+  _ = press.advance(white)
+  expect 59.999_999 < press.hottest() < 60.0
+  expect press.clean(1)
+  expect not press.needs_cooling()
+}
+
 test "a board cools from the hottest heater, at the ends of every range" {
   (room, resume_at) =
     each((i16(-273), i16(-272)), (i16(-273), i16(32_765)), (i16(32_764), i16(32_765)))
