@@ -243,6 +243,7 @@ export fn Press.clean(edit self, station: Int) -> Bool {
   }
 
   claim not @is_dirty(station)
+  claim if @is_hot() { (old self).is_hot() }
   claim every at in 0..@undersides.size {
     if at != station { identical(@undersides[at], (old @undersides)[at]) }
   }

@@ -53,6 +53,9 @@ export fn run(edit press: Press, order: Order, deliver: fn(Shirt)) -> List<Notic
     }
   }
 
+  // Nor with a board that's too hot, if the order stops to cool.
+  claim before Press.advance(now, _) { not (order.stops_to_cool and now.is_hot()) }
+
   // If a turn leaves a board hot, then cooling is the last thing that's done before the next.
   claim before Press.advance(now, _) {
     if order.stops_to_cool and was_left_hot(before) { is_just_cooled(now) }
