@@ -25,7 +25,14 @@ pub data BoardHeat {
 
 // Returns a board's temperature after it has spent some time in air at `around`.
 pub fn drift(celsius: F64, around: Celsius, lag_ms: Lag, ms: Size) -> F64 {
-  F64(around) + (celsius - F64(around)) * (-F64(ms) / F64(lag_ms)).exp()
+  // Only hotter air warms a board.
+  claim if result > F64(around) { result <= celsius }
+
+  air = F64(around)
+  drifted = air + (celsius - air) * (-F64(ms) / F64(lag_ms)).exp()
+
+  // Rounding alone could otherwise take a board up to its limit.
+  if celsius >= air { min(drifted, celsius) } else { min(drifted, air) }
 }
 
 // Any board has cooled by then. The hottest heater is 33,040 degrees above the coldest room, and

@@ -132,6 +132,7 @@ fn see_to_needs(
     station >= 0 and now.is_dirty(station) and is_due(now, :cleaning(station), order, end)
   }
 
+  claim if press.is_hot() { before.is_hot() and not is_due(before, :cooling, order, end) }
   claim if before.is_hot() and is_due(before, :cooling, order, end) { is_just_cooled(press) }
   claim before Press.cool(now) { before.is_hot() and is_due(now, :cooling, order, end) }
 
@@ -209,6 +210,7 @@ fn attend_to(edit press: Press, need: Need) -> Int {
   }
 
   claim if need is :cooling { is_just_cooled(press) }
+  claim if press.is_hot() { (old press).is_hot() and need is not :cooling }
 
   started_ms = press.output().elapsed_ms
   match need {
