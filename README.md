@@ -59,7 +59,7 @@ These are limits on where ink can go. A screen that picked nothing up would keep
 
 **`run`**
 - It loads just the order's shirts, in its fabric and with no gaps, and ends as soon as the press is empty.
-- If the order stops to clean, the press never turns while a dirty screen has a shirt still to come. If it stops to cool, the press never turns with a board that's too hot, and after a turn that leaves a board hot, `Press_cool` is the last thing that's called before the next. It makes no stop without such a need.
+- If the order stops to clean, the press never turns while a dirty screen has a shirt still to come. If it stops to cool, the press never turns with a board that's too hot, and after one gets too hot, it waits until all are down to `resume_at`. It makes no stop without such a need.
 - Each need is listed with the time and the count of shirts at which it came up, unless it's passed over and was passed over before. No need is listed that the press didn't have then. The clock moves on by just the turns and the listed stops.
 
 **Crashes.** No index, sum, division or conversion can fail. The library has two panics of its own, which end the process as a number out of range does. One is for a clock that passes 2^63 ms, which is 292 million years. The other is for a board that would never cool, as it's hotter than any heater can be. `Press_cool` checks for that on every call, and that it never happens is only tested.

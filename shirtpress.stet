@@ -56,9 +56,9 @@ export fn run(edit press: Press, order: Order, deliver: fn(Shirt)) -> List<Notic
   // Nor with a board that's too hot, if the order stops to cool.
   claim before Press.advance(now, _) { not (order.stops_to_cool and now.is_hot()) }
 
-  // If a turn leaves a board hot, then cooling is the last thing that's done before the next.
+  // If a turn leaves a board hot, then every board is down to `resume_at` before the next.
   claim before Press.advance(now, _) {
-    if order.stops_to_cool and was_left_hot(before) { is_just_cooled(now) }
+    if order.stops_to_cool and was_left_hot(before) { now.is_cool() }
   }
 
   // It makes no stop that the order didn't ask for, or that no shirt would gain from.
@@ -133,7 +133,7 @@ fn see_to_needs(
   }
 
   claim if press.is_hot() { before.is_hot() and not is_due(before, :cooling, order, end) }
-  claim if before.is_hot() and is_due(before, :cooling, order, end) { is_just_cooled(press) }
+  claim if before.is_hot() and is_due(before, :cooling, order, end) { press.is_cool() }
   claim before Press.cool(now) { before.is_hot() and is_due(now, :cooling, order, end) }
 
   claim are_passed_over(passed_over, notices, press)
@@ -150,7 +150,7 @@ fn see_to_needs(
     invariant every i in 0..at { tells(notices, needs[i], before, order, end) }
     invariant press.elapsed_ms - before.elapsed_ms == stopped_ms(notices) - stopped_ms(old notices)
     invariant if at > 0 and needs[at - 1] is :cooling and is_due(before, :cooling, order, end) {
-      is_just_cooled(press)
+      press.is_cool()
     }
 
     invariant every station: Size {
@@ -209,7 +209,7 @@ fn attend_to(edit press: Press, need: Need) -> Int {
     press.is_dirty(station) == ((old press).is_dirty(station) and need != :cleaning(station))
   }
 
-  claim if need is :cooling { is_just_cooled(press) }
+  claim if need is :cooling { press.is_cool() }
   claim if press.is_hot() { (old press).is_hot() and need is not :cooling }
 
   started_ms = press.output().elapsed_ms
@@ -249,10 +249,6 @@ spec fn was_left_hot(at_start: Press) -> Bool {
   } else {
     at_start.is_hot()
   }
-}
-
-spec fn is_just_cooled(press: Press) -> Bool {
-  any Press.cool(cooled) returned _ { identical(cooled, press) }
 }
 
 // The press had this need at this time, and the notice has a stop just if one was due.
