@@ -58,7 +58,7 @@ These are limits on where ink can go. A screen that picked nothing up would keep
 - A turn adds the move, and the loading or the slowest station, to the clock, and a stop adds its own time. The rate is the finished shirts over that clock, to one part in a trillion.
 
 **`run`**
-- It loads just the order's shirts, in its fabric and with no gaps, and ends as soon as the press is empty.
+- It loads just the order's shirts, in its fabric and with no gaps, and ends as soon as the press is empty. Every shirt is handed over just as it came off, once and in order.
 - If the order stops to clean, the press never turns while a dirty screen has a shirt still to come. If it stops to cool, the press never turns with a board that's too hot, and after one gets too hot, it waits until all are down to `resume_at`. It makes no stop without such a need.
 - Each need is listed with the time and the count of shirts at which it came up, unless it's passed over and was passed over before. No need is listed that the press didn't have then. The clock moves on by just the turns and the listed stops.
 
@@ -67,7 +67,7 @@ These are limits on where ink can go. A screen that picked nothing up would keep
 ## What's only tested
 The prover can't follow the formula for heat, which uses `exp`. So the boards' temperatures are only tested, to a millionth of a degree.
 
-Those are compared with a separate, plain model in tests/model.tests. So are how much ink moves, how fast it dries, the colors in the picture, the order of smudges and of notices, that no notice is repeated, each stop's own length, and that `run` hands every shirt to your callback. Which reason a bad setup is given has example tests, and test/hosts.sh runs the C callers.
+Those are compared with a separate, plain model in tests/model.tests. So are how much ink moves, how fast it dries, the colors in the picture, the order of smudges and of notices, that no notice is repeated, each stop's own length, and the one line that passes a shirt on to your callback. Which reason a bad setup is given has example tests, and test/hosts.sh runs the C callers.
 
 The ranges of the numbers that you pass are checked on every call. Nothing has been measured against a real press.
 

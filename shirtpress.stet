@@ -46,6 +46,14 @@ export fn run(edit press: Press, order: Order, deliver: fn(Shirt)) -> List<Notic
     now.finished < end and fabric == if now.loaded < end { order.fabric } else { none }
   }
 
+  // The caller gets every shirt just as it came off, once and in order.
+  claim hand_over.calls.size == end - before.finished
+  claim before hand_over(shirt, _) {
+    shirt.number == before.finished + hand_over.calls.size
+      and last Press.advance returned some(off)
+      and identical(off, shirt)
+  }
+
   // It never turns while a screen that it should have cleaned is dirty.
   claim before Press.advance(now, _) {
     every station: Size {
@@ -85,6 +93,7 @@ export fn run(edit press: Press, order: Order, deliver: fn(Shirt)) -> List<Notic
     invariant 0 <= bare_stations <= press.setup.stations.size
       and not press.is_awaiting_shirt(bare_stations)
     invariant press.loaded + to_load == end and identical(press.setup, before.setup)
+    invariant hand_over.calls.size == press.finished - before.finished
     invariant was_left_hot(before) == press.is_hot()
     invariant tells_only(notices, before, order, end)
     invariant if Press.advance called {
@@ -107,9 +116,12 @@ export fn run(edit press: Press, order: Order, deliver: fn(Shirt)) -> List<Notic
     fabric: Color? = if to_load > 0 { order.fabric } else { none }
     spec bare_stations = if to_load > 0 { 0 } else { bare_stations + 1 }
     if to_load > 0 { to_load -= 1 }
-    if press.advance(fabric) is some(shirt) { deliver(shirt) }
+    if press.advance(fabric) is some(shirt) { hand_over(shirt, deliver) }
   }
 }
+
+// A claim can't name the calls of a callback, so they all go through here.
+fn hand_over(shirt: Shirt, deliver: fn(Shirt)) { deliver(shirt) }
 
 // Lists what the press needs at the end of a turn, and makes the stops that are due.
 fn see_to_needs(
