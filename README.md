@@ -47,6 +47,7 @@ The proofs are about the Stet source, and calls that return. They assume that me
 - A shirt only gains ink at a screen. That's either the stencil's print, or no more, at any pixel, than the screen was already carrying.
 - A screen carries only the inks of earlier screens, each under the station that printed it. It lifts nothing where its mesh is fully open. What it carries at a pixel was there before the stroke, was lifted there, or was dragged from the row above.
 - Each color adds up: the ink that a screen carries changes by exactly what it took from the shirt, less what it left there.
+- All ink lands fully wet, and only a heater dries it. It's dry just when its heaters' degrees above `dries_above`, times their seconds, add up to `heat_to_dry`.
 - A layer that's dry never loses ink, and never becomes wet again.
 - A smudge is laid down in the name of the screen that left it, and keeps that name. A finished shirt lists all of its smudges and no others, is called dry just if all of its ink is, and shows plain fabric wherever it has no ink.
 
@@ -67,7 +68,7 @@ These are limits on where ink can go. A screen that picked nothing up would keep
 ## What's only tested
 The prover can't follow the formula for heat, which uses `exp`. So the boards' temperatures are only tested, to a millionth of a degree.
 
-Those are compared with a separate, plain model in tests/model.tests. So are how much ink moves, how fast it dries, the colors in the picture, the order of smudges and of notices, that no notice is repeated, each stop's own length, and the one line that passes a shirt on to your callback. Which reason a bad setup is given has example tests, and test/hosts.sh runs the C callers.
+Those are compared with a separate, plain model in tests/model.tests. So are how much ink moves, the colors in the picture, the order of smudges and of notices, that no notice is repeated, each stop's own length, and the one line that passes a shirt on to your callback. Which reason a bad setup is given has example tests, and test/hosts.sh runs the C callers.
 
 The ranges of the numbers that you pass are checked on every call. Nothing has been measured against a real press.
 

@@ -1,6 +1,7 @@
 // One board, and what happens to it and its shirt at a station.
 
 import ./heat { drift }
+import ./ink { dry }
 import ./setup { Setup }
 import ./shirt { Workpiece }
 import ./underside { Underside }
@@ -11,7 +12,7 @@ pub fn Board.new(number: Size, setup: Setup) -> Board {
   Board { number, celsius: F64(setup.board_heat.room) }
 }
 
-// What a station may do in one turn. Only a screen moves ink, and a heater only adds heat.
+// What a station may do in one turn. Only a screen moves ink, and only a heater dries it.
 pub spec fn is_work(
   setup: Setup,
   at: Int,
@@ -28,9 +29,9 @@ pub spec fn is_work(
     :idle | :fan(_) => left.layers == came.layers and is_underside_kept
     :screen(screen) =>
       screen.is_stroke(at, setup.width, came.layers, left.layers, underside_before, underside_after)
-    :heater(_) => is_underside_kept
+    :heater(heater) => is_underside_kept
       and left.layers.size == came.layers.size
-      and every i in 0..left.layers.size { left.layers[i].is_only_warmer_than(came.layers[i]) }
+      and every i in 0..left.layers.size { left.layers[i].is_heated_from(came.layers[i], heater) }
   }
 }
 
@@ -68,9 +69,7 @@ pub fn Board.work(edit self, setup: Setup, at: Size, edit underside: Underside) 
   match setup.stations[at] {
     :idle | :fan(_) => {}
     :screen(screen) => screen.stroke(at, setup.width, edit underside, edit shirt.layers)
-    :heater(heater) => {
-      for edit layer in shirt.layers { layer.dry_under(heater) }
-    }
+    :heater(heater) => dry(edit shirt.layers, heater)
   }
 }
 

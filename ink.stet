@@ -51,7 +51,13 @@ pub fn Layer.grip(self) -> Percent {
 
 pub fn Layer.has_ink(self) -> Bool { @film.any(film => film > 0) }
 
-pub fn Layer.dry_under(edit self, heater: Heater) {
+pub fn dry(edit layers: [Layer], heater: Heater) {
+  claim every at in 0..layers.size { layers[at].is_heated_from((old layers)[at], heater) }
+
+  for edit layer in layers { layer.dry_under(heater) }
+}
+
+fn Layer.dry_under(edit self, heater: Heater) {
   degrees = Int(heater.celsius) - @ink.dries_above
   if degrees > 0 and not @is_dry() { @heat += degrees * heater.on_ms }
 }
@@ -77,6 +83,9 @@ pub spec fn Layer.is_what_remains_of(self, before: Layer) -> Bool {
     and (before.heat < 1000 * before.ink.heat_to_dry or @film == before.film)
 }
 
-pub spec fn Layer.is_only_warmer_than(self, before: Layer) -> Bool {
-  @heat >= before.heat and self == Layer { ..before, heat: @heat }
+// It has gained the heater's heat, as far as it needed any, and nothing else has changed.
+pub spec fn Layer.is_heated_from(self, before: Layer, heater: Heater) -> Bool {
+  needed = 1000 * before.ink.heat_to_dry
+  given = max(0, heater.celsius - before.ink.dries_above) * heater.on_ms
+  min(@heat, needed) == min(before.heat + given, needed) and self == Layer { ..before, heat: @heat }
 }

@@ -73,6 +73,9 @@ pub spec fn Screen.is_stroke(
       == ink_from(before, source) + underside_before.carried(source) + printed
   }
 
+  // The print and the smudges are fully wet when they land.
+  new_ink_is_wet = every at in before.size..after.size { after[at].heat == 0 }
+
   // Fully open mesh lifts nothing.
   only_closed_mesh_lifts = every at in 0..before.size {
     every pixel, opening in @stencil {
@@ -97,6 +100,7 @@ pub spec fn Screen.is_stroke(
     and smudges_are_its_own
     and smudges_are_within_its_traces
     and ink_adds_up
+    and new_ink_is_wet
     and only_closed_mesh_lifts
     and traces_stay_in_place
 }

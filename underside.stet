@@ -180,7 +180,10 @@ pub fn Underside.release(edit self, station: Size, share: Percent) -> List<Layer
     }
   }
 
-  claim every smudge in result { smudge.left_by == station and (old self).could_leave(smudge) }
+  claim every smudge in result {
+    smudge.left_by == station and smudge.heat == 0 and (old self).could_leave(smudge)
+  }
+
   claim every source: Int {
     ink_from(result, source) + @carried(source) == (old self).carried(source)
   }
