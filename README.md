@@ -40,7 +40,7 @@ Four screens of 128 by 128 pixels take under a millisecond a shirt. Sixteen of 2
 The proofs are about the Stet source, and calls that return. They assume that memory doesn't run out, and that `run`'s callback returns and leaves the press alone.
 
 **A press**
-- `Press_new` refuses exactly the setups that have no stations, a move that takes no time, temperatures out of order, a picture of no pixels or over 2^56, or a stencil of another size. A new press is bare and clean, and its setup never changes.
+- `Press_new` refuses exactly the setups that have no stations, a move that takes no time, temperatures out of order, a picture of no pixels or over 2^56, or a stencil of another size. A new press is bare, clean and at the room's temperature, with its boards numbered in order and its clock at 0. Its setup never changes.
 - All boards advance together by one station, and take their shirts with them. Shirts come off once each, in the order that they were loaded.
 
 **Ink**

@@ -58,6 +58,12 @@ export fn Press.new(setup: Setup) -> Press fails BadSetup {
     }
   }
 
+  claim if succeeds {
+    result.elapsed_ms == 0 and every at, board in result.boards {
+      board.number == at and board.celsius == F64(setup.board_heat.room)
+    }
+  }
+
   setup.check()
   Press {
     setup,
