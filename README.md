@@ -49,7 +49,7 @@ The proofs are about the Stet source, and calls that return. They assume that me
 - Each color adds up: the ink that a screen carries changes by exactly what it took from the shirt, less what it left there.
 - All ink lands fully wet, and only a heater dries it. It's dry just when its heaters' degrees above `dries_above`, times their seconds, add up to `heat_to_dry`.
 - A layer that's dry never loses ink, and never becomes wet again.
-- A smudge is laid down in the name of the screen that left it, and keeps that name. A finished shirt lists all of its smudges and no others, is called dry just if all of its ink is, and shows plain fabric wherever it has no ink.
+- A smudge is laid down in the name of the screen that left it, and keeps that name. A finished shirt lists each of its smudges once, in the order that they lie, and no others, is called dry just if all of its ink is, and shows plain fabric wherever it has no ink.
 
 These are limits on where ink can go. A screen that picked nothing up would keep them too, so the amounts are left to tests.
 
@@ -68,7 +68,7 @@ These are limits on where ink can go. A screen that picked nothing up would keep
 ## What's only tested
 The prover can't follow the formula for heat, which uses `exp`. So the boards' temperatures are only tested, to a millionth of a degree.
 
-Those are compared with a separate, plain model in tests/model.tests. So are how much ink moves, the colors in the picture, the order of smudges and of notices, that no notice is repeated, each stop's own length, and the one line that passes a shirt on to your callback. Which reason a bad setup is given has example tests, and test/hosts.sh runs the C callers.
+Those are compared with a separate, plain model in tests/model.tests. So are how much ink moves, the colors in the picture, the order of one screen's smudges, the order of notices, that no notice is repeated, each stop's own length, and the one line that passes a shirt on to your callback. Which reason a bad setup is given has example tests, and test/hosts.sh runs the C callers.
 
 The ranges of the numbers that you pass are checked on every call. Nothing has been measured against a real press.
 

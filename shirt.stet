@@ -26,24 +26,18 @@ pub data Shirt {
   is_dry: Bool,
 }
 
-spec fn Smudge.is_from(self, layer: Layer) -> Bool {
-  @left_by == layer.left_by and @printed_by == layer.printed_by and @film == layer.film
-}
-
 spec fn is_stray(layer: Layer) -> Bool {
   layer.left_by != layer.printed_by and any film in layer.film { film > 0 }
 }
 
-// These are all the smudges in those layers, under the same names, and nothing else.
+// These are the smudges in those layers, once each, in order and under the same names.
 spec fn are_smudges_in(smudges: [Smudge], layers: [Layer]) -> Bool {
-  every smudge in smudges {
-    any layer in layers { is_stray(layer) and smudge.is_from(layer) }
+  strays = layers.filter(layer => is_stray(layer))
+  smudges.size == strays.size and every at, layer in strays {
+    smudges[at].left_by == layer.left_by
+      and smudges[at].printed_by == layer.printed_by
+      and smudges[at].film == layer.film
   }
-    and every layer in layers {
-      if is_stray(layer) {
-        any smudge in smudges { smudge.is_from(layer) }
-      }
-    }
 }
 
 spec fn is_bare(layers: [Layer], at: Int) -> Bool {
