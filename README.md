@@ -32,7 +32,9 @@ dist/c/shirtpress.h explains every setting, and hosts/c/studio.c is a caller to 
 | `Press_needs_cooling`, `Press_cool` | Say whether a board is too hot, and wait until all have cooled |
 | `Press_view_boards`, `Press_is_empty` | Show where each board and shirt is, and how hot each board is |
 
-A screen is named by its place in `Setup.stations`, from 0. A number outside its range, such as a percentage of 101, ends the process unless the call is inside `shirtpress_TRY`, and so does running out of memory. Free what a call returns with its `shirtpress_drop_` function, or free the heap that you gave `shirtpress_TRY`. Use a press on one thread at a time, and don't call it from `run`'s callback.
+A screen is named by its place in `Setup.stations`, from 0. A number outside its range, such as a percentage of 101, ends the process unless the call is inside `shirtpress_TRY`, and so does running out of memory. Free what a call returns with its `shirtpress_drop_` function. Use a press on one thread at a time, and don't call it from `run`'s callback.
+
+**A press keeps to the heap that it was made with.** If you make it inside `shirtpress_TRY`, then every `run`, `Press_advance`, `Press_clean`, `Press_cool` and drop of it or of its results has to be inside `shirtpress_TRY` with the same heap. If you make it with no heap, give those calls none. Mixing them corrupts memory, and nothing checks it. Freeing a heap frees all that was made with it, and so does any call that stops there, so the press is then gone.
 
 Four screens of 128 by 128 pixels take under a millisecond a shirt. Sixteen of 256 by 256, with nothing dried, take about 55 ms a shirt and 150 MB.
 

@@ -48,7 +48,8 @@ spec fn holds(boards: [Board], number: Int) -> Bool {
   any board in boards { board.shirt?.number == number }
 }
 
-// Makes an empty press, with a copy of the setup. Board i begins at station i.
+// Makes an empty press, with a copy of the setup. Board i begins at station i. If it's made inside
+// `shirtpress_TRY`, every call that edits or frees it has to use the same heap.
 export fn Press.new(setup: Setup) -> Press fails BadSetup {
   claim succeeds == setup.is_valid()
   claim if succeeds { identical(result.setup, setup) }

@@ -89,11 +89,61 @@ static void refuses_bad_setups(void) {
   shirtpress_Text why = shirtpress_explain(&made.failed);
   CHECK(why.size == strlen(expected) && memcmp(why.data, expected, why.size) == 0);
   shirtpress_drop_Text(&why);
+}
 
-  setup.width = 2;
-  station.screen.ink.tack = 101;
+static bool stops_making(shirtpress_Setup setup) {
   shirtpress_Heap heap = {0};
-  CHECK(shirtpress_TRY(&heap, made = shirtpress_Press_new(&setup)) != shirtpress_RETURNED);
+  bool stopped = shirtpress_TRY(&heap, shirtpress_Press_new(&setup)) != shirtpress_RETURNED;
+  shirtpress_free_heap(&heap);
+  return stopped;
+}
+
+#define CHECK_RANGE(field, last_good, first_bad) \
+  (field = first_bad, CHECK(stops_making(setup)), field = last_good, CHECK(!stops_making(setup)))
+
+static void checks_each_range(void) {
+  uint8_t stencil[] = {255, 0};
+  shirtpress_Station stations[] = {
+    red_screen(stencil, 2),
+    {.kind = shirtpress_Station_heater, .heater = {.celsius = 160, .on_ms = 4000, .lag_ms = 60000}},
+    {.kind = shirtpress_Station_fan, .fan = {.lag_ms = 60000}},
+  };
+  shirtpress_Setup setup = setup_of(2, 1, stations, 3);
+  shirtpress_Screen *screen = &stations[0].screen;
+  CHECK_RANGE(screen->ink.opacity, 100, 101);
+  CHECK_RANGE(screen->ink.tack, 100, 101);
+  CHECK_RANGE(screen->ink.dries_above, -273, -274);
+  CHECK_RANGE(screen->ink.heat_to_dry, 1, 0);
+  CHECK_RANGE(screen->coat, 100, 101);
+  CHECK_RANGE(screen->release, 100, 101);
+  CHECK_RANGE(screen->smear, 100, 101);
+  CHECK_RANGE(screen->clean_at, shirtpress_full_coat, shirtpress_full_coat + 1);
+  CHECK_RANGE(stations[1].heater.celsius, -273, -274);
+  CHECK_RANGE(stations[1].heater.lag_ms, 1, 0);
+  CHECK_RANGE(stations[2].fan.lag_ms, 1, 0);
+  CHECK_RANGE(setup.board_heat.room, -273, -274);
+  CHECK_RANGE(setup.board_heat.lag_ms, 1, 0);
+}
+
+static void ignore_shirt(void *context, const shirtpress_Shirt *shirt) { (void)context, (void)shirt; }
+
+// A press that's made with a heap is edited and freed with it, and is lost if any such call stops.
+static void keeps_to_one_heap(void) {
+  uint8_t stencil[] = {255, 0};
+  shirtpress_Station station = red_screen(stencil, 2);
+  shirtpress_Setup setup = setup_of(2, 1, &station, 1);
+  shirtpress_Order order = {.shirts = 3, .fabric = WHITE};
+  shirtpress_Heap heap = {0};
+  shirtpress_PressOrBadSetup made;
+  CHECK(shirtpress_TRY(&heap, made = shirtpress_Press_new(&setup)) == shirtpress_RETURNED);
+  CHECK(shirtpress_TRY(&heap, shirtpress_run(&made.ok, &order, ignore_shirt, NULL)) == shirtpress_RETURNED);
+  CHECK(shirtpress_Press_output(&made.ok).shirts == 3);
+  CHECK(shirtpress_TRY(&heap, shirtpress_drop_Press(&made.ok)) == shirtpress_RETURNED);
+
+  order.shirts = -1;
+  CHECK(shirtpress_TRY(&heap, made = shirtpress_Press_new(&setup)) == shirtpress_RETURNED);
+  CHECK(shirtpress_TRY(&heap, shirtpress_run(&made.ok, &order, ignore_shirt, NULL)) != shirtpress_RETURNED);
+  CHECK(shirtpress_TRY(&heap, shirtpress_Press_cool(&made.ok)) == shirtpress_HEAP_LOST);
   shirtpress_free_heap(&heap);
 }
 
@@ -128,5 +178,7 @@ static void runs_a_large_press(void) {
 int main(void) {
   turns_by_hand();
   refuses_bad_setups();
+  checks_each_range();
+  keeps_to_one_heap();
   runs_a_large_press();
 }
