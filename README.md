@@ -74,4 +74,4 @@ Those are compared with a separate, plain model in tests/model.tests. So are how
 
 The ranges of the numbers that you pass are checked on every call. Nothing has been measured against a real press.
 
-Read the proofs' verdicts in the header that `stet release` writes. `stet build`, which test/hosts.sh uses, proves nothing, so its header lists every claim as not proved.
+Read the proofs' verdicts in the header that `stet release` writes. `stet build` proves nothing, so its header lists every claim as not proved.
