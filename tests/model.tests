@@ -430,9 +430,12 @@ fn mended_setup(
   setup_with(stations, board_heat, [max(times[0], 1), times[1], times[2]])
 }
 
+// More than a real press has. The model's time grows with the fourth power of this.
+type ManyStations = List<Station> where it.size <= 24
+
 test "so does one with settings at the ends of their ranges" (
   first: Screen,
-  others: List<Station>,
+  others: ManyStations,
   stencil: [u8; pixels],
   heat: BoardHeat,
   times: [u32; 3],
