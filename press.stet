@@ -272,6 +272,7 @@ export fn Press.needs_cooling(self) -> Bool {
 // took.
 export fn Press.cool(edit self) -> Size {
   claim never panics except [clock_is_full, temperature_is_impossible]
+  claim terminates
   claim identical(@setup, old @setup) and @has_shirts_of(old self)
   claim identical(@undersides, old @undersides)
   claim @elapsed_ms == old @elapsed_ms + result
