@@ -36,7 +36,7 @@ A screen is named by its place in `Setup.stations`, from 0. A number outside its
 
 **A press keeps to the heap that it was made with.** If you make it inside `shirtpress_TRY`, then every `run`, `Press_advance`, `Press_clean`, `Press_cool` and drop of it or of its results has to be inside `shirtpress_TRY` with the same heap. If you make it with no heap, give those calls none. Mixing them corrupts memory, and nothing checks it. Freeing a heap frees all that was made with it, and so does any call that stops there, so the press is then gone.
 
-Four screens of 128 by 128 pixels take under a millisecond a shirt. Sixteen of 256 by 256, with nothing dried, take about 55 ms a shirt and 150 MB.
+Four screens of 128 by 128 pixels take under a millisecond a shirt. Sixteen of 256 by 256, with nothing dried, take about 55 ms a shirt and 150 MB. If nothing is dried, memory grows with up to the cube of the number of screens, and a heap's `limit` caps it.
 
 ## What's proved
 The proofs are about the Stet source, and calls that return. They assume that memory doesn't run out, and that `run`'s callback returns and leaves the press alone.

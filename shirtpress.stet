@@ -69,7 +69,7 @@ export fn run(edit press: Press, order: Order, deliver: fn(Shirt)) -> List<Notic
     if order.stops_to_cool and was_left_hot(before) { now.is_cool() }
   }
 
-  // It makes no stop that the order didn't ask for, or that no shirt would gain from.
+  // It makes no stop that the order didn't ask for, or that no shirt is left to wait for.
   claim before Press.clean(now, station) {
     station >= 0 and now.is_dirty(station) and is_due(now, :cleaning(station), order, end)
   }
@@ -203,7 +203,8 @@ fn Order.stops_for(self, need: Need) -> Bool {
   }
 }
 
-// A stop that no shirt would gain from would only lower the rate.
+// Cleaning is worth it while a shirt has yet to reach the screen, and cooling until the last shirt
+// is off.
 fn is_worth_a_stop(press: Press, need: Need, to_load: Size) -> Bool {
   to_load > 0 or match need {
     :cleaning(station) => press.has_shirt_before(station)
@@ -245,7 +246,7 @@ spec fn has_need(press: Press, need: Need) -> Bool {
   }
 }
 
-// The order asks for such stops, and some shirt would gain from this one.
+// The order asks for such stops, and some shirt has yet to reach this screen, or to come off.
 spec fn is_due(press: Press, need: Need, order: Order, end: Int) -> Bool {
   match need {
     :cleaning(station) =>
