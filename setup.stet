@@ -116,6 +116,11 @@ pub fn Setup.cooling_lag(self, at: Size) -> Lag {
   if @stations.get(at) is some(:fan(fan)) { fan.lag_ms } else { @board_heat.lag_ms }
 }
 
+// Returns the station of the last screen or heater, if there is one.
+pub fn Setup.last_screen_or_heater(self) -> Size? {
+  @stations.find_last_where(station => station is :screen(_) | :heater(_))
+}
+
 fn Station.work_ms(self) -> u32 {
   match self {
     :idle | :fan(_) => 0

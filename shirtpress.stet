@@ -31,8 +31,10 @@ pub data Notice {
 
 // Loads a shirt on every turn until the order is all loaded, and then turns the press until it's
 // empty. Each shirt is lent to `deliver` as it comes off, including any that were already on the
-// press. Returns when cleaning or cooling was needed, in order. A need that the press doesn't stop
-// for is only listed the first time.
+// press. Returns when cleaning or cooling was needed, in order. It only stops to clean a screen
+// that a shirt has yet to reach, and only stops to cool while a shirt has yet to reach a screen or
+// a heater. So it may leave a screen dirty or the boards too hot, which the next order sees to
+// first. A need that the press doesn't stop for is only listed the first time.
 export fn run(edit press: Press, order: Order, deliver: fn(Shirt)) -> List<Notice> {
   spec before = old press
   spec end = before.loaded + order.shirts
@@ -61,12 +63,12 @@ export fn run(edit press: Press, order: Order, deliver: fn(Shirt)) -> List<Notic
     }
   }
 
-  // Nor with a board that's too hot, if the order stops to cool.
-  claim before Press.advance(now, _) { not (order.stops_to_cool and now.is_hot()) }
+  // **Cooling is for the shirts.** It never turns a hot press that it should have cooled.
+  claim before Press.advance(now, _) { not (now.is_hot() and is_due(now, :cooling, order, end)) }
 
-  // If a turn leaves a board hot, then every board is down to `resume_at` before the next.
+  // If a turn leaves such a press hot, then every board is down to `resume_at` before the next.
   claim before Press.advance(now, _) {
-    if order.stops_to_cool and was_left_hot(before) { now.is_cool() }
+    if was_left_hot(before) and is_due(now, :cooling, order, end) { now.is_cool() }
   }
 
   // It makes no stop that the order didn't ask for, or that no shirt is left to wait for.
@@ -203,13 +205,15 @@ fn Order.stops_for(self, need: Need) -> Bool {
   }
 }
 
-// Cleaning is worth it while a shirt has yet to reach the screen, and cooling until the last shirt
-// is off.
+// Cleaning is worth it while a shirt has yet to reach the screen, and cooling while one has yet to
+// reach any screen or heater.
 fn is_worth_a_stop(press: Press, need: Need, to_load: Size) -> Bool {
-  to_load > 0 or match need {
-    :cleaning(station) => press.has_shirt_before(station)
-    :cooling => not press.is_empty()
+  station = match need {
+    :cleaning(at) => at
+    :cooling => press.setup.last_screen_or_heater() else return false
   }
+
+  to_load > 0 or press.has_shirt_before(station)
 }
 
 // Returns how long it took.
@@ -246,12 +250,15 @@ spec fn has_need(press: Press, need: Need) -> Bool {
   }
 }
 
-// The order asks for such stops, and some shirt has yet to reach this screen, or to come off.
+// The order asks for such stops, and some shirt has yet to reach this screen, or for cooling, any
+// screen or heater.
 spec fn is_due(press: Press, need: Need, order: Order, end: Int) -> Bool {
   match need {
     :cleaning(station) =>
       order.stops_to_clean and (press.loaded < end or press.is_awaiting_shirt(station))
-    :cooling => order.stops_to_cool and press.finished < end
+    :cooling => order.stops_to_cool and any at, station in press.setup.stations {
+      station is :screen(_) | :heater(_) and (press.loaded < end or press.is_awaiting_shirt(at))
+    }
   }
 }
 

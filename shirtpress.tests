@@ -1,6 +1,7 @@
+import ./heat { BoardHeat, Fan, Heater }
 import ./samples { blue, blue_dot, flash, red_dot, screen_of, setup_of, white }
 import ./screen { Screen }
-import ./setup { Station }
+import ./setup { Setup, Station }
 
 fn order_of(shirts: Size, stops: Bool) -> Order {
   Order { shirts, fabric: white, stops_to_clean: stops, stops_to_cool: stops }
@@ -116,7 +117,7 @@ test "a screen is cleaned after the last shirt is loaded, if a shirt has yet to 
 }
 
 test "boards are cooled after the last shirt is loaded, but not once the press is empty" {
-  var press = hot_press([:heater(flash)])
+  var press = hot_press([:heater(flash), red_dot])
   expect timeline(run(edit press, order_of(1, true), _ => {})) == [(:cooling, 1, true)]
 
   _ = run(edit press, order_of(1, false), _ => {})
@@ -131,4 +132,68 @@ test "what the last order left undone is done before the next one's first shirt"
   _ = run(edit press, order_of(1, false), _ => {})
   notices = run(edit press, order_of(1, true), shirt => { expect shirt.smudges == [] })
   expect timeline(notices)[..2] == [(:cleaning(1), 4, true), (:cooling, 4, true)]
+}
+
+fn studio_press(width: u32, height: u32, stations: [Station]) -> Press {
+  board_heat = BoardHeat { room: 22, resume_at: 50, too_hot: 65, lag_ms: 400_000 }
+  Press(Setup {
+    width,
+    height,
+    stations,
+    move_ms: 1500,
+    load_ms: 4500,
+    clean_ms: 45_000,
+    board_heat,
+  })
+}
+
+const open_screen = Station.screen(Screen { ..screen_of(blue, [255]), stroke_ms: 3000 })
+const heater = Station.heater(Heater { celsius: 180, on_ms: 4000, lag_ms: 150_000 })
+const quick_heater = Station.heater(Heater { celsius: 180, on_ms: 4000, lag_ms: 10_000 })
+
+fn cooling(after_shirts: Int, at_ms: Int, stop_ms: Int?) -> Notice {
+  Notice { need: :cooling, after_shirts, at_ms, stop_ms }
+}
+
+test "there's no stop to cool once the last shirt is under the last heater" {
+  var press = studio_press(1, 1, [open_screen, heater, open_screen, heater, :idle, :idle, heater])
+  expect run(edit press, order_of(33, true), _ => {}) == [cooling(32, 234_000, none)]
+  expect press.output().elapsed_ms == 240_000 and press.output().shirts_per_hour == 495.0
+}
+
+test "a fan or an idle station is no reason to cool, so that's left to the next order" {
+  var press = studio_press(1, 1, [open_screen, quick_heater, :fan(Fan { lag_ms: 40_000 }), :idle])
+  expect run(edit press, order_of(1, true), _ => {}) == [cooling(0, 12_000, none)]
+  expect press.output().elapsed_ms == 30_000 and press.needs_cooling()
+
+  expect run(edit press, order_of(1, true), _ => {})
+    == [cooling(1, 30_000, 189_804), cooling(1, 231_804, none)]
+  expect press.output().elapsed_ms == 249_804
+}
+
+test "boards are cooled for a shirt that has yet to reach a screen" {
+  var press = studio_press(1, 1, [quick_heater, :idle, open_screen])
+  expect run(edit press, order_of(1, true), _ => {}) == [cooling(0, 6000, 248_304)]
+  expect press.output().elapsed_ms == 272_304
+}
+
+test "boards are cooled for a shirt that has yet to reach a heater" {
+  var press = studio_press(1, 1, [open_screen, quick_heater, quick_heater])
+  expect run(edit press, order_of(1, true), _ => {})
+    == [cooling(0, 12_000, 248_304), cooling(0, 266_304, none)]
+  expect press.output().elapsed_ms == 272_304
+}
+
+test "boards are cooled for a shirt that's still to be loaded" {
+  var press = hot_press([:heater(flash)])
+  expect timeline(run(edit press, order_of(2, true), _ => {}))
+    == [(:cooling, 1, true), (:cooling, 2, false)]
+}
+
+test "a shirt that was loaded by hand is waited for like any other" {
+  var press = hot_press([:heater(flash), :idle, red_dot, :idle])
+  turns = each(1..=4)
+  _ = press.advance(white)
+  for _ in 1..turns { _ = press.advance(none) }
+  expect timeline(run(edit press, order_of(0, true), _ => {})) == [(:cooling, turns, turns < 3)]
 }

@@ -43,6 +43,16 @@ fn Model.count_past(self, at: Int) -> Int {
   count
 }
 
+// Whether every screen and heater has worked on this many shirts.
+fn Model.has_worked_on(self, shirts: Int) -> Bool {
+  for at, station in @setup.stations {
+    if station is :idle | :fan(_) { continue }
+    if @count_past(at) < shirts { return false }
+  }
+
+  true
+}
+
 fn Model.held(self, screen: Int, source: Int, pixel: Int) -> Int {
   @carried.get((screen, source, pixel)) else 0
 }
@@ -312,7 +322,7 @@ fn Pair.see_to_needs(edit self, order: Order, last: Int, edit notices: List<Noti
     started_ms = @model.elapsed_ms
     match need {
       :cleaning(at) if order.stops_to_clean and @model.count_past(at) < last => @clean(at)
-      :cooling if order.stops_to_cool and @model.finished < last => @cool()
+      :cooling if order.stops_to_cool and not @model.has_worked_on(last) => @cool()
       else => {
         if not notices.any(notice => notice.need == need and notice.stop_ms is none) {
           notices.push(Notice { need, after_shirts, at_ms, stop_ms: none })
