@@ -6,12 +6,12 @@ A library for C that lets a screen printer try a color order before making the s
     cc -O2 -Idist/c hosts/c/studio.c dist/c/shirtpress_rt.c dist/c/libshirtpress.a -pthread -lm -o dist/studio
     dist/studio dist/shirts.ppm RYBW... WYRB... RhYhBhW
 
-Each order has a letter for each station: a color's screen, `h` for a heater, `f` for a fan or `.` for nothing. The picture has a row of shirts for each order, from the first shirt to the last. Putting the small white boat first saves five stops, but streaks it:
+Each order has a letter for each station: a color's screen, `h` for a heater, `f` for a fan or `.` for nothing. The picture has a row of shirts for each order, from the first shirt to the last. Putting the small white boat first saves seven stops, but streaks it:
 
-    RYBW...: 438 shirts an hour, and 119 of 120 smudged
-      the worst smudge is red ink, left by the white screen
-      the white screen first needs cleaning after 20 shirts
-      stops: 5 to clean, 0 to cool
+    RYBW...: 401 shirts an hour, and 119 of 120 smudged
+      the worst smudge is red ink, left by the blue screen
+      the white screen first needs cleaning after 14 shirts
+      stops: 7 to clean, 0 to cool
     WYRB...: 567 shirts an hour, and 119 of 120 smudged
       the worst smudge is red ink, left by the blue screen
       stops: 0 to clean, 0 to cool

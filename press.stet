@@ -10,6 +10,7 @@ import ./underside { Underside }
 pub type Press {
   pub readonly setup: Setup,
   first_setup: ProofOnly<Setup>,
+  design_size: Size,
   // boards[i] is at station i, and the last board is at the loading place.
   boards: List<Board>,
   // One for each station. It stays clean if there's no screen there.
@@ -21,6 +22,7 @@ pub type Press {
   claim @setup.is_valid()
   // The setup never changes.
   claim identical(@setup, @first_setup)
+  claim @design_size == @setup.pixels_in_design()
   // A turn takes time, so the counts can't overflow before the clock does.
   claim 0 <= @loaded <= @elapsed_ms and 0 <= @finished <= @elapsed_ms
   // A new shirt is never put on top of another.
@@ -69,6 +71,7 @@ export fn Press.new(setup: Setup) -> Press fails BadSetup {
   Press {
     setup,
     first_setup: proof_only(setup),
+    design_size: setup.design_size(),
     boards: List.filled_by(setup.stations.size + 1, number => Board(number, setup)),
     undersides: List.filled(setup.stations.size, Underside()),
   }
@@ -170,7 +173,7 @@ pub spec fn Press.is_awaiting_shirt(self, station: Int) -> Bool {
 
 pub spec fn Press.is_dirty(self, at: Int) -> Bool {
   @setup.stations.get(at) is some(:screen(screen))
-    and @undersides[at].all_carried() >= max(1, screen.clean_at * screen.stencil.size)
+    and @undersides[at].all_carried() >= max(1, screen.clean_at * @setup.pixels_in_design())
 }
 
 pub spec fn Press.is_hot(self) -> Bool {
@@ -229,7 +232,9 @@ export fn Press.dirty_screens(self) -> List<Size> {
 
   var dirty = List<Size>()
   for at, station in @setup.stations {
-    if station is :screen(screen) and screen.needs_cleaning(@undersides[at]) { dirty.push(at) }
+    if station is :screen(screen) and screen.needs_cleaning(@undersides[at], @design_size) {
+      dirty.push(at)
+    }
   }
 
   dirty

@@ -176,7 +176,7 @@ test "a smudge creeps straight down, however wide the picture is" {
 }
 
 test "a screen needs cleaning as soon as it reaches its limit" {
-  // It carries 2,000 after one shirt and 3,000 after two, over four pixels.
+  // It carries 2,000 after one shirt and 3,000 after two, over a design of two pixels.
   var press = Press(setup_of([red_dot, blue_dot]))
   _ = press.print_one()
   expect press.dirty_screens() == []
@@ -189,6 +189,11 @@ test "a screen that carries nothing never needs cleaning" {
   var press = Press(setup_of([fussy, fussy, red_dot, fussy]))
   _ = press.print_one()
   expect press.dirty_screens() == [3]
+}
+
+test "a press with no screens is made at once, however large its picture is" {
+  press = Press(Setup { ..setup_of([:heater(flash)]), width: 1 << 28, height: 1 << 28 })
+  expect press.dirty_screens() == []
 }
 
 test "cleaning wipes one screen, and takes time" {

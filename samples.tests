@@ -24,7 +24,7 @@ pub fn screen_of(color: Color, stencil: [u8]) -> Screen {
     stroke_ms: 2000,
     release: 50,
     smear: 0,
-    clean_at: 750,
+    clean_at: 1500,
   }
 }
 

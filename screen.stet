@@ -14,18 +14,17 @@ pub data Screen {
   release: Percent,
   // How much of that ink each stroke drags one row down the picture.
   smear: Percent,
-  // It needs cleaning once the ink that it carries would be this thick, if it were spread over the
-  // whole picture. At 0, any ink at all is too much.
+  // It needs cleaning once all the ink that it carries would be this thick, if it were spread over
+  // the design. That's the pixels at which any of the press's stencils is above 0. At 0, any ink at
+  // all is too much.
   clean_at: Film,
 }
 
 const fully_open = 255
 
-pub fn Screen.needs_cleaning(self, underside: Underside) -> Bool {
-  proved require @stencil.size > 0
-
+pub fn Screen.needs_cleaning(self, underside: Underside, design_size: Size) -> Bool {
   total = underside.total()
-  total > 0 and total / @stencil.size >= @clean_at
+  total > 0 and total >= i128(@clean_at) * design_size
 }
 
 spec fn Screen.is_print(self, layer: Layer, station: Int) -> Bool {

@@ -83,6 +83,34 @@ pub fn Setup.pixel_count(self) -> Size {
   Int(@width) * @height
 }
 
+// Returns how many pixels the design has. Those are the ones at which any stencil is open at all.
+pub fn Setup.design_size(self) -> Size {
+  proved require @is_valid()
+  claim result == @pixels_in_design()
+
+  // With no stencil to fill it, the picture may be far too large to go through.
+  if not @stations.any(station => station is :screen(_)) { return 0 }
+
+  var size = 0
+  for pixel in 0..@pixel_count() {
+    if @stations.any(station => station is :screen(screen) and screen.stencil[pixel] > 0) {
+      size += 1
+    }
+  }
+
+  size
+}
+
+pub spec fn Setup.pixels_in_design(self) -> Int {
+  range_list(0, @width * @height).count(pixel => @is_in_design(pixel))
+}
+
+spec fn Setup.is_in_design(self, pixel: Int) -> Bool {
+  any station in @stations {
+    station is :screen(screen) and screen.stencil.get(pixel) is some(opening) and opening > 0
+  }
+}
+
 // How long the boards stand at their stations in each turn. All the stations work at once, so the
 // slowest one sets the pace, even when its board is bare.
 pub fn Setup.dwell_ms(self) -> u32 {

@@ -204,6 +204,14 @@ fn blend(under: u8, over: u8, millionths: Int) -> u8 {
 }
 
 fn Model.dirty_screens(self) -> List<Int> {
+  var design = Set<Int>()
+  for station in @setup.stations {
+    :screen(screen) = station else continue
+    for pixel, opening in screen.stencil {
+      if opening != 0 { design.add(pixel) }
+    }
+  }
+
   var dirty = List<Int>()
   for at, station in @setup.stations {
     :screen(screen) = station else continue
@@ -212,7 +220,7 @@ fn Model.dirty_screens(self) -> List<Int> {
       if holder == at { total += amount }
     }
 
-    if total >= max(1, pixels * Int(screen.clean_at)) { dirty.push(at) }
+    if total >= max(1, design.size * Int(screen.clean_at)) { dirty.push(at) }
   }
 
   dirty

@@ -64,7 +64,7 @@ static shirtpress_Station station_for(char letter) {
     .stroke_ms = 3000,
     .release = 9,
     .smear = 45,
-    .clean_at = 3500,
+    .clean_at = 10000,
   };
   return (shirtpress_Station){.kind = shirtpress_Station_screen, .screen = screen};
 }

@@ -1,7 +1,7 @@
-RYBW...: 438 shirts an hour, and 119 of 120 smudged
-  the worst smudge is red ink, left by the white screen
-  the white screen first needs cleaning after 20 shirts
-  stops: 5 to clean, 0 to cool
+RYBW...: 401 shirts an hour, and 119 of 120 smudged
+  the worst smudge is red ink, left by the blue screen
+  the white screen first needs cleaning after 14 shirts
+  stops: 7 to clean, 0 to cool
 WYRB...: 567 shirts an hour, and 119 of 120 smudged
   the worst smudge is red ink, left by the blue screen
   stops: 0 to clean, 0 to cool
