@@ -391,8 +391,8 @@ fn any_screen(edit rng: random.Rng) -> Screen {
   }
 }
 
-test "a busy press agrees with the model" (seed: u64) {
-  var rng = random.new(seed), stations = List<Station>(), steps = List<Step>()
+fn busy_setup(edit rng: random.Rng) -> Setup {
+  var stations = List<Station>()
   for _ in 0..=rng.below(7) {
     stations.push(match rng.below(8) {
       0 => :idle
@@ -402,6 +402,22 @@ test "a busy press agrees with the model" (seed: u64) {
     })
   }
 
+  board_heat = BoardHeat { room: 20, resume_at: 35, too_hot: 50, lag_ms: 200_000 }
+  setup_with(stations, board_heat, [1000, 3000, 20_000])
+}
+
+fn any_order(edit rng: random.Rng) -> Order {
+  Order {
+    shirts: rng.below(10),
+    fabric: any_color(edit rng),
+    stops_to_clean: rng.below(3) > 0,
+    stops_to_cool: rng.below(3) > 0,
+  }
+}
+
+test "a busy press agrees with the model" (seed: u64) {
+  var rng = random.new(seed), steps = List<Step>()
+  var pair = Pair(busy_setup(edit rng))
   for _ in 0..30 {
     steps.push(match rng.below(12) {
       0 => :skip
@@ -411,18 +427,40 @@ test "a busy press agrees with the model" (seed: u64) {
     })
   }
 
-  board_heat = BoardHeat { room: 20, resume_at: 35, too_hot: 50, lag_ms: 200_000 }
-  var pair = Pair(setup_with(stations, board_heat, [1000, 3000, 20_000]))
   pair.take_steps(steps)
 
   // The first order finds shirts on the press, and the others find what the last one left undone.
+  for _ in 0..3 { pair.run(any_order(edit rng)) }
+}
+
+fn with_margins(take setup: Setup, above: Size, left: Size, right: Size) -> Setup {
+  setup.width = u32(left + width + right)
+  setup.height = u32(above + pixels / width)
+  for edit station in setup.stations {
+    if edit station is :screen(screen) {
+      var stencil = List.filled(above * (left + width + right), u8(0))
+      for row in screen.stencil.chunks(width) {
+        stencil.grow_by(left, 0)
+        stencil.extend(row)
+        stencil.grow_by(right, 0)
+      }
+
+      screen.stencil = stencil
+    }
+  }
+
+  setup
+}
+
+test "blank rows above the art, or columns beside it, change no notice and no rate" (seed: u64) {
+  var rng = random.new(seed)
+  setup = busy_setup(edit rng)
+  var cropped = Press(setup)
+  var padded = Press(with_margins(setup, rng.below(4), rng.below(4), rng.below(4)))
   for _ in 0..3 {
-    pair.run(Order {
-      shirts: rng.below(10),
-      fabric: any_color(edit rng),
-      stops_to_clean: rng.below(3) > 0,
-      stops_to_cool: rng.below(3) > 0,
-    })
+    order = any_order(edit rng)
+    expect run(edit padded, order, _ => {}) == run(edit cropped, order, _ => {})
+    expect padded.output() == cropped.output()
   }
 }
 
