@@ -78,7 +78,7 @@ export fn Press.new(setup: Setup) -> Press fails BadSetup {
 }
 
 // The shirt that the next turn brings to this place.
-spec fn Press.arriving_at(self, at: Int, fabric: Color?) -> Workpiece? {
+pub spec fn Press.arriving_at(self, at: Int, fabric: Color?) -> Workpiece? {
   if 0 < at <= @boards.size { return @boards[at - 1].shirt }
   Workpiece { number: @loaded, fabric: try fabric }
 }

@@ -88,11 +88,18 @@ pub fn Setup.design_size(self) -> Size {
   proved require @is_valid()
   claim result == @pixels_in_design()
 
+  // Blank space never puts cleaning off, and no stencil's art is left out.
+  claim result <= @stations.sum(station => station.openings_before(@width * @height))
+  claim every station in @stations { result >= station.openings_before(@width * @height) }
+
   // With no stencil to fill it, the picture may be far too large to go through.
   if not @stations.any(station => station is :screen(_)) { return 0 }
 
   var size = 0
   for pixel in 0..@pixel_count() {
+    invariant size <= @stations.sum(station => station.openings_before(pixel))
+
+    proof openings_grow(@stations, pixel)
     if @stations.any(station => station is :screen(screen) and screen.stencil[pixel] > 0) {
       size += 1
     }
@@ -109,6 +116,27 @@ spec fn Setup.is_in_design(self, pixel: Int) -> Bool {
   any station in @stations {
     station is :screen(screen) and screen.stencil.get(pixel) is some(opening) and opening > 0
   }
+}
+
+// At how many of the pixels before this one its stencil is open, if it has one.
+spec fn Station.openings_before(self, pixel: Int) -> Int {
+  if self is :screen(screen) {
+    screen.stencil.first_items(pixel).count(opening => opening > 0)
+  } else {
+    0
+  }
+}
+
+// A pixel of the design adds an opening to at least one stencil.
+proof fn openings_grow(stations: [Station], pixel: Size) {
+  spec is_open = any station in stations {
+    station is :screen(screen) and screen.stencil.get(pixel) is some(opening) and opening > 0
+  }
+
+  claim stations.sum(station => station.openings_before(pixel + 1))
+    >= stations.sum(station => station.openings_before(pixel)) + if is_open { 1 } else { 0 }
+
+  if stations.size > 0 { openings_grow(stations[..stations.size - 1], pixel) }
 }
 
 // How long the boards stand at their stations in each turn. All the stations work at once, so the

@@ -71,6 +71,15 @@ export fn run(edit press: Press, order: Order, deliver: fn(Shirt)) -> List<Notic
     if was_left_hot(before) and is_due(now, :cooling, order, end) { now.is_cool() }
   }
 
+  // So if the order stops to cool, no shirt is printed or heated in a turn that begins too hot.
+  claim before Press.advance(now, fabric) {
+    if order.stops_to_cool and now.is_hot() {
+      every at, station in now.setup.stations {
+        if now.arriving_at(at, fabric) is not none { station is :idle | :fan(_) }
+      }
+    }
+  }
+
   // It makes no stop that the order didn't ask for, or that no shirt is left to wait for.
   claim before Press.clean(now, station) {
     station >= 0 and now.is_dirty(station) and is_due(now, :cleaning(station), order, end)
