@@ -171,6 +171,8 @@ fn see_to_needs(
     invariant are_passed_over(passed_over, notices, before)
     invariant extends(notices, old notices, before, order, end)
     invariant every i in 0..at { tells(notices, needs[i], before, order, end) }
+
+    // The clock has moved on by just the stops that were listed.
     invariant press.elapsed_ms - before.elapsed_ms == stopped_ms(notices) - stopped_ms(old notices)
     invariant if at > 0 and needs[at - 1] is :cooling and is_due(before, :cooling, order, end) {
       press.is_cool()
