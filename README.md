@@ -32,6 +32,8 @@ dist/c/shirtpress.h explains every setting, and hosts/c/studio.c is a caller to 
 | `Press_needs_cooling`, `Press_cool` | Say whether a board is too hot, and wait until all have cooled |
 | `Press_view_boards`, `Press_is_empty` | Show where each board and shirt is, and how hot each board is |
 
+`clean_at` is measured over the design, which is the pixels at which any of the press's stencils is above 0. So blank rows above the art, or blank columns beside it, change no notice and no rate. `run` doesn't stop to cool for shirts that only have to come off, so an order may end with the boards too hot. The next order that stops to cool sees to that before its first turn.
+
 A screen is named by its place in `Setup.stations`, from 0. A number outside its range, such as a percentage of 101, ends the process unless the call is inside `shirtpress_TRY`, and so does running out of memory. Free what a call returns with its `shirtpress_drop_` function. Use a press on one thread at a time, and don't call it from `run`'s callback.
 
 **A press keeps to the heap that it was made with.** If you make it inside `shirtpress_TRY`, then every `run`, `Press_advance`, `Press_clean`, `Press_cool` and drop of it or of its results has to be inside `shirtpress_TRY` with the same heap. If you make it with no heap, give those calls none. Mixing them corrupts memory, and nothing checks it. Freeing a heap frees all that was made with it, and so does any call that stops there, so the press is then gone.
@@ -56,13 +58,16 @@ The proofs are about the Stet source, and calls that return. They assume that me
 These are limits on where ink can go. A screen that picked nothing up would keep them too, so the amounts are left to tests.
 
 **Limits and time**
-- `Press_dirty_screens` lists exactly the screens that have reached their limit, and `Press_needs_cooling` is true just when a board has reached `too_hot`.
+- `Press_dirty_screens` lists exactly the screens that carry some ink, and enough to be `clean_at` thick over the design. The design has at least as many pixels as any one stencil has open, and no more than all of them have together.
+- `Press_needs_cooling` is true just when a board has reached `too_hot`.
 - Cleaning empties just that screen, and never makes a board too hot. `Press_cool` takes time just if a board is above `resume_at`, and leaves none above it. By the cooling formula, a millisecond less wouldn't have been enough. Neither moves a board or changes a shirt.
 - A turn adds the move, and the loading or the slowest station, to the clock, and a stop adds its own time. The rate is the finished shirts over that clock, to one part in a trillion.
 
 **`run`**
 - It loads just the order's shirts, in its fabric and with no gaps, and ends as soon as the press is empty. Every shirt is handed over just as it came off, once and in order.
-- If the order stops to clean, the press never turns while a dirty screen has a shirt still to come. If it stops to cool, the press never turns with a board that's too hot, and after one gets too hot, it waits until all are down to `resume_at`. It makes no stop without such a need.
+- If the order stops to clean, the press never turns while a dirty screen has a shirt still to come.
+- If the order stops to cool, and a shirt has yet to reach a screen or a heater, the press never turns with a board that's too hot, and after one gets too hot, it waits until all are down to `resume_at`. So no shirt is printed or heated in a turn that begins too hot.
+- It makes no stop without one of those two needs. So it never stops to cool for shirts that only have to come off.
 - Each need is listed with the time and the count of shirts at which it came up, unless it's passed over and was passed over before. No need is listed that the press didn't have then. The clock moves on by just the turns and the listed stops.
 
 **Crashes.** No index, sum, division or conversion can fail. The library has two panics of its own, which end the process as a number out of range does. One is for a clock that passes 2^63 ms, which is 292 million years. The other is for a board that would never cool, as it's hotter than any heater can be. `Press_cool` checks for that on every call, and that it never happens is only tested.
@@ -70,8 +75,8 @@ These are limits on where ink can go. A screen that picked nothing up would keep
 ## What's only tested
 The prover can't follow the formula for heat, which uses `exp`. So the boards' temperatures are only tested, to a millionth of a degree.
 
-Those are compared with a separate, plain model in tests/model.tests. So are how much ink moves, the colors in the picture, the order of one screen's smudges, the order of notices, that no notice is repeated, each stop's own length, and the one line that passes a shirt on to your callback. Which reason a bad setup is given has example tests, and test/hosts.sh runs the C callers.
+Those are compared with a separate, plain model in tests/model.tests. So are how much ink moves, the colors in the picture, the order of one screen's smudges, the order of notices, that no notice is repeated, each stop's own length, and the one line that passes a shirt on to your callback. That blank margins change no notice and no rate is tested on generated presses. Which reason a bad setup is given has example tests, and test/hosts.sh runs the C callers.
 
-The ranges of the numbers that you pass are checked on every call. Nothing has been measured against a real press.
+The ranges of the numbers that you pass are checked on every call. The formulas are simple and uncalibrated: nothing has been measured against a real press.
 
 Read the proofs' verdicts in the header that `stet release` writes. `stet build` proves nothing, so its header lists every claim as not proved.

@@ -12,7 +12,7 @@ import ./shirt { Shirt }
 pub data Order {
   shirts: Size,
   fabric: Color,
-  // Whether the press stops when it needs to, or carries on regardless.
+  // Whether the press makes the stops that its shirts need, or carries on regardless.
   stops_to_clean: Bool,
   stops_to_cool: Bool,
 }
