@@ -1,0 +1,34 @@
+// How layers of ink look on fabric.
+
+import ./ink { Color, Film, Ink, Layer, full_coat }
+
+pub fn paint(edit pixels: [Color], layer: Layer) {
+  require layer.film.size == pixels.size
+  claim every at in 0..pixels.size {
+    if layer.film[at] == 0 { pixels[at] == (old pixels)[at] }
+  }
+
+  for at, film in layer.film {
+    if film > 0 { pixels[at] = seen_through(layer.ink, film, pixels[at]) }
+  }
+}
+
+// Returns the color of a film of ink that lies over `beneath`. The first of a coat hides the most:
+// a fifth of one hides about half as much as all of it.
+fn seen_through(ink: Ink, film: Film, beneath: Color) -> Color {
+  missing = full_coat - Int(film)
+  hidden = ink.opacity * (full_coat - missing * missing * missing / (full_coat * full_coat))
+  Color {
+    red: mix(beneath.red, ink.color.red, hidden),
+    green: mix(beneath.green, ink.color.green, hidden),
+    blue: mix(beneath.blue, ink.color.blue, hidden),
+  }
+}
+
+const whole = 100 * full_coat
+
+fn mix(from: u8, to: u8, part: Int) -> u8 {
+  require 0 <= part <= whole
+
+  u8((from * (whole - part) + to * part + whole / 2) / whole)
+}
