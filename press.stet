@@ -17,6 +17,7 @@ pub type Press {
   undersides: List<Underside>,
   pub readonly loaded: Int = 0,
   pub readonly finished: Int = 0,
+  pub readonly good: Int = 0,
   pub readonly elapsed_ms: Int = 0,
 } where boards.size == setup.stations.size + 1 and undersides.size == setup.stations.size
   claim @setup.is_valid()
@@ -24,7 +25,7 @@ pub type Press {
   claim identical(@setup, @first_setup)
   claim @design_size == @setup.pixels_in_design()
   // A turn takes time, so the counts can't overflow before the clock does.
-  claim 0 <= @loaded <= @elapsed_ms and 0 <= @finished <= @elapsed_ms
+  claim 0 <= @loaded <= @elapsed_ms and 0 <= @good <= @finished <= @elapsed_ms
   // A new shirt is never put on top of another.
   claim @boards[@setup.stations.size].shirt is none
   // No shirt is lost or overtaken.
@@ -85,7 +86,7 @@ pub spec fn Press.arriving_at(self, at: Int, fabric: Color?) -> Workpiece? {
 
 // Loads a shirt of this fabric, or leaves the board bare if there's none. Then moves every board on
 // by one station, and lets the stations work. Returns the shirt that came back to the loading
-// place, if one did.
+// place, if one did, with its verdict.
 export fn Press.advance(edit self, fabric: Color?) -> Shirt? {
   spec before = old self
 
@@ -132,9 +133,11 @@ export fn Press.advance(edit self, fabric: Color?) -> Shirt? {
   for at in 0..@setup.stations.size { @boards[at].work(@setup, at, edit @undersides[at]) }
   for at in 0..@boards.size { @boards[at].spend_turn(@setup, at) }
 
-  shirt = try @boards[loading_place].shirt.take()
+  piece = try @boards[loading_place].shirt.take()
+  shirt = piece.finish(@setup)
   @finished += 1
-  shirt.finish(@setup.pixel_count())
+  if not shirt.verdict.is_reject { @good += 1 }
+  shirt
 }
 
 fn rotate(edit boards: [Board]) {
@@ -355,12 +358,15 @@ export fn Press.view_boards(self) -> List<BoardView> {
 }
 
 pub data Output {
+  // This and its rate include rejects.
   shirts: Int,
   elapsed_ms: Int,
   // Over all the time so far, which includes filling the press and every stop.
   shirts_per_hour: F64,
   // What a full press would make if it never stopped.
   peak_shirts_per_hour: F64,
+  good_shirts: Int,
+  good_shirts_per_hour: F64,
 }
 
 const hour_ms = 3_600_000.0
@@ -386,7 +392,13 @@ export fn Press.output(self) -> Output {
   Output {
     shirts: @finished,
     elapsed_ms: @elapsed_ms,
-    shirts_per_hour: if @finished == 0 { 0.0 } else { F64(@finished) * hour_ms / F64(@elapsed_ms) },
+    shirts_per_hour: hourly_rate(@finished, @elapsed_ms),
     peak_shirts_per_hour: hour_ms / F64(@setup.turn_ms()),
+    good_shirts: @good,
+    good_shirts_per_hour: hourly_rate(@good, @elapsed_ms),
   }
+}
+
+fn hourly_rate(shirts: Int, ms: Int) -> F64 {
+  if shirts == 0 { 0.0 } else { F64(shirts) * hour_ms / F64(ms) }
 }

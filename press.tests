@@ -43,8 +43,14 @@ test "the rate counts the turns that fill the press" {
   var press = Press(setup_of([:idle, :idle]))
   expect press.output().shirts_per_hour == 0.0
   for _ in 0..4 { _ = press.advance(white) }
-  expect press.output()
-    == Output { shirts: 2, elapsed_ms: 24_000, shirts_per_hour: 300.0, peak_shirts_per_hour: 600.0 }
+  expect press.output() == Output {
+    shirts: 2,
+    elapsed_ms: 24_000,
+    shirts_per_hour: 300.0,
+    peak_shirts_per_hour: 600.0,
+    good_shirts: 2,
+    good_shirts_per_hour: 300.0,
+  }
 }
 
 // Sends one white shirt round by itself.

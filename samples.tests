@@ -6,6 +6,7 @@ import ./screen { Screen }
 import ./setup { Setup, Station }
 
 pub const white = Color { red: 255, green: 255, blue: 255 }
+pub const black = Color { red: 0, green: 0, blue: 0 }
 pub const red = Color { red: 255, green: 0, blue: 0 }
 pub const blue = Color { red: 0, green: 0, blue: 255 }
 
@@ -43,5 +44,18 @@ pub fn setup_of(stations: [Station]) -> Setup {
     load_ms: 5000,
     clean_ms: 30_000,
     board_heat,
+  }
+}
+
+// This has the studio's times and heat.
+pub fn studio_setup(width: u32, height: u32, stations: [Station]) -> Setup {
+  Setup {
+    width,
+    height,
+    stations,
+    move_ms: 1500,
+    load_ms: 4500,
+    clean_ms: 45_000,
+    board_heat: BoardHeat { room: 22, resume_at: 50, too_hot: 65, lag_ms: 400_000 },
   }
 }

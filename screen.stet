@@ -136,7 +136,7 @@ fn Screen.reach(self) -> List<Film> {
   @stencil.map(opening => film_through(fully_open - opening, 100))
 }
 
-fn Screen.print(self, station: Size) -> Layer {
+pub fn Screen.print(self, station: Size) -> Layer {
   film = @stencil.map(opening => film_through(opening, @coat))
   Layer { ink: @ink, printed_by: station, left_by: station, film }
 }

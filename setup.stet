@@ -6,6 +6,16 @@ import ./screen { Screen }
 
 pub type Station = idle | screen(Screen) | heater(Heater) | fan(Fan)
 
+// What a shirt has to meet to be sold. It's compared with its intended print, which is how it would
+// look if no screen lifted or smudged any ink. A pixel's error is the largest of its differences
+// from that in red, green and blue.
+pub data Standard {
+  // A pixel whose error is above this is a flaw.
+  tolerance: u8,
+  // A shirt with more flaws than this is a reject.
+  flaws_allowed: Size,
+}
+
 pub data Setup {
   // The size of every stencil and of every finished picture, in pixels.
   width: u32,
@@ -20,6 +30,8 @@ pub data Setup {
   // The time that the press stands still while one screen is cleaned.
   clean_ms: u32,
   board_heat: BoardHeat,
+  // With none, every shirt is good.
+  standard: Standard? = none,
 }
 
 // `wrong_stencil_size` holds the screen's station.

@@ -1,7 +1,9 @@
 // A shirt, as it is on the press and as it comes off.
 
 import ./ink { Color, Film, Layer }
+import ./inspection { Verdict, inspect }
 import ./picture { paint }
+import ./setup { Setup }
 
 // A shirt that's still on its board. Its layers are in order from the fabric up.
 pub data Workpiece { number: Int, fabric: Color, layers: List<Layer> = [] }
@@ -25,6 +27,7 @@ pub data Shirt {
   smudges: List<Smudge>,
   // Whether all the ink on it is dry.
   is_dry: Bool,
+  verdict: Verdict,
 }
 
 spec fn is_stray(layer: Layer) -> Bool {
@@ -60,14 +63,16 @@ pub spec fn Shirt.shows(self, piece: Workpiece) -> Bool {
     }
 }
 
-pub fn Workpiece.finish(take self, pixel_count: Size) -> Shirt {
-  proved require every layer in @layers { layer.film.size == pixel_count }
-  claim result.shows(old self) and result.pixels.size == pixel_count
+pub fn Workpiece.finish(take self, setup: Setup) -> Shirt {
+  proved require setup.is_valid()
+  proved require every layer in @layers { layer.film.size == setup.width * setup.height }
+  claim result.shows(old self) and result.pixels.size == setup.width * setup.height
 
-  var pixels = List.filled(pixel_count, @fabric)
+  var pixels = List.filled(setup.pixel_count(), @fabric)
   for layer in @layers { paint(edit pixels, layer) }
   is_dry = @layers.all(layer => layer.is_dry() or not layer.has_ink())
-  Shirt { number: @number, pixels, smudges: smudges_in(take @layers), is_dry }
+  verdict = inspect(setup, @fabric, pixels)
+  Shirt { number: @number, pixels, smudges: smudges_in(take @layers), is_dry, verdict }
 }
 
 fn smudges_in(take layers: List<Layer>) -> List<Smudge> {

@@ -1,6 +1,6 @@
 import ./heat { BoardHeat, Fan, Heater }
 import ./ink { Percent }
-import ./samples { blue, blue_dot, flash, red_dot, screen_of, setup_of, white }
+import ./samples { blue, blue_dot, flash, red_dot, screen_of, setup_of, studio_setup, white }
 import ./screen { Screen }
 import ./setup { Setup, Station }
 
@@ -136,16 +136,7 @@ test "what the last order left undone is done before the next one's first shirt"
 }
 
 fn studio_press(width: u32, height: u32, stations: [Station]) -> Press {
-  board_heat = BoardHeat { room: 22, resume_at: 50, too_hot: 65, lag_ms: 400_000 }
-  Press(Setup {
-    width,
-    height,
-    stations,
-    move_ms: 1500,
-    load_ms: 4500,
-    clean_ms: 45_000,
-    board_heat,
-  })
+  Press(studio_setup(width, height, stations))
 }
 
 const open_screen = Station.screen(Screen { ..screen_of(blue, [255]), stroke_ms: 3000 })

@@ -4,9 +4,10 @@
 import random
 import ../heat { BoardHeat, Fan, Heater }
 import ../ink { Color, Film, Ink }
+import ../inspection { Verdict }
 import ../press { Press }
 import ../screen { Screen }
-import ../setup { Setup, Station }
+import ../setup { Setup, Standard, Station }
 import ../shirt { Shirt, Smudge }
 import ../shirtpress { Need, Notice, Order, run }
 
@@ -24,6 +25,7 @@ data Model {
   turns: Int = 0,
   loaded: Int = 0,
   finished: Int = 0,
+  rejects: Int = 0,
   elapsed_ms: Int = 0,
 }
 
@@ -101,8 +103,10 @@ fn Model.advance(edit self, fabric: Color?) -> Shirt? {
     }
 
     if @place_of(board) == loading_place {
-      finished = @look_at(shirt)
+      done = @look_at(shirt)
+      finished = done
       @finished += 1
+      if done.verdict.is_reject { @rejects += 1 }
     } else {
       @shirts[board] = shirt
     }
@@ -166,8 +170,8 @@ fn Model.stroke(edit self, at: Int, screen: Screen, edit shirt: ModelShirt) {
   }
 }
 
-fn Model.look_at(self, shirt: ModelShirt) -> Shirt {
-  colors = shirt.piles.map(pile => {
+fn Model.colors_of(self, shirt: ModelShirt) -> List<Color> {
+  shirt.piles.map(pile => {
     var seen = shirt.fabric
     for dab in pile {
       ink = @ink_from(dab.source)
@@ -179,7 +183,9 @@ fn Model.look_at(self, shirt: ModelShirt) -> Shirt {
 
     seen
   })
+}
 
+fn Model.look_at(self, shirt: ModelShirt) -> Shirt {
   var smudges = List<Smudge>()
   for left_by in 0..@setup.stations.size {
     for source in 0..left_by {
@@ -196,7 +202,32 @@ fn Model.look_at(self, shirt: ModelShirt) -> Shirt {
   }
 
   is_dry = shirt.piles.all(pile => pile.all(dab => dab.amount == 0 or @heat_wanted(dab) == 0))
-  Shirt { number: shirt.number, pixels: colors, smudges, is_dry }
+  Shirt { number: shirt.number, pixels: @colors_of(shirt), smudges, is_dry, verdict: @judge(shirt) }
+}
+
+// How far each pixel is from that of a shirt that has nothing but whole prints.
+fn Model.errors_of(self, shirt: ModelShirt) -> List<Int> {
+  var perfect = ModelShirt { ..shirt, piles: List.filled(pixels, []) }
+  for at, station in @setup.stations {
+    :screen(screen) = station else continue
+    for pixel, opening in screen.stencil {
+      amount = 100 * Int(opening) * screen.coat / 255
+      perfect.piles[pixel].push(Dab { source: at, left_by: at, amount })
+    }
+  }
+
+  (seen, wanted) = (@colors_of(shirt), @colors_of(perfect))
+  List.filled_by(pixels, pixel => {
+    (a, b) = (seen[pixel], wanted[pixel])
+    gaps = [Int(a.red) - b.red, Int(a.green) - b.green, Int(a.blue) - b.blue]
+    gaps.map(gap => gap.abs()).sorted()[2]
+  })
+}
+
+fn Model.judge(self, shirt: ModelShirt) -> Verdict {
+  standard = @setup.standard else return Verdict { flaws: 0, is_reject: false }
+  flaws = @errors_of(shirt).count(error => error > standard.tolerance)
+  Verdict { flaws, is_reject: flaws > standard.flaws_allowed }
 }
 
 fn blend(under: u8, over: u8, millionths: Int) -> u8 {
@@ -295,6 +326,8 @@ fn Pair.compare(self) {
   expect output.shirts == @model.finished and output.elapsed_ms == @model.elapsed_ms
   hours = F64(@model.elapsed_ms) / 1000.0 / 60.0 / 60.0
   expect (output.shirts_per_hour * hours - F64(@model.finished)).abs() < tolerance
+  expect output.good_shirts == @model.finished - @model.rejects
+  expect (output.good_shirts_per_hour * hours - F64(output.good_shirts)).abs() < tolerance
 }
 
 // Gives the order to `run` on a copy of the press, and then prints it by hand as NOTES.md says.
@@ -357,7 +390,12 @@ fn Pair.take_steps(edit self, steps: [Step]) {
   }
 }
 
-fn setup_with(stations: [Station], board_heat: BoardHeat, times: [u32; 3]) -> Setup {
+fn setup_with(
+  stations: [Station],
+  board_heat: BoardHeat,
+  times: [u32; 3],
+  standard: Standard?,
+) -> Setup {
   Setup {
     width,
     height: pixels / width,
@@ -366,6 +404,7 @@ fn setup_with(stations: [Station], board_heat: BoardHeat, times: [u32; 3]) -> Se
     load_ms: times[1],
     clean_ms: times[2],
     board_heat,
+    standard,
   }
 }
 
@@ -391,6 +430,11 @@ fn any_screen(edit rng: random.Rng) -> Screen {
   }
 }
 
+fn any_standard(edit rng: random.Rng) -> Standard? {
+  if rng.below(4) == 0 { return none }
+  Standard { tolerance: u8(rng.below(40)), flaws_allowed: rng.below(4) }
+}
+
 fn busy_setup(edit rng: random.Rng) -> Setup {
   var stations = List<Station>()
   for _ in 0..=rng.below(7) {
@@ -403,7 +447,7 @@ fn busy_setup(edit rng: random.Rng) -> Setup {
   }
 
   board_heat = BoardHeat { room: 20, resume_at: 35, too_hot: 50, lag_ms: 200_000 }
-  setup_with(stations, board_heat, [1000, 3000, 20_000])
+  setup_with(stations, board_heat, [1000, 3000, 20_000], any_standard(edit rng))
 }
 
 fn any_order(edit rng: random.Rng) -> Order {
@@ -470,6 +514,7 @@ fn mended_setup(
   stencil: [u8; pixels],
   heat: BoardHeat,
   times: [u32; 3],
+  standard: Standard?,
 ) -> Setup {
   for at in 0..stations.size {
     if edit stations[at] is :screen(screen) {
@@ -483,7 +528,7 @@ fn mended_setup(
     board_heat = BoardHeat { ..heat, room: -273, resume_at: -272, too_hot: 32_767 }
   }
 
-  setup_with(stations, board_heat, [max(times[0], 1), times[1], times[2]])
+  setup_with(stations, board_heat, [max(times[0], 1), times[1], times[2]], standard)
 }
 
 // More than a real press has. The model's time grows with the fourth power of this.
@@ -495,9 +540,10 @@ test "so does one with settings at the ends of their ranges" (
   stencil: [u8; pixels],
   heat: BoardHeat,
   times: [u32; 3],
+  standard: Standard?,
   steps: List<Step>,
 ) {
-  var pair = Pair(mended_setup([Station.screen(first)] + others, stencil, heat, times))
+  var pair = Pair(mended_setup([Station.screen(first)] + others, stencil, heat, times, standard))
   pair.take_steps(steps + List.filled(1 + others.size, Step.skip))
 }
 
@@ -511,10 +557,11 @@ test "so does a whole order, with such settings" (
   stencil: [u8; pixels],
   heat: BoardHeat,
   times: [u32; 3],
+  standard: Standard?,
   steps: [Step; 4],
   orders: [SmallOrder; 2],
 ) {
-  var pair = Pair(mended_setup([Station.screen(first)] + others, stencil, heat, times))
+  var pair = Pair(mended_setup([Station.screen(first)] + others, stencil, heat, times, standard))
   pair.take_steps(steps)
   for order in orders { pair.run(order) }
 }

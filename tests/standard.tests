@@ -1,0 +1,108 @@
+// Presses that have a standard, tried through the calls that a studio makes.
+
+import ../heat { Heater }
+import ../ink { Color }
+import ../press { Press }
+import ../samples { black, blue, red, screen_of, studio_setup, white }
+import ../screen { Screen }
+import ../setup { Setup, Standard, Station }
+import ../shirt { Shirt }
+import ../shirtpress { Notice, Order, run }
+
+fn white_screen(stencil: [u8]) -> Screen {
+  var screen = Screen { ..screen_of(white, stencil), stroke_ms: 3000, smear: 100, clean_at: 10_000 }
+  screen.ink.tack = 10
+  screen
+}
+
+// `closed` lifts ink from the top pixel, and leaves it on the bottom one of later shirts.
+const top = white_screen([255, 0])
+const closed = white_screen([0, 0])
+const smudging: List<Station> = [:screen(top), :screen(closed)]
+
+fn judged_setup(stations: [Station], tolerance: u8 = 53, flaws_allowed: Size = 0) -> Setup {
+  Setup { ..studio_setup(1, 2, stations), standard: Standard { tolerance, flaws_allowed } }
+}
+
+fn order_of(shirts: Size) -> Order {
+  Order { shirts, fabric: black, stops_to_clean: true, stops_to_cool: true }
+}
+
+fn nonstop(shirts: Size) -> Order {
+  Order { ..order_of(shirts), stops_to_clean: false, stops_to_cool: false }
+}
+
+data Job { shirts: List<Shirt>, notices: List<Notice> }
+
+fn print(edit press: Press, order: Order) -> Job {
+  var shirts = List<Shirt>()
+  notices = run(edit press, order, shirt => shirts.push(shirt))
+  Job { shirts, notices }
+}
+
+fn print_on(setup: Setup, order: Order) -> Job {
+  var press = Press(setup)
+  print(edit press, order)
+}
+
+fn Job.flaws(self) -> List<Int> { @shirts.map(shirt => Int(shirt.verdict.flaws)) }
+
+fn Job.rejects(self) -> List<Int> {
+  @shirts.filter(shirt => shirt.verdict.is_reject).map(shirt => shirt.number)
+}
+
+// The good shirts, all the shirts and the clock.
+fn totals(press: Press) -> (Int, Int, Int) {
+  output = press.output()
+  (output.good_shirts, output.shirts, output.elapsed_ms)
+}
+
+fn gray(level: u8) -> Color { Color { red: level, green: level, blue: level } }
+
+test "a pixel is a flaw once its error is above the tolerance" {
+  var press = Press(judged_setup(smudging))
+  job = print(edit press, nonstop(6))
+  expect job.shirts.map(shirt => shirt.pixels[1]) == [u8(0), 36, 53, 61, 65, 67].map(gray)
+  expect job.flaws() == [0, 0, 0, 1, 1, 1] and job.rejects() == [3, 4, 5]
+  expect totals(press) == (3, 6, 48_000)
+  expect press.output().shirts_per_hour == 450.0 and press.output().good_shirts_per_hour == 225.0
+}
+
+test "a shirt with just the flaws allowed is good" {
+  job = print_on(judged_setup(smudging, flaws_allowed: 1), nonstop(6))
+  expect job.flaws() == [0, 0, 0, 1, 1, 1] and job.rejects() == [] and job.notices == []
+}
+
+test "a shirt is judged on its own fabric, by hand too" {
+  job = print_on(judged_setup(smudging), Order { ..nonstop(6), fabric: white })
+  expect job.flaws() == [0; 6] and job.rejects() == [] and job.notices == []
+
+  var press = Press(judged_setup(smudging))
+  fabrics = [black, black, black, white, black, white, black, black]
+  off = fabrics.filter_map(fabric => press.advance(fabric))
+  expect off.map(shirt => shirt.verdict.is_reject) == [false, false, false, false, true, false]
+  expect totals(press) == (5, 6, 48_000)
+}
+
+test "a pixel's error is that of its worst channel" {
+  var tinted = top
+  tinted.ink.color = each(red, blue, Color { red: 200, green: 255, blue: 200 })
+  job = print_on(judged_setup([:screen(tinted), :screen(closed)]), nonstop(4))
+  expect job.flaws() == [0, 0, 0, 1]
+}
+
+test "with no standard, every shirt is good" {
+  var press = Press(studio_setup(1, 2, smudging))
+  job = print(edit press, nonstop(6))
+  expect job.flaws() == [0; 6] and job.rejects() == [] and job.notices == []
+  expect totals(press) == (6, 6, 48_000) and press.output().good_shirts_per_hour == 450.0
+}
+
+test "ink that's lifted too thin is a flaw too" {
+  var sticky = top
+  sticky.ink.tack = 70
+  job = print_on(judged_setup([:screen(sticky), :screen(closed)]), nonstop(2))
+  expect job.shirts[0].smudges == [] and job.shirts[0].pixels[0] == gray(168)
+  expect job.shirts[1].pixels[1] == gray(185)
+  expect job.flaws() == [1, 2] and job.rejects() == [0, 1]
+}
