@@ -13,6 +13,29 @@ pub fn paint(edit pixels: [Color], layer: Layer) {
   }
 }
 
+// The smudges to leave out of a picture. `left_by` holds a screen's station.
+pub type Smudges = all | left_by(Size)
+
+fn Smudges.include(self, layer: Layer) -> Bool {
+  match self {
+    :all => layer.is_smudge()
+    :left_by(station) => layer.is_smudge() and layer.left_by == station
+  }
+}
+
+// Returns how one pixel would look without those smudges.
+pub fn color_without(left_out: Smudges, fabric: Color, layers: [Layer], at: Size) -> Color {
+  proved require every layer in layers { at < layer.film.size }
+
+  var color = fabric
+  for layer in layers {
+    film = layer.film[at]
+    if film > 0 and not left_out.include(layer) { color = seen_through(layer.ink, film, color) }
+  }
+
+  color
+}
+
 // Returns the color of a film of ink that lies over `beneath`. The first of a coat hides the most:
 // a fifth of one hides about half as much as all of it.
 fn seen_through(ink: Ink, film: Film, beneath: Color) -> Color {

@@ -71,7 +71,7 @@ pub fn Workpiece.finish(take self, setup: Setup) -> Shirt {
   var pixels = List.filled(setup.pixel_count(), @fabric)
   for layer in @layers { paint(edit pixels, layer) }
   is_dry = @layers.all(layer => layer.is_dry() or not layer.has_ink())
-  verdict = inspect(setup, @fabric, pixels)
+  verdict = inspect(setup, @fabric, @layers, pixels)
   Shirt { number: @number, pixels, smudges: smudges_in(take @layers), is_dry, verdict }
 }
 

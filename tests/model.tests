@@ -225,9 +225,39 @@ fn Model.errors_of(self, shirt: ModelShirt) -> List<Int> {
 }
 
 fn Model.judge(self, shirt: ModelShirt) -> Verdict {
-  standard = @setup.standard else return Verdict { flaws: 0, is_reject: false }
-  flaws = @errors_of(shirt).count(error => error > standard.tolerance)
-  Verdict { flaws, is_reject: flaws > standard.flaws_allowed }
+  standard = @setup.standard else return Verdict { flaws: 0, is_reject: false, blames: none }
+  var flawed = List<Int>()
+  for pixel, error in @errors_of(shirt) {
+    if error > standard.tolerance { flawed.push(pixel) }
+  }
+
+  verdict = Verdict {
+    flaws: flawed.size,
+    is_reject: flawed.size > standard.flaws_allowed,
+    blames: none,
+  }
+
+  unsmudged = @errors_of(shirt.without(dab => dab.source != dab.left_by))
+  is_too_thin = unsmudged.count(error => error > standard.tolerance) > standard.flaws_allowed
+  if not verdict.is_reject or is_too_thin { return verdict }
+
+  var suspects = Set<Int>()
+  for pixel in flawed {
+    for dab in shirt.piles[pixel] {
+      if dab.source != dab.left_by and dab.amount > 0 { suspects.add(dab.left_by) }
+    }
+  }
+
+  ranked = suspects.keys().map(screen => {
+    errors = @errors_of(shirt.without(dab => dab.left_by == screen and dab.source != screen))
+    (flawed.sum(pixel => errors[pixel]), -screen)
+  })
+
+  Verdict { ..verdict, blames: -ranked.sorted()[0].1 }
+}
+
+fn ModelShirt.without(self, is_left_out: fn(Dab) -> Bool) -> ModelShirt {
+  ModelShirt { ..self, piles: @piles.map(pile => pile.filter(dab => not is_left_out(dab))) }
 }
 
 fn blend(under: u8, over: u8, millionths: Int) -> u8 {

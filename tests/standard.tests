@@ -1,7 +1,7 @@
 // Presses that have a standard, tried through the calls that a studio makes.
 
 import ../heat { Heater }
-import ../ink { Color }
+import ../ink { Color, Percent }
 import ../press { Press }
 import ../samples { black, blue, red, screen_of, studio_setup, white }
 import ../screen { Screen }
@@ -51,6 +51,8 @@ fn Job.rejects(self) -> List<Int> {
   @shirts.filter(shirt => shirt.verdict.is_reject).map(shirt => shirt.number)
 }
 
+fn Job.blames(self) -> List<Size?> { @shirts.map(shirt => shirt.verdict.blames) }
+
 // The good shirts, all the shirts and the clock.
 fn totals(press: Press) -> (Int, Int, Int) {
   output = press.output()
@@ -64,6 +66,7 @@ test "a pixel is a flaw once its error is above the tolerance" {
   job = print(edit press, nonstop(6))
   expect job.shirts.map(shirt => shirt.pixels[1]) == [u8(0), 36, 53, 61, 65, 67].map(gray)
   expect job.flaws() == [0, 0, 0, 1, 1, 1] and job.rejects() == [3, 4, 5]
+  expect job.blames() == [none, none, none, 1, 1, 1]
   expect totals(press) == (3, 6, 48_000)
   expect press.output().shirts_per_hour == 450.0 and press.output().good_shirts_per_hour == 225.0
 }
@@ -71,6 +74,7 @@ test "a pixel is a flaw once its error is above the tolerance" {
 test "a shirt with just the flaws allowed is good" {
   job = print_on(judged_setup(smudging, flaws_allowed: 1), nonstop(6))
   expect job.flaws() == [0, 0, 0, 1, 1, 1] and job.rejects() == [] and job.notices == []
+  expect job.blames().all(blamed => blamed is none)
 }
 
 test "a shirt is judged on its own fabric, by hand too" {
@@ -98,11 +102,59 @@ test "with no standard, every shirt is good" {
   expect totals(press) == (6, 6, 48_000) and press.output().good_shirts_per_hour == 450.0
 }
 
-test "ink that's lifted too thin is a flaw too" {
+test "ink that's lifted too thin is a flaw too, and no screen is blamed for it" {
   var sticky = top
   sticky.ink.tack = 70
   job = print_on(judged_setup([:screen(sticky), :screen(closed)]), nonstop(2))
   expect job.shirts[0].smudges == [] and job.shirts[0].pixels[0] == gray(168)
   expect job.shirts[1].pixels[1] == gray(185)
   expect job.flaws() == [1, 2] and job.rejects() == [0, 1]
+  expect job.blames() == [none, none]
+}
+
+test "the smudge that shows is blamed, and not a thicker one that's hidden" {
+  var cover = Screen { ..white_screen([0, 255]), release: 0 }
+  (cover.ink.color, cover.ink.tack) = (black, 0)
+  stations: List<Station> = [
+    :screen(top),
+    :screen(Screen { ..closed, release: 100 }),
+    :screen(cover),
+    :screen(closed),
+  ]
+  shirt = print_on(judged_setup(stations, tolerance: 20), nonstop(2)).shirts[1]
+  expect shirt.smudges.map(smudge => (smudge.left_by, smudge.film[1])) == [(1, 1000), (3, 405)]
+  expect shirt.pixels[1] == gray(30)
+  expect shirt.verdict.flaws == 1 and shirt.verdict.blames == 3
+}
+
+// Two screens that print nothing, and each smudge the bottom of the column that they're closed on.
+fn two_smudgers(first_release: Percent, flaws_allowed: Size) -> Setup {
+  stations: List<Station> = [
+    :screen(white_screen([255, 255, 0, 0])),
+    :screen(Screen { ..white_screen([255, 0, 255, 0]), coat: 0, release: first_release }),
+    :screen(Screen { ..white_screen([0, 255, 0, 255]), coat: 0 }),
+  ]
+
+  Setup { ..judged_setup(stations, 20, flaws_allowed), width: 2 }
+}
+
+test "in a tie, the latest station is blamed" {
+  shirt = print_on(two_smudgers(50, 0), nonstop(2)).shirts[1]
+  expect shirt.pixels[2..] == [gray(36), gray(36)]
+  expect shirt.verdict.flaws == 2 and shirt.verdict.blames == 2
+}
+
+test "the error is added up over all the flaws, so the worse smudge is blamed" {
+  shirt = print_on(two_smudgers(60, each(0, 1)), nonstop(2)).shirts[1]
+  expect shirt.verdict.flaws == 2 and shirt.verdict.blames == 1
+}
+
+test "no screen is blamed if a smudge is only hiding another flaw" {
+  // Half of what's lifted from the top pixel is dragged down, and half is put back there.
+  var sticky = top
+  sticky.ink.tack = 70
+  stations: List<Station> = [:screen(sticky), :screen(Screen { ..closed, smear: 50 })]
+  job = print_on(judged_setup(stations), nonstop(2))
+  expect job.shirts[1].pixels == [gray(206), gray(112)]
+  expect job.flaws() == [1, 1] and job.blames() == [none, none]
 }
