@@ -7,6 +7,14 @@ import ./setup { BadSetup, Setup }
 import ./shirt { Shirt, Workpiece }
 import ./underside { Underside }
 
+// What a screen has done since it was last cleaned.
+data Spell {
+  // The number of the first shirt that it printed, or will print.
+  first_shirt: Int = 0,
+  // Whether that shirt or a later one has blamed it.
+  is_blamed: Bool = false,
+}
+
 pub type Press {
   pub readonly setup: Setup,
   first_setup: ProofOnly<Setup>,
@@ -15,11 +23,15 @@ pub type Press {
   boards: List<Board>,
   // One for each station. It stays clean if there's no screen there.
   undersides: List<Underside>,
+  spells: List<Spell>,
   pub readonly loaded: Int = 0,
   pub readonly finished: Int = 0,
   pub readonly good: Int = 0,
   pub readonly elapsed_ms: Int = 0,
-} where boards.size == setup.stations.size + 1 and undersides.size == setup.stations.size
+}
+  where boards.size == setup.stations.size + 1
+    and undersides.size == setup.stations.size
+    and spells.size == setup.stations.size
   claim @setup.is_valid()
   // The setup never changes.
   claim identical(@setup, @first_setup)
@@ -75,6 +87,7 @@ export fn Press.new(setup: Setup) -> Press fails BadSetup {
     design_size: setup.design_size(),
     boards: List.filled_by(setup.stations.size + 1, number => Board(number, setup)),
     undersides: List.filled(setup.stations.size, Underside()),
+    spells: List.filled(setup.stations.size, Spell {}),
   }
 }
 
@@ -137,6 +150,10 @@ export fn Press.advance(edit self, fabric: Color?) -> Shirt? {
   shirt = piece.finish(@setup)
   @finished += 1
   if not shirt.verdict.is_reject { @good += 1 }
+  if shirt.verdict.blames is some(at) and shirt.number >= @spells[at].first_shirt {
+    @spells[at].is_blamed = true
+  }
+
   shirt
 }
 
@@ -175,8 +192,9 @@ pub spec fn Press.is_awaiting_shirt(self, station: Int) -> Bool {
 }
 
 pub spec fn Press.is_dirty(self, at: Int) -> Bool {
-  @setup.stations.get(at) is some(:screen(screen))
-    and @undersides[at].all_carried() >= max(1, screen.clean_at * @setup.pixels_in_design())
+  some(:screen(screen)) = @setup.stations.get(at) else return false
+  limit = if @spells[at].is_blamed { 0 } else { screen.clean_at * @setup.pixels_in_design() }
+  @undersides[at].all_carried() >= max(1, limit)
 }
 
 pub spec fn Press.is_hot(self) -> Bool {
@@ -222,7 +240,9 @@ pub spec fn Press.has_shirts_of(self, before: Press) -> Bool {
     }
 }
 
-// Returns the stations whose screens need cleaning, in order.
+// Returns the stations whose screens need cleaning, in order. Those are the ones that carry some
+// ink, and have either reached `clean_at`, or been blamed by a shirt that they printed since they
+// were last cleaned.
 export fn Press.dirty_screens(self) -> List<Size> {
   claim every i in 0..result.size {
     every j in 0..i { result[j] < result[i] }
@@ -235,7 +255,8 @@ export fn Press.dirty_screens(self) -> List<Size> {
 
   var dirty = List<Size>()
   for at, station in @setup.stations {
-    if station is :screen(screen) and screen.needs_cleaning(@undersides[at], @design_size) {
+    :screen(screen) = station else continue
+    if screen.needs_cleaning(@undersides[at], @design_size, @spells[at].is_blamed) {
       dirty.push(at)
     }
   }
@@ -264,9 +285,19 @@ export fn Press.clean(edit self, station: Int) -> Bool {
   }
 
   if @setup.stations.get(station) is not some(:screen(_)) { return false }
+  @spells[station] = Spell { first_shirt: @next_shirt_for(station) }
   @undersides[station] = Underside()
   @stand_still(@setup.clean_ms)
   true
+}
+
+// Returns the number of the next shirt that will reach this station.
+fn Press.next_shirt_for(self, station: Size) -> Int {
+  for board in reverse @boards.first_items(station) {
+    if board.shirt is some(shirt) { return shirt.number }
+  }
+
+  @loaded
 }
 
 // Returns whether any board is too hot.

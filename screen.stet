@@ -22,9 +22,14 @@ pub data Screen {
 
 const fully_open = 255
 
-pub fn Screen.needs_cleaning(self, underside: Underside, design_size: Size) -> Bool {
+pub fn Screen.needs_cleaning(
+  self,
+  underside: Underside,
+  design_size: Size,
+  is_blamed: Bool,
+) -> Bool {
   total = underside.total()
-  total > 0 and total >= i128(@clean_at) * design_size
+  total > 0 and (is_blamed or total >= i128(@clean_at) * design_size)
 }
 
 spec fn Screen.is_print(self, layer: Layer, station: Int) -> Bool {

@@ -22,6 +22,8 @@ data Model {
   temperatures: List<F64>,                     // By board.
   shirts: List<ModelShirt?>,                   // By board.
   carried: Map<(Int, Int, Int), Int> = Map(),  // By screen, source and pixel.
+  printed: Set<(Int, Int)> = Set(),            // Each screen and shirt, since it was cleaned.
+  blamed: Set<Int> = Set(),
   turns: Int = 0,
   loaded: Int = 0,
   finished: Int = 0,
@@ -107,6 +109,7 @@ fn Model.advance(edit self, fabric: Color?) -> Shirt? {
       finished = done
       @finished += 1
       if done.verdict.is_reject { @rejects += 1 }
+      if done.verdict.blames is some(at) and @printed.has((at, done.number)) { @blamed.add(at) }
     } else {
       @shirts[board] = shirt
     }
@@ -135,6 +138,7 @@ fn Model.heat_wanted(self, dab: Dab) -> Int {
 }
 
 fn Model.stroke(edit self, at: Int, screen: Screen, edit shirt: ModelShirt) {
+  @printed.add((at, shirt.number))
   for pixel in 0..pixels {
     var added = List<Dab>()
     for source in 0..at {
@@ -281,7 +285,11 @@ fn Model.dirty_screens(self) -> List<Int> {
       if holder == at { total += amount }
     }
 
-    if total >= max(1, design.size * Int(screen.clean_at)) { dirty.push(at) }
+    if total >= max(1, design.size * Int(screen.clean_at)) {
+      dirty.push(at)
+    } else if total != 0 and @blamed.has(at) {
+      dirty.push(at)
+    }
   }
 
   dirty
@@ -314,6 +322,8 @@ fn Pair.clean(edit self, at: Int) {
   is_screen = @model.setup.stations.get(at) is some(:screen(_))
   expect @press.clean(at) == is_screen
   @model.carried.retain((key, _) => key.0 != at)
+  @model.printed.retain(((screen, _)) => screen != at)
+  @model.blamed.retain(screen => screen != at)
   if is_screen { @model.wait(@model.setup.clean_ms) }
   @compare()
 }

@@ -158,3 +158,53 @@ test "no screen is blamed if a smudge is only hiding another flaw" {
   expect job.shirts[1].pixels == [gray(206), gray(112)]
   expect job.flaws() == [1, 1] and job.blames() == [none, none]
 }
+
+fn cleaning(after_shirts: Int, at_ms: Int, stop_ms: Int?) -> Notice {
+  Notice { need: :cleaning(1), after_shirts, at_ms, stop_ms }
+}
+
+test "a blamed screen needs cleaning, even into the next order" {
+  var press = Press(judged_setup(smudging))
+  expect print(edit press, nonstop(6)).notices == [cleaning(4, 36_000, none)]
+  expect press.dirty_screens() == [1]
+
+  job = print(edit press, order_of(1))
+  expect job.notices == [cleaning(6, 48_000, 45_000)] and job.rejects() == []
+  expect press.dirty_screens() == []
+}
+
+test "a screen that's blamed once every shirt is past it isn't stopped for" {
+  var press = Press(judged_setup(smudging + [Station.idle]))
+  expect print(edit press, order_of(6)).notices == [cleaning(4, 42_000, none)]
+  expect totals(press) == (3, 6, 54_000)
+}
+
+test "rejects that were past a screen at its cleaning don't call for another" {
+  job = print_on(judged_setup(smudging + [Station.idle]), order_of(9))
+  expect job.rejects() == [3, 4, 5] and job.blames()[3..6] == [1, 1, 1]
+  expect job.notices == [cleaning(4, 42_000, 45_000)]
+}
+
+test "a blamed screen needs no cleaning while it carries nothing, but is still blamed" {
+  // Station 2 gives up all that it has on each shirt. Its only source is what station 1 smudges, as
+  // station 1 lifts all of the print, so it gets nothing from the first shirt after that's cleaned.
+  // The thin coat keeps it under its `clean_at`.
+  var sticky = Screen { ..top, coat: 90 }
+  sticky.ink.tack = 100
+  stations: List<Station> = [
+    :screen(sticky),
+    :screen(Screen { ..closed, release: 100, smear: 0 }),
+    :screen(Screen { ..closed, release: 100 }),
+  ]
+
+  var press = Press(judged_setup(stations, flaws_allowed: 1))
+  expect print(edit press, nonstop(3)).blames() == [none, none, 2]
+  expect press.dirty_screens().has(2)
+
+  expect press.clean(1)
+  _ = print(edit press, nonstop(1))
+  expect not press.dirty_screens().has(2)
+
+  expect print(edit press, nonstop(1)).blames() == [none]
+  expect press.dirty_screens().has(2)
+}
