@@ -10,11 +10,14 @@ import ./press { Press, clock_is_full }
 import ./shirt { Shirt }
 
 pub data Order {
+  // How many good shirts it wants.
   shirts: Size,
   fabric: Color,
   // Whether the press makes the stops that its shirts need, or carries on regardless.
   stops_to_clean: Bool,
   stops_to_cool: Bool,
+  // How many more blanks it may use, each to replace one of its own rejects.
+  spares: Size = 0,
 }
 
 // `cleaning` holds the screen's station.
@@ -29,12 +32,15 @@ pub data Notice {
   stop_ms: Int?,
 }
 
-// Loads a shirt on every turn until the order is all loaded, and then turns the press until it's
-// empty. Each shirt is lent to `deliver` as it comes off, including any that were already on the
-// press. Returns when cleaning or cooling was needed, in order. It only stops to clean a screen
-// that a shirt has yet to reach, and only stops to cool while a shirt has yet to reach a screen or
-// a heater. So it may leave a screen dirty or the boards too hot, which the next order sees to
-// first. A need that the press doesn't stop for is only listed the first time.
+// Loads a shirt on every turn while any is still to be loaded, and ends when none is and the press
+// is empty. When a shirt that it loaded comes off as a reject, and a spare remains, one more is to
+// be loaded from that moment. Each shirt is lent to `deliver` as it comes off, including rejects,
+// and any that were already on the press. Those don't count toward the order, and aren't replaced.
+//
+// Returns when cleaning or cooling was needed, in order. It only stops to clean a screen that a
+// shirt has yet to reach, and only stops to cool while a shirt has yet to reach a screen or a
+// heater. So it may leave a screen dirty or the boards too hot, which the next order sees to first.
+// A need that the press doesn't stop for is only listed the first time.
 export fn run(edit press: Press, order: Order, deliver: fn(Shirt)) -> List<Notice> {
   spec before = old press
   spec end = before.loaded + order.shirts
@@ -97,6 +103,8 @@ export fn run(edit press: Press, order: Order, deliver: fn(Shirt)) -> List<Notic
     == before.elapsed_ms + Press.advance.calls.size * before.setup.turn_ms() + stopped_ms(result)
 
   var notices = List<Notice>(), passed_over = List<Need>(), to_load = order.shirts
+  var spares = order.spares
+  first_shirt = press.loaded
   spec var bare_stations = 0
   loop {
     // Once the order is loaded, each turn leaves one more station bare for good.
@@ -127,7 +135,13 @@ export fn run(edit press: Press, order: Order, deliver: fn(Shirt)) -> List<Notic
     fabric: Color? = if to_load > 0 { order.fabric } else { none }
     spec bare_stations = if to_load > 0 { 0 } else { bare_stations + 1 }
     if to_load > 0 { to_load -= 1 }
-    if press.advance(fabric) is some(shirt) { hand_over(shirt, deliver) }
+    shirt = press.advance(fabric) else continue
+    if shirt.verdict.is_reject and shirt.number >= first_shirt and spares > 0 {
+      spares -= 1
+      to_load += 1
+    }
+
+    hand_over(shirt, deliver)
   }
 }
 

@@ -376,13 +376,20 @@ fn Pair.run(edit self, order: Order) {
   listed = run(edit automatic, order, shirt => delivered.push(shirt))
 
   var shirts = List<Shirt>(), notices = List<Notice>()
-  last = @model.loaded + order.shirts
+  first = @model.loaded
+  var last = first + order.shirts
   @see_to_needs(order, last, edit notices)
   while @model.finished < last {
     fabric: Color? = if @model.loaded < last { order.fabric } else { none }
     if @advance(fabric) is some(shirt) { shirts.push(shirt) }
+    rejects = shirts.count(shirt => shirt.number >= first and shirt.verdict.is_reject)
+    last = first + order.shirts + min(rejects, order.spares)
     @see_to_needs(order, last, edit notices)
   }
+
+  good = delivered.count(shirt => shirt.number >= first and not shirt.verdict.is_reject)
+  blanks = automatic.loaded - first
+  expect good == order.shirts or (good < order.shirts and blanks == order.shirts + order.spares)
 
   expect listed == notices
   expect delivered == shirts
@@ -496,6 +503,7 @@ fn any_order(edit rng: random.Rng) -> Order {
     fabric: any_color(edit rng),
     stops_to_clean: rng.below(3) > 0,
     stops_to_cool: rng.below(3) > 0,
+    spares: rng.below(6),
   }
 }
 
@@ -589,7 +597,7 @@ test "so does one with settings at the ends of their ranges" (
 
 // An order takes many turns, and the model is slow.
 type FewStations = List<Station> where it.size <= 8
-type SmallOrder = Order where it.shirts <= 12
+type SmallOrder = Order where it.shirts <= 12 and it.spares <= 6
 
 test "so does a whole order, with such settings" (
   first: Screen,

@@ -24,8 +24,8 @@ fn judged_setup(stations: [Station], tolerance: u8 = 53, flaws_allowed: Size = 0
   Setup { ..studio_setup(1, 2, stations), standard: Standard { tolerance, flaws_allowed } }
 }
 
-fn order_of(shirts: Size) -> Order {
-  Order { shirts, fabric: black, stops_to_clean: true, stops_to_cool: true }
+fn order_of(shirts: Size, spares: Size = 0) -> Order {
+  Order { shirts, fabric: black, stops_to_clean: true, stops_to_cool: true, spares }
 }
 
 fn nonstop(shirts: Size) -> Order {
@@ -95,9 +95,9 @@ test "a pixel's error is that of its worst channel" {
   expect job.flaws() == [0, 0, 0, 1]
 }
 
-test "with no standard, every shirt is good" {
+test "with no standard, every shirt is good, and no spare is used" {
   var press = Press(studio_setup(1, 2, smudging))
-  job = print(edit press, nonstop(6))
+  job = print(edit press, Order { ..nonstop(6), spares: each(0, 5) })
   expect job.flaws() == [0; 6] and job.rejects() == [] and job.notices == []
   expect totals(press) == (6, 6, 48_000) and press.output().good_shirts_per_hour == 450.0
 }
@@ -207,4 +207,50 @@ test "a blamed screen needs no cleaning while it carries nothing, but is still b
 
   expect print(edit press, nonstop(1)).blames() == [none]
   expect press.dirty_screens().has(2)
+}
+
+test "each reject is replaced while a spare remains, and the screen is cleaned for the replacement" {
+  (spares, expected) = each(
+    (10, (6, 9, 123_000)),
+    (1 << 56, (6, 9, 123_000)),
+    (3, (6, 9, 123_000)),
+    (2, (5, 8, 117_000)),
+  )
+  var press = Press(judged_setup(smudging + [Station.idle]))
+  job = print(edit press, order_of(6, spares))
+  expect job.rejects() == [3, 4, 5] and job.blames()[3..6] == [1, 1, 1]
+  expect job.notices == [cleaning(4, 42_000, 45_000)]
+  expect totals(press) == expected and job.shirts.size == expected.1
+}
+
+test "a rejected spare is replaced too, until the spares run out" {
+  var press = Press(judged_setup(smudging))
+  job = print(edit press, Order { ..nonstop(4), spares: 3 })
+  expect job.rejects() == [3, 4, 5, 6]
+
+  // Each spare goes round alone, in three turns.
+  expect totals(press) == (3, 7, (6 + 3 * 3) * 6000)
+}
+
+test "shirts that were loaded by hand may blame a screen, but aren't replaced or counted" {
+  var press = Press(judged_setup(smudging))
+  for _ in 0..5 { _ = press.advance(black) }
+  job = print(edit press, order_of(1, spares: 5))
+  expect job.shirts.map(shirt => shirt.number) == [3, 4, 5] and job.rejects() == [3, 4]
+  expect job.notices == [cleaning(4, 36_000, 45_000)]
+  expect totals(press) == (4, 6, 93_000)
+}
+
+test "a replacement counts for nothing until its reject is off, and then is stopped for" {
+  heater = Station.heater(Heater { celsius: 180, on_ms: 4000, lag_ms: 10_000 })
+  var press = Press(judged_setup(smudging + [heater], tolerance: 0))
+  job = print(edit press, order_of(2, spares: 1))
+  expect job.rejects() == [1]
+  expect job.notices.map(notice => (notice.need, notice.at_ms, notice.stop_ms)) == [
+    (:cooling, 18_000, 248_304),
+    (:cooling, 272_304, none),
+    (:cleaning(1), 278_304, 45_000),
+    (:cooling, 278_304, 197_304),
+  ]
+  expect totals(press) == (2, 3, 544_608)
 }
