@@ -9,9 +9,18 @@ compile() {
 }
 
 compile studio
-tmp/hosts/studio tmp/hosts/shirts.ppm RYBW... WYRB... RhYhBhW > tmp/hosts/report.txt
+tmp/hosts/studio tmp/hosts/shirts.ppm RYBW... WYRB... RhYhBhW BYRhW.. > tmp/hosts/report.txt
 diff hosts/c/studio.expected tmp/hosts/report.txt
-test "$(wc -c < tmp/hosts/shirts.ppm)" -eq $((15 + 660 * 396 * 3))
+test "$(wc -c < tmp/hosts/shirts.ppm)" -eq $((15 + 660 * 576 * 3))
+
+# Counts the red pixels in one line of the picture. Each order's row has 144 lines.
+reds() {
+  od -An -v -tx1 -j $((15 + $1 * 660 * 3)) -N $((660 * 3)) tmp/hosts/shirts.ppm | tr -d ' \n' | fold -w 6 | grep -c ff0000 || true
+}
+
+# Two of the first order's five shirts have a frame. Every reject has a tick, two pixels wide.
+test "$(reds 0) $(reds 144) $(reds 288) $(reds 432)" = "264 0 0 0"
+test "$(reds 132) $(reds 276) $(reds 420) $(reds 564)" = "250 106 0 0"
 
 status=0
 tmp/hosts/studio tmp/hosts/shirts.ppm RYX 2> /dev/null || status=$?

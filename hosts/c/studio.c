@@ -1,15 +1,19 @@
 // A small studio program. It prints a sunset in each color order that it's given, says how each run
-// went, and draws some of the shirts side by side.
+// went, and draws some of the shirts side by side, with the rejects marked in red.
 #include <stdio.h>
 #include <stdlib.h>
 #include <string.h>
 #include "shirtpress.h"
 
-enum { SIDE = 128, PIXELS = SIDE * SIDE, SHIRTS = 120 };
+enum { SIDE = 128, PIXELS = SIDE * SIDE, SHIRTS = 120, SPARES = 60 };
 
-// The shirts that go in the picture, counting from 0.
-static const int SHOWN[] = {0, 4, 12, 40, SHIRTS - 1};
-enum { COLUMNS = sizeof SHOWN / sizeof *SHOWN, GAP = 4, TILE = SIDE + GAP, SHEET_WIDTH = COLUMNS * TILE };
+// The shirts that go in the picture, counting from 0. The order's last shirt follows them.
+static const int SHOWN[] = {0, 4, 12, 40};
+enum { COLUMNS = sizeof SHOWN / sizeof *SHOWN + 1, GAP = 4, TILE = SIDE + GAP, SHEET_WIDTH = COLUMNS * TILE };
+
+// Few of the rejects are among those, so beneath them is a tick for each blank that was used.
+enum { TICK = (SHEET_WIDTH - GAP) / (SHIRTS + SPARES), TICK_HEIGHT = 8, ROW_HEIGHT = TILE + TICK_HEIGHT + GAP };
+static const shirtpress_Color PAPER = {255, 255, 255}, GOOD = {190, 190, 190}, REJECT = {255, 0, 0};
 
 static const char USAGE[] =
   "usage: studio PICTURE.ppm ORDER...\n"
@@ -71,26 +75,26 @@ static shirtpress_Station station_for(char letter) {
 
 typedef struct {
   shirtpress_Color *row;  // This order's row of the picture.
-  int smudged;
-  int64_t worst_amount, worst_screen, worst_source;
+  int *blames;            // How many rejects blame each station.
 } Tally;
+
+static void fill(shirtpress_Color *row, int left, int top, int width, int height, shirtpress_Color color) {
+  for (int y = top; y < top + height; y++) {
+    for (int x = left; x < left + width; x++) row[y * SHEET_WIDTH + x] = color;
+  }
+}
 
 // The shirt is only lent, so this copies what it wants to keep.
 static void take_shirt(void *context, const shirtpress_Shirt *shirt) {
   Tally *tally = context;
-  tally->smudged += shirt->smudges.size > 0;
-  for (size_t i = 0; i < shirt->smudges.size; i++) {
-    const shirtpress_Smudge *smudge = &shirt->smudges.data[i];
-    int64_t amount = 0;
-    for (size_t pixel = 0; pixel < smudge->film.size; pixel++) amount += smudge->film.data[pixel];
-    if (amount <= tally->worst_amount) continue;
-    tally->worst_amount = amount;
-    tally->worst_screen = smudge->left_by;
-    tally->worst_source = smudge->printed_by;
-  }
+  bool is_reject = shirt->verdict.is_reject;
+  if (shirt->verdict.blames.is_some) tally->blames[shirt->verdict.blames.value]++;
 
+  fill(tally->row, GAP / 2 + (int)shirt->number * TICK, TILE, TICK - 1, TICK_HEIGHT, is_reject ? REJECT : GOOD);
   for (int column = 0; column < COLUMNS; column++) {
-    if (SHOWN[column] != shirt->number) continue;
+    // Any shirt may turn out to be the last, so each is drawn there over the one before.
+    if (column < COLUMNS - 1 && SHOWN[column] != shirt->number) continue;
+    fill(tally->row, column * TILE, 0, TILE, TILE, is_reject ? REJECT : PAPER);
     for (int y = 0; y < SIDE; y++) {
       shirtpress_Color *line = tally->row + (y + GAP / 2) * SHEET_WIDTH + column * TILE + GAP / 2;
       memcpy(line, shirt->pixels.data + y * SIDE, SIDE * sizeof *line);
@@ -99,10 +103,18 @@ static void take_shirt(void *context, const shirtpress_Shirt *shirt) {
 }
 
 static void report(const char *letters, shirtpress_Output output, const Tally *tally, shirtpress_NoticeList notices) {
-  printf("%s: %.0f shirts an hour, and %d of %d smudged\n", letters, output.shirts_per_hour, tally->smudged, SHIRTS);
-  if (tally->smudged > 0) {
-    printf("  the worst smudge is %s ink, left by the %s screen\n", INKS[find_ink(letters[tally->worst_source])].name,
-           INKS[find_ink(letters[tally->worst_screen])].name);
+  printf("%s: %d good shirts from %d blanks, and %.0f good shirts an hour\n", letters, (int)output.good_shirts,
+         (int)output.shirts, output.good_shirts_per_hour);
+
+  size_t worst = 0;
+  for (size_t at = 0; letters[at]; at++) {
+    if (tally->blames[at] >= tally->blames[worst]) worst = at;
+  }
+  if (tally->blames[worst] > 0) {
+    printf("  the %s screen is blamed most often, by %d of %d rejects\n", INKS[find_ink(letters[worst])].name,
+           tally->blames[worst], (int)(output.shirts - output.good_shirts));
+  } else {
+    puts("  no screen is blamed");
   }
 
   int cleanings = 0, coolings = 0;
@@ -138,6 +150,7 @@ static void try_order(const char *letters, shirtpress_Color *row) {
     .load_ms = 4500,
     .clean_ms = 45000,
     .board_heat = {.room = 22, .resume_at = 50, .too_hot = 65, .lag_ms = 400000},
+    .standard = {.is_some = true, .value = {.tolerance = 64, .flaws_allowed = 200}},
   };
 
   // Without shirtpress_TRY, a number that's out of its range would end the process.
@@ -151,14 +164,22 @@ static void try_order(const char *letters, shirtpress_Color *row) {
     exit(1);
   }
 
-  shirtpress_Order order = {.shirts = SHIRTS, .fabric = {24, 28, 48}, .stops_to_clean = true, .stops_to_cool = true};
-  Tally tally = {.row = row};
+  shirtpress_Order order = {
+    .shirts = SHIRTS,
+    .fabric = {24, 28, 48},
+    .stops_to_clean = true,
+    .stops_to_cool = true,
+    .spares = SPARES,
+  };
+  Tally tally = {.row = row, .blames = calloc(count, sizeof *tally.blames)};
+  if (!tally.blames) die(letters, "out of memory");
   shirtpress_NoticeList notices;
   if (shirtpress_TRY(&heap, notices = shirtpress_run(&made.ok, &order, take_shirt, &tally)) != shirtpress_RETURNED) {
     die(letters, shirtpress_stopped());
   }
 
   report(letters, shirtpress_Press_output(&made.ok), &tally, notices);
+  free(tally.blames);
   shirtpress_free_heap(&heap);  // This frees the press and the notices.
 }
 
@@ -175,7 +196,7 @@ int main(int argc, char **argv) {
     if (ink >= 0) stencils[ink][pixel] = 255;
   }
 
-  size_t rows = (size_t)argc - 2, row_size = SHEET_WIDTH * TILE;
+  size_t rows = (size_t)argc - 2, row_size = SHEET_WIDTH * ROW_HEIGHT;
   shirtpress_Color *sheet = malloc(rows * row_size * sizeof *sheet);
   if (!sheet) die(argv[1], "out of memory");
   memset(sheet, 255, rows * row_size * sizeof *sheet);
@@ -183,7 +204,7 @@ int main(int argc, char **argv) {
 
   FILE *file = fopen(argv[1], "wb");
   if (!file) die(argv[1], "can't be opened");
-  fprintf(file, "P6\n%d %zu\n255\n", SHEET_WIDTH, rows * TILE);
+  fprintf(file, "P6\n%d %zu\n255\n", SHEET_WIDTH, rows * ROW_HEIGHT);
   if (fwrite(sheet, row_size * sizeof *sheet, rows, file) != rows || fclose(file) != 0) die(argv[1], "can't be written");
   free(sheet);
 }

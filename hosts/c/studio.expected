@@ -1,10 +1,15 @@
-RYBW...: 401 shirts an hour, and 119 of 120 smudged
-  the worst smudge is red ink, left by the blue screen
-  the white screen first needs cleaning after 14 shirts
-  stops: 7 to clean, 0 to cool
-WYRB...: 567 shirts an hour, and 119 of 120 smudged
-  the worst smudge is red ink, left by the blue screen
-  stops: 0 to clean, 0 to cool
-RhYhBhW: 262 shirts an hour, and 0 of 120 smudged
+RYBW...: 55 good shirts from 180 blanks, and 86 good shirts an hour
+  the blue screen is blamed most often, by 61 of 125 rejects
+  the white screen first needs cleaning after 8 shirts
+  stops: 26 to clean, 0 to cool
+WYRB...: 120 good shirts from 173 blanks, and 243 good shirts an hour
+  the blue screen is blamed most often, by 48 of 53 rejects
+  the blue screen first needs cleaning after 15 shirts
+  stops: 15 to clean, 0 to cool
+RhYhBhW: 120 good shirts from 120 blanks, and 262 good shirts an hour
+  no screen is blamed
   the boards first need cooling after 31 shirts
   stops: 0 to clean, 5 to cool
+BYRhW..: 120 good shirts from 120 blanks, and 567 good shirts an hour
+  no screen is blamed
+  stops: 0 to clean, 0 to cool
