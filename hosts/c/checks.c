@@ -51,6 +51,7 @@ static void turns_by_hand(void) {
     shirtpress_ShirtOrNone off = shirtpress_Press_advance(press, (shirtpress_ColorOrNone){turn < 2, WHITE});
     CHECK(off.is_some == (turn >= 3));
     if (off.is_some) CHECK(off.value.number == turn - 3 && off.value.is_dry && off.value.pixels.size == 2);
+    if (off.is_some) CHECK(off.value.verdict.flaws == 0 && !off.value.verdict.is_reject && !off.value.verdict.blames.is_some);
     if (turn == 3) CHECK(off.value.smudges.size == 0);
     if (turn == 4) {
       CHECK(off.value.smudges.size == 1);
@@ -74,7 +75,7 @@ static void turns_by_hand(void) {
   shirtpress_drop_BoardViewList(&boards);
 
   shirtpress_Output output = shirtpress_Press_output(press);
-  CHECK(output.shirts == 2 && output.elapsed_ms == 5 * 6000 + 30000 + cooling_ms);
+  CHECK(output.shirts == 2 && output.good_shirts == 2 && output.elapsed_ms == 5 * 6000 + 30000 + cooling_ms);
   shirtpress_drop_Press(press);
 }
 
@@ -123,6 +124,8 @@ static void checks_each_range(void) {
   CHECK_RANGE(stations[2].fan.lag_ms, 1, 0);
   CHECK_RANGE(setup.board_heat.room, -273, -274);
   CHECK_RANGE(setup.board_heat.lag_ms, 1, 0);
+  setup.standard.is_some = true;
+  CHECK_RANGE(setup.standard.value.flaws_allowed, 0, -1);
 }
 
 static void ignore_shirt(void *context, const shirtpress_Shirt *shirt) { (void)context, (void)shirt; }
@@ -147,6 +150,18 @@ static void keeps_to_one_heap(void) {
   shirtpress_free_heap(&heap);
 }
 
+static void checks_the_spares(void) {
+  uint8_t stencil[] = {255, 0};
+  shirtpress_Station station = red_screen(stencil, 2);
+  shirtpress_Setup setup = setup_of(2, 1, &station, 1);
+  shirtpress_Order order = {.shirts = 3, .fabric = WHITE, .spares = -1};
+  shirtpress_Heap heap = {0};
+  shirtpress_PressOrBadSetup made;
+  CHECK(shirtpress_TRY(&heap, made = shirtpress_Press_new(&setup)) == shirtpress_RETURNED);
+  CHECK(shirtpress_TRY(&heap, shirtpress_run(&made.ok, &order, ignore_shirt, NULL)) != shirtpress_RETURNED);
+  shirtpress_free_heap(&heap);
+}
+
 enum { SIDE = 256, SCREENS = 16, SHIRTS = 100 };
 
 static void check_large_shirt(void *context, const shirtpress_Shirt *shirt) {
@@ -155,24 +170,49 @@ static void check_large_shirt(void *context, const shirtpress_Shirt *shirt) {
   if (shirt->number == SHIRTS - 1) CHECK(shirt->smudges.size == SCREENS * (SCREENS - 1) / 2);
 }
 
-// This is the most work for its size, since nothing is dried and every screen carries every earlier ink.
-static void runs_a_large_press(void) {
+static void count_blames(void *context, const shirtpress_Shirt *shirt) {
+  CHECK(shirt->verdict.is_reject || !shirt->verdict.blames.is_some);
+  *(int64_t *)context += shirt->verdict.blames.is_some;
+}
+
+// Nothing is dried, and every screen comes to carry every earlier ink. That's the most work for its size.
+static shirtpress_Press large_press(int row_step, shirtpress_StandardOrNone standard) {
   static uint8_t stencils[SCREENS][SIDE * SIDE];
   shirtpress_Station stations[SCREENS];
   for (int at = 0; at < SCREENS; at++) {
-    for (int pixel = at; pixel < SIDE * SIDE; pixel += SCREENS) stencils[at][pixel] = 255;
+    for (int pixel = at; pixel < SIDE * SIDE; pixel += SCREENS) stencils[at][pixel] = pixel / SIDE % row_step ? 0 : 255;
     stations[at] = red_screen(stencils[at], SIDE * SIDE);
   }
 
   shirtpress_Setup setup = setup_of(SIDE, SIDE, stations, SCREENS);
+  setup.standard = standard;
   shirtpress_PressOrBadSetup made = shirtpress_Press_new(&setup);
   CHECK(made.kind == shirtpress_PressOrBadSetup_ok);
+  return made.ok;
+}
+
+static void runs_a_large_press(void) {
+  shirtpress_Press press = large_press(1, (shirtpress_StandardOrNone){0});
   shirtpress_Order order = {.shirts = SHIRTS, .fabric = WHITE, .stops_to_clean = false, .stops_to_cool = false};
   int64_t count = 0;
-  shirtpress_NoticeList notices = shirtpress_run(&made.ok, &order, check_large_shirt, &count);
+  shirtpress_NoticeList notices = shirtpress_run(&press, &order, check_large_shirt, &count);
   CHECK(count == SHIRTS);
   shirtpress_drop_NoticeList(&notices);
-  shirtpress_drop_Press(&made.ok);
+  shirtpress_drop_Press(&press);
+}
+
+// The art is on every other row, and may be as flawed as it likes. From the second shirt on, every screen smudges
+// the rows between, so nearly every pixel is a flaw, and finding the screen to blame is the most work too.
+static void inspects_a_large_press(void) {
+  shirtpress_Standard standard = {.tolerance = 0, .flaws_allowed = SIDE * SIDE / 2};
+  shirtpress_Press press = large_press(2, (shirtpress_StandardOrNone){true, standard});
+  shirtpress_Order order = {.shirts = 10, .fabric = WHITE, .spares = 5};
+  int64_t blames = 0;
+  shirtpress_NoticeList notices = shirtpress_run(&press, &order, count_blames, &blames);
+  shirtpress_Output output = shirtpress_Press_output(&press);
+  CHECK(output.shirts == 15 && output.good_shirts == 1 && blames == 14);
+  shirtpress_drop_NoticeList(&notices);
+  shirtpress_drop_Press(&press);
 }
 
 int main(void) {
@@ -180,5 +220,7 @@ int main(void) {
   refuses_bad_setups();
   checks_each_range();
   keeps_to_one_heap();
+  checks_the_spares();
   runs_a_large_press();
+  inspects_a_large_press();
 }
