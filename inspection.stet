@@ -1,8 +1,8 @@
 // Judges a shirt against the press's standard.
 
-import ./ink { Color, Layer }
-import ./picture { color_without, paint }
-import ./setup { Setup, Standard }
+import ./ink { Color, Film, Layer }
+import ./picture { Smudges, color_at, color_without, overlaid, paint }
+import ./setup { Setup, Standard, Station }
 
 // With no standard, every shirt is good, and has no flaws.
 pub data Verdict {
@@ -19,13 +19,21 @@ pub data Verdict {
 // Judges a shirt that has these layers, and looks like `pixels`.
 pub fn inspect(setup: Setup, fabric: Color, layers: [Layer], pixels: [Color]) -> Verdict {
   proved require setup.is_valid(), pixels.size == setup.width * setup.height
-  proved require every layer in layers { layer.film.size == pixels.size }
+  proved require every layer in layers {
+    layer.film.size == pixels.size and layer.left_by < setup.stations.size
+  }
+
+  proved require every at in 0..pixels.size { pixels[at] == color_at(fabric, layers, at, none) }
+  claim result.is_fair(setup, fabric, layers)
+  claim if result.blames is some(station) { station < setup.stations.size }
 
   standard = setup.standard else return Verdict { flaws: 0, is_reject: false, blames: none }
   intended = intended_print(setup, fabric)
   flaws = flaws_in(pixels, intended, standard)
+  prove flaws == flaws_without(none, fabric, layers, intended, standard)
   is_reject = flaws.size > standard.flaws_allowed
   blames: Size? = if is_reject and passes_without_smudges(fabric, layers, intended, standard) {
+    proof some_flaw_is_smudged(fabric, layers, intended, standard, intended.size)
     screen_to_blame(setup.stations.size, fabric, layers, intended, flaws)
   } else {
     none
@@ -43,6 +51,8 @@ fn passes_without_smudges(
   standard: Standard,
 ) -> Bool {
   proved require every layer in layers { layer.film.size == intended.size }
+  claim result
+    == (flaws_without(:all, fabric, layers, intended, standard).size <= standard.flaws_allowed)
 
   pixels = List.filled_by(intended.size, at => color_without(:all, fabric, layers, at))
   flaws_in(pixels, intended, standard).size <= standard.flaws_allowed
@@ -57,9 +67,15 @@ fn screen_to_blame(
 ) -> Size? {
   proved require every layer in layers { layer.film.size == intended.size }
   proved require every at in flaws { at < intended.size }
+  claim is_most_to_blame(result, stations, fabric, layers, intended, flaws)
 
   var blamed: Size? = none, least_error: i128 = 0
   for station in 0..stations {
+    invariant is_most_to_blame(blamed, station, fabric, layers, intended, flaws)
+    invariant if blamed is some(at) {
+      least_error == error_left(at, fabric, layers, intended, flaws)
+    }
+
     if not has_smudged(station, layers, flaws) { continue }
     error = error_without(station, fabric, layers, intended, flaws)
     if blamed is none or error <= least_error { (blamed, least_error) = (station, error) }
@@ -73,6 +89,8 @@ fn has_smudged(station: Size, layers: [Layer], flaws: [Size]) -> Bool {
   proved require every layer in layers {
     every at in flaws { at < layer.film.size }
   }
+
+  claim result == has_smudge_on(layers, station, flaws)
 
   layers.any(layer => {
     layer.is_smudge() and layer.left_by == station and flaws.any(at => layer.film[at] > 0)
@@ -89,6 +107,7 @@ fn error_without(
 ) -> i128 {
   proved require every layer in layers { layer.film.size == intended.size }
   proved require every at in flaws { at < intended.size }
+  claim result == error_left(station, fabric, layers, intended, flaws)
 
   var total: i128 = 0
   for at in flaws {
@@ -102,9 +121,14 @@ fn error_without(
 // ink.
 fn intended_print(setup: Setup, fabric: Color) -> List<Color> {
   proved require setup.is_valid()
+  claim result == intended_picture(setup, fabric)
 
   var pixels = List.filled(setup.pixel_count(), fabric)
   for at, station in setup.stations {
+    invariant every pixel in 0..pixels.size {
+      pixels[pixel] == intended_at(setup.stations[..at], fabric, pixel)
+    }
+
     if station is :screen(screen) { paint(edit pixels, screen.print(at)) }
   }
 
@@ -114,6 +138,8 @@ fn intended_print(setup: Setup, fabric: Color) -> List<Color> {
 // Returns the pixels that are flaws.
 fn flaws_in(pixels: [Color], intended: [Color], standard: Standard) -> List<Size> {
   require pixels.size == intended.size
+  claim result
+    == range_list(0, pixels.size).filter(at => gap(pixels[at], intended[at]) > standard.tolerance)
 
   var flaws = List<Size>()
   for at, color in pixels {
@@ -124,6 +150,8 @@ fn flaws_in(pixels: [Color], intended: [Color], standard: Standard) -> List<Size
 }
 
 fn error_of(seen: Color, intended: Color) -> u8 {
+  claim result == gap(seen, intended)
+
   red = distance(seen.red, intended.red)
   green = distance(seen.green, intended.green)
   blue = distance(seen.blue, intended.blue)
@@ -131,3 +159,118 @@ fn error_of(seen: Color, intended: Color) -> u8 {
 }
 
 fn distance(a: u8, b: u8) -> u8 { max(a, b) - min(a, b) }
+
+// The rest of this file is the terms that the claims use.
+
+// The verdict is the one that the standard gives to a shirt with these layers.
+pub spec fn Verdict.is_fair(self, setup: Setup, fabric: Color, layers: [Layer]) -> Bool {
+  standard = setup.standard else return @flaws == 0 and not @is_reject and @blames is none
+  intended = intended_picture(setup, fabric)
+  flaws = flaws_without(none, fabric, layers, intended, standard)
+  is_too_thin =
+    flaws_without(:all, fabric, layers, intended, standard).size > standard.flaws_allowed
+  @flaws == flaws.size
+    and @is_reject == (flaws.size > standard.flaws_allowed)
+    and (@blames is not none) == (@is_reject and not is_too_thin)
+    and (@blames is none
+      or is_most_to_blame(@blames, setup.stations.size, fabric, layers, intended, flaws))
+}
+
+// Of the first `stations`, it's the one to blame. It's none if none of them smudged a flaw.
+spec fn is_most_to_blame(
+  choice: Size?,
+  stations: Size,
+  fabric: Color,
+  layers: [Layer],
+  intended: [Color],
+  flaws: [Int],
+) -> Bool {
+  blamed = choice else return every other in 0..stations { not has_smudge_on(layers, other, flaws) }
+  least = error_left(blamed, fabric, layers, intended, flaws)
+  blamed < stations and has_smudge_on(layers, blamed, flaws) and every other in 0..stations {
+    error = error_left(other, fabric, layers, intended, flaws)
+    if has_smudge_on(layers, other, flaws) { error > least or (error == least and other <= blamed) }
+  }
+}
+
+spec fn intended_picture(setup: Setup, fabric: Color) -> [Color] {
+  range_list(0, setup.width * setup.height).map(at => intended_at(setup.stations, fabric, at))
+}
+
+pub spec fn intended_at(stations: [Station], fabric: Color, at: Int) -> Color {
+  last = stations.last() else return fabric
+  beneath = intended_at(stations[..stations.size - 1], fabric, at)
+  :screen(screen) = last else return beneath
+  overlaid(screen.ink, Film(100 * screen.coat * (screen.stencil.get(at) else 0) / 255), beneath)
+}
+
+pub spec fn gap(a: Color, b: Color) -> Int {
+  opaque
+
+  claim 0 <= result <= 255
+
+  max((Int(a.red) - b.red).abs(), max((Int(a.green) - b.green).abs(), (Int(a.blue) - b.blue).abs()))
+}
+
+spec fn flaws_without(
+  left_out: Smudges?,
+  fabric: Color,
+  layers: [Layer],
+  intended: [Color],
+  standard: Standard,
+) -> [Int] {
+  range_list(0, intended.size)
+    .filter(at => gap(color_at(fabric, layers, at, left_out), intended[at]) > standard.tolerance)
+}
+
+spec fn has_smudge_on(layers: [Layer], station: Int, flaws: [Int]) -> Bool {
+  any layer in layers {
+    layer.left_by == station
+      and layer.printed_by != station
+      and any at in flaws { (layer.film.get(at) else 0) > 0 }
+  }
+}
+
+spec fn error_left(
+  station: Size,
+  fabric: Color,
+  layers: [Layer],
+  intended: [Color],
+  flaws: [Int],
+) -> Int {
+  flaws.sum(
+    at => gap(color_at(fabric, layers, at, :left_by(station)), intended.get(at) else fabric)
+  )
+}
+
+// If leaving the smudges out mends any of the first `pixels`, then one of them lies on a flaw.
+proof fn some_flaw_is_smudged(
+  fabric: Color,
+  layers: [Layer],
+  intended: [Color],
+  standard: Standard,
+  pixels: Size,
+) {
+  require pixels <= intended.size
+  claim range_list(0, pixels)
+        .count(at => gap(color_at(fabric, layers, at, none), intended[at]) > standard.tolerance)
+      <= range_list(0, pixels)
+        .count(at => gap(color_at(fabric, layers, at, :all), intended[at]) > standard.tolerance)
+    or any layer in layers {
+      has_smudge_on(layers, layer.left_by, flaws_without(none, fabric, layers, intended, standard))
+    }
+
+  if pixels > 0 {
+    some_flaw_is_smudged(fabric, layers, intended, standard, pixels - 1)
+    only_smudges_differ(fabric, layers, pixels - 1)
+  }
+}
+
+proof fn only_smudges_differ(fabric: Color, layers: [Layer], at: Int) {
+  claim color_at(fabric, layers, at, none) == color_at(fabric, layers, at, :all)
+    or any layer in layers {
+      layer.left_by != layer.printed_by and (layer.film.get(at) else 0) > 0
+    }
+
+  if layers.size > 0 { only_smudges_differ(fabric, layers[..layers.size - 1], at) }
+}

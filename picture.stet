@@ -5,7 +5,7 @@ import ./ink { Color, Film, Ink, Layer, full_coat }
 pub fn paint(edit pixels: [Color], layer: Layer) {
   require layer.film.size == pixels.size
   claim every at in 0..pixels.size {
-    if layer.film[at] == 0 { pixels[at] == (old pixels)[at] }
+    pixels[at] == overlaid(layer.ink, layer.film[at], (old pixels)[at])
   }
 
   for at, film in layer.film {
@@ -26,14 +26,36 @@ fn Smudges.include(self, layer: Layer) -> Bool {
 // Returns how one pixel would look without those smudges.
 pub fn color_without(left_out: Smudges, fabric: Color, layers: [Layer], at: Size) -> Color {
   proved require every layer in layers { at < layer.film.size }
+  claim result == color_at(fabric, layers, at, left_out)
 
   var color = fabric
-  for layer in layers {
+  for done, layer in layers {
+    invariant color == color_at(fabric, layers[..done], at, left_out)
+
     film = layer.film[at]
     if film > 0 and not left_out.include(layer) { color = seen_through(layer.ink, film, color) }
   }
 
   color
+}
+
+// How one pixel of these layers looks, without any smudges that are left out.
+pub spec fn color_at(fabric: Color, layers: [Layer], at: Int, left_out: Smudges?) -> Color {
+  claim if every layer in layers { (layer.film.get(at) else 0) == 0 } { result == fabric }
+
+  top = layers.last() else return fabric
+  beneath = color_at(fabric, layers[..layers.size - 1], at, left_out)
+  is_left_out =
+    top.left_by != top.printed_by and (left_out == :all or left_out == :left_by(top.left_by))
+  if is_left_out { beneath } else { overlaid(top.ink, top.film.get(at) else 0, beneath) }
+}
+
+pub spec fn overlaid(ink: Ink, film: Film, beneath: Color) -> Color {
+  opaque
+
+  claim if film == 0 { result == beneath }
+
+  if film == 0 { beneath } else { seen_through(ink, film, beneath) }
 }
 
 // Returns the color of a film of ink that lies over `beneath`. The first of a coat hides the most:

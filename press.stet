@@ -38,6 +38,10 @@ pub type Press {
   claim @design_size == @setup.pixels_in_design()
   // A turn takes time, so the counts can't overflow before the clock does.
   claim 0 <= @loaded <= @elapsed_ms and 0 <= @good <= @finished <= @elapsed_ms
+  // **The standard is optional.**
+  claim if @setup.standard is none {
+    @good == @finished and every spell in @spells { not spell.is_blamed }
+  }
   // A new shirt is never put on top of another.
   claim @boards[@setup.stations.size].shirt is none
   // No shirt is lost or overtaken.
@@ -124,6 +128,8 @@ export fn Press.advance(edit self, fabric: Color?) -> Shirt? {
   claim if before.arriving_at(@setup.stations.size, fabric) is some(piece) {
     result is some(shirt)
       and shirt.shows(piece)
+      and shirt.is_judged_fairly(piece, @setup)
+      and shirt.has_evidence(piece.fabric, @setup)
       and shirt.pixels.size == @setup.width * @setup.height
   } else {
     result is none
@@ -133,6 +139,8 @@ export fn Press.advance(edit self, fabric: Color?) -> Shirt? {
   claim identical(@setup, before.setup)
   claim @loaded == before.loaded + if fabric is none { 0 } else { 1 }
   claim @finished == before.finished + if result is none { 0 } else { 1 }
+  claim @good
+    == before.good + if result is some(shirt) and not shirt.verdict.is_reject { 1 } else { 0 }
   claim @elapsed_ms == before.elapsed_ms + @setup.turn_ms()
 
   @elapsed_ms = later_by(@elapsed_ms, @setup.turn_ms())
@@ -233,6 +241,7 @@ pub spec fn Press.has_shirts_of(self, before: Press) -> Bool {
   identical(@setup, before.setup)
     and @loaded == before.loaded
     and @finished == before.finished
+    and @good == before.good
     and @boards.size == before.boards.size
     and every at in 0..@boards.size {
       @boards[at].number == before.boards[at].number
@@ -409,13 +418,21 @@ spec fn is_rate(per_hour: F64, shirts: Int, ms: Int) -> Bool {
 
 // Returns how many shirts have come off the press, and how fast.
 export fn Press.output(self) -> Output {
-  claim result.shirts == @finished and result.elapsed_ms == @elapsed_ms
+  claim result.shirts == @finished
+    and result.good_shirts == @good
+    and result.elapsed_ms == @elapsed_ms
 
   // **The rate is honest.** It's the shirts over the time, apart from rounding.
   claim if @finished == 0 {
     result.shirts_per_hour == 0.0
   } else {
     is_rate(result.shirts_per_hour, @finished, @elapsed_ms)
+  }
+
+  claim if @good == 0 {
+    result.good_shirts_per_hour == 0.0
+  } else {
+    is_rate(result.good_shirts_per_hour, @good, @elapsed_ms)
   }
 
   claim is_rate(result.peak_shirts_per_hour, 1, @setup.turn_ms())

@@ -1,8 +1,8 @@
 // A shirt, as it is on the press and as it comes off.
 
 import ./ink { Color, Film, Layer }
-import ./inspection { Verdict, inspect }
-import ./picture { paint }
+import ./inspection { Verdict, gap, inspect, intended_at }
+import ./picture { color_at, paint }
 import ./setup { Setup }
 
 // A shirt that's still on its board. Its layers are in order from the fabric up.
@@ -63,13 +63,53 @@ pub spec fn Shirt.shows(self, piece: Workpiece) -> Bool {
     }
 }
 
+// Its picture is that of the workpiece's layers, and so is its verdict.
+pub spec fn Shirt.is_judged_fairly(self, piece: Workpiece, setup: Setup) -> Bool {
+  opaque
+
+  @verdict.is_fair(setup, piece.fabric, piece.layers) and every at in 0..@pixels.size {
+    @pixels[at] == color_at(piece.fabric, piece.layers, at, none)
+  }
+}
+
+// **Blame has evidence.** A screen that it blames left one of its smudges, on one of its flaws.
+pub spec fn Shirt.has_evidence(self, fabric: Color, setup: Setup) -> Bool {
+  opaque
+
+  blamed = @verdict.blames else return true
+  standard = setup.standard else return false
+  any smudge in @smudges {
+    smudge.left_by == blamed and any at, film in smudge.film {
+      film > 0
+        and at < @pixels.size
+        and gap(@pixels[at], intended_at(setup.stations, fabric, at)) > standard.tolerance
+    }
+  }
+}
+
 pub fn Workpiece.finish(take self, setup: Setup) -> Shirt {
   proved require setup.is_valid()
-  proved require every layer in @layers { layer.film.size == setup.width * setup.height }
+  proved require every layer in @layers {
+    layer.film.size == setup.width * setup.height and layer.left_by < setup.stations.size
+  }
+
   claim result.shows(old self) and result.pixels.size == setup.width * setup.height
+  claim result.is_judged_fairly(old self, setup)
+  claim result.has_evidence((old self).fabric, setup)
+  claim if result.verdict.blames is some(station) { station < setup.stations.size }
+  claim if setup.standard is none {
+    not result.verdict.is_reject and result.verdict.blames is none
+  }
 
   var pixels = List.filled(setup.pixel_count(), @fabric)
-  for layer in @layers { paint(edit pixels, layer) }
+  for done, layer in @layers {
+    invariant every at in 0..pixels.size {
+      pixels[at] == color_at(@fabric, @layers[..done], at, none)
+    }
+
+    paint(edit pixels, layer)
+  }
+
   is_dry = @layers.all(layer => layer.is_dry() or not layer.has_ink())
   verdict = inspect(setup, @fabric, @layers, pixels)
   Shirt { number: @number, pixels, smudges: smudges_in(take @layers), is_dry, verdict }
