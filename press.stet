@@ -84,6 +84,10 @@ export fn Press.new(setup: Setup) -> Press fails BadSetup {
     }
   }
 
+  claim if succeeds {
+    every spell in result.spells { spell.first_shirt == 0 and not spell.is_blamed }
+  }
+
   setup.check()
   Press {
     setup,
@@ -133,6 +137,13 @@ export fn Press.advance(edit self, fabric: Color?) -> Shirt? {
       and shirt.pixels.size == @setup.width * @setup.height
   } else {
     result is none
+  }
+
+  // A screen is blamed just by the shirts that it printed since it was cleaned, and stays so.
+  claim every at, spell in before.spells {
+    is_blamed_now =
+      result is some(shirt) and shirt.verdict.blames == at and shirt.number >= spell.first_shirt
+    @spells[at] == Spell { ..spell, is_blamed: spell.is_blamed or is_blamed_now }
   }
 
   claim if result is some(shirt) { shirt.number == before.finished }
@@ -290,7 +301,14 @@ export fn Press.clean(edit self, station: Int) -> Bool {
   claim not @is_dirty(station)
   claim if @is_hot() { (old self).is_hot() }
   claim every at in 0..@undersides.size {
-    if at != station { identical(@undersides[at], (old @undersides)[at]) }
+    if at != station {
+      identical(@undersides[at], (old @undersides)[at]) and @spells[at] == (old @spells)[at]
+    }
+  }
+
+  // It's no longer blamed, and only the shirts that have yet to reach it can blame it again.
+  claim if result {
+    not @spells[station].is_blamed and @is_next_shirt_for(station, @spells[station].first_shirt)
   }
 
   if @setup.stations.get(station) is not some(:screen(_)) { return false }
@@ -302,11 +320,20 @@ export fn Press.clean(edit self, station: Int) -> Bool {
 
 // Returns the number of the next shirt that will reach this station.
 fn Press.next_shirt_for(self, station: Size) -> Int {
+  claim @is_next_shirt_for(station, result)
+
   for board in reverse @boards.first_items(station) {
     if board.shirt is some(shirt) { return shirt.number }
   }
 
   @loaded
+}
+
+// The shirts from this number on, loaded or not, are just those that have yet to reach the station.
+spec fn Press.is_next_shirt_for(self, station: Int, number: Int) -> Bool {
+  @finished <= number <= @loaded and every at, board in @boards {
+    if board.shirt is some(shirt) { (shirt.number >= number) == (at < station) }
+  }
 }
 
 // Returns whether any board is too hot.
@@ -322,7 +349,7 @@ export fn Press.cool(edit self) -> Size {
   claim never panics except [clock_is_full, temperature_is_impossible]
   claim terminates
   claim identical(@setup, old @setup) and @has_shirts_of(old self)
-  claim identical(@undersides, old @undersides)
+  claim identical(@undersides, old @undersides) and @spells == old @spells
   claim @elapsed_ms == old @elapsed_ms + result
   claim if result == 0 { identical(self, old self) } else { @has_rested(old self, result) }
 
