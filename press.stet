@@ -27,6 +27,8 @@ pub type Press {
   pub readonly loaded: Int = 0,
   pub readonly finished: Int = 0,
   pub readonly good: Int = 0,
+  // The number of each reject that has come off.
+  rejects: ProofOnly<List<Int>> = proof_only([]),
   pub readonly elapsed_ms: Int = 0,
 }
   where boards.size == setup.stations.size + 1
@@ -38,6 +40,7 @@ pub type Press {
   claim @design_size == @setup.pixels_in_design()
   // A turn takes time, so the counts can't overflow before the clock does.
   claim 0 <= @loaded <= @elapsed_ms and 0 <= @good <= @finished <= @elapsed_ms
+  claim every number in @rejects { number < @finished }
   // **The standard is optional.**
   claim if @setup.standard is none {
     @good == @finished and every spell in @spells { not spell.is_blamed }
@@ -152,6 +155,11 @@ export fn Press.advance(edit self, fabric: Color?) -> Shirt? {
   claim @finished == before.finished + if result is none { 0 } else { 1 }
   claim @good
     == before.good + if result is some(shirt) and not shirt.verdict.is_reject { 1 } else { 0 }
+  claim every first: Int {
+    is_counted = result is some(shirt) and shirt.verdict.is_reject and shirt.number >= first
+    @rejects_from(first) == before.rejects_from(first) + if is_counted { 1 } else { 0 }
+  }
+
   claim @elapsed_ms == before.elapsed_ms + @setup.turn_ms()
 
   @elapsed_ms = later_by(@elapsed_ms, @setup.turn_ms())
@@ -161,14 +169,27 @@ export fn Press.advance(edit self, fabric: Color?) -> Shirt? {
     @loaded += 1
   }
 
+  prove is_queue(@boards[..loading_place], @finished, before.loaded)
   rotate(edit @boards)
+  prove every at in 1..@boards.size { identical(@boards[at], before.boards[at - 1]) }
+  spec moved = @boards
+  prove every number in @finished..@loaded { holds(moved, number) }
+  prove is_queue(moved, @finished, @loaded)
   for at in 0..@setup.stations.size { @boards[at].work(@setup, at, edit @undersides[at]) }
   for at in 0..@boards.size { @boards[at].spend_turn(@setup, at) }
+  prove every at in 0..@boards.size { @boards[at].shirt?.number == moved[at].shirt?.number }
+  prove is_queue(@boards, @finished, @loaded)
+  prove if @boards[loading_place].shirt is some(last) { last.number == @finished }
 
   piece = try @boards[loading_place].shirt.take()
   shirt = piece.finish(@setup)
   @finished += 1
-  if not shirt.verdict.is_reject { @good += 1 }
+  if shirt.verdict.is_reject {
+    @rejects = proof_only(@rejects + [shirt.number])
+  } else {
+    @good += 1
+  }
+
   if shirt.verdict.blames is some(at) and shirt.number >= @spells[at].first_shirt {
     @spells[at].is_blamed = true
   }
@@ -208,6 +229,11 @@ pub fn Press.has_shirt_before(self, station: Size) -> Bool {
 // A shirt on the press has yet to reach this station.
 pub spec fn Press.is_awaiting_shirt(self, station: Int) -> Bool {
   any at, board in @boards { at < station and board.shirt is not none }
+}
+
+// How many rejects have come off, among the shirts from this number on.
+pub spec fn Press.rejects_from(self, first: Int) -> Int {
+  @rejects.count(number => number >= first)
 }
 
 pub spec fn Press.is_dirty(self, at: Int) -> Bool {
@@ -253,6 +279,7 @@ pub spec fn Press.has_shirts_of(self, before: Press) -> Bool {
     and @loaded == before.loaded
     and @finished == before.finished
     and @good == before.good
+    and @rejects == before.rejects
     and @boards.size == before.boards.size
     and every at in 0..@boards.size {
       @boards[at].number == before.boards[at].number

@@ -43,19 +43,28 @@ pub data Notice {
 // A need that the press doesn't stop for is only listed the first time.
 export fn run(edit press: Press, order: Order, deliver: fn(Shirt)) -> List<Notice> {
   spec before = old press
-  spec end = before.loaded + order.shirts
 
   claim never panics except [clock_is_full, temperature_is_impossible]
   claim identical(press.setup, before.setup)
 
-  // It loads just the order's shirts, with no gaps, and turns until the last one is off.
-  claim press.loaded == end and press.finished == end
+  // **The order is filled.** It makes no more good shirts than it asked for, and makes fewer only
+  // when it has used all its spares.
+  claim good_from(before.loaded, press) <= order.shirts
+  claim press.loaded - before.loaded <= order.shirts + order.spares
+  claim if good_from(before.loaded, press) < order.shirts {
+    press.loaded - before.loaded == order.shirts + order.spares
+  }
+
+  // It loads just the order's shirts and their replacements, on every turn while one is to be
+  // loaded, and turns until the last one is off.
+  claim press.loaded == end_of(order, before, press) and press.finished == press.loaded
   claim before Press.advance(now, fabric) {
+    end = end_of(order, before, now)
     now.finished < end and fabric == if now.loaded < end { order.fabric } else { none }
   }
 
   // The caller gets every shirt just as it came off, once and in order.
-  claim hand_over.calls.size == end - before.finished
+  claim hand_over.calls.size == press.finished - before.finished
   claim before hand_over(shirt, _) {
     shirt.number == before.finished + hand_over.calls.size
       and last Press.advance returned some(off)
@@ -65,16 +74,21 @@ export fn run(edit press: Press, order: Order, deliver: fn(Shirt)) -> List<Notic
   // It never turns while a screen that it should have cleaned is dirty.
   claim before Press.advance(now, _) {
     every station: Size {
-      not (now.is_dirty(station) and is_due(now, :cleaning(station), order, end))
+      not (now.is_dirty(station)
+        and is_due(now, :cleaning(station), order, end_of(order, before, now)))
     }
   }
 
   // **Cooling is for the shirts.** It never turns a hot press that it should have cooled.
-  claim before Press.advance(now, _) { not (now.is_hot() and is_due(now, :cooling, order, end)) }
+  claim before Press.advance(now, _) {
+    not (now.is_hot() and is_due(now, :cooling, order, end_of(order, before, now)))
+  }
 
   // If a turn leaves such a press hot, then every board is down to `resume_at` before the next.
   claim before Press.advance(now, _) {
-    if was_left_hot(before) and is_due(now, :cooling, order, end) { now.is_cool() }
+    if was_left_hot(before) and is_due(now, :cooling, order, end_of(order, before, now)) {
+      now.is_cool()
+    }
   }
 
   // So if the order stops to cool, no shirt is printed or heated in a turn that begins too hot.
@@ -88,15 +102,19 @@ export fn run(edit press: Press, order: Order, deliver: fn(Shirt)) -> List<Notic
 
   // It makes no stop that the order didn't ask for, or that no shirt is left to wait for.
   claim before Press.clean(now, station) {
-    station >= 0 and now.is_dirty(station) and is_due(now, :cleaning(station), order, end)
+    station >= 0
+      and now.is_dirty(station)
+      and is_due(now, :cleaning(station), order, end_of(order, before, now))
   }
 
-  claim before Press.cool(now) { was_left_hot(before) and is_due(now, :cooling, order, end) }
+  claim before Press.cool(now) {
+    was_left_hot(before) and is_due(now, :cooling, order, end_of(order, before, now))
+  }
 
   // **I'm told in time,** of what the press needs at the start and after each turn, and of nothing
   // else.
-  claim tells_all(result, before, order, end)
-  claim tells_only(result, before, order, end)
+  claim tells_all(result, before, order)
+  claim tells_only(result, before, order)
 
   // **The rate is honest.** The clock counts every turn, and every stop that's listed.
   claim press.elapsed_ms
@@ -107,23 +125,27 @@ export fn run(edit press: Press, order: Order, deliver: fn(Shirt)) -> List<Notic
   first_shirt = press.loaded
   spec var bare_stations = 0
   loop {
-    // Once the order is loaded, each turn leaves one more station bare for good.
-    decreases (to_load, press.setup.stations.size - bare_stations)
+    // Once the order is loaded, each turn leaves one more station bare, until a spare is used.
+    decreases (spares, to_load, press.setup.stations.size - bare_stations)
     invariant 0 <= bare_stations <= press.setup.stations.size
       and not press.is_awaiting_shirt(bare_stations)
-    invariant press.loaded + to_load == end and identical(press.setup, before.setup)
+    invariant press.loaded + to_load == end_of(order, before, press)
+      and identical(press.setup, before.setup)
+    invariant spares == max(0, order.spares - press.rejects_from(first_shirt))
+    invariant press.loaded >= first_shirt
+    invariant press.rejects_from(first_shirt) <= max(0, press.finished - first_shirt)
     invariant hand_over.calls.size == press.finished - before.finished
     invariant was_left_hot(before) == press.is_hot()
-    invariant tells_only(notices, before, order, end)
+    invariant tells_only(notices, before, order)
     invariant if Press.advance called {
-      tells_needs(notices, before, order, end)
+      tells_needs(notices, before, order, end_of(order, before, before))
         and any Press.advance(turned, _) returned _ { identical(turned, press) }
     } else {
       identical(press, before)
     }
 
     invariant every Press.advance(turned, _) returned _ {
-      identical(turned, press) or tells_needs(notices, turned, order, end)
+      identical(turned, press) or tells_needs(notices, turned, order, end_of(order, before, turned))
     }
 
     invariant press.elapsed_ms
@@ -266,7 +288,17 @@ fn attend_to(edit press: Press, need: Need) -> Int {
 }
 
 // The rest of this file is the terms that the claims above use. In them, `end` is the count of
-// shirts that the press will have finished when the order is done.
+// shirts that the press will have finished when the order is done, if it has no more rejects.
+
+// Each of the order's own rejects adds a shirt as it comes off, until the spares run out.
+spec fn end_of(order: Order, at_start: Press, now: Press) -> Int {
+  at_start.loaded + order.shirts + min(order.spares, now.rejects_from(at_start.loaded))
+}
+
+// How many good shirts have come off, from this number on, once all the earlier ones are off.
+spec fn good_from(first: Int, press: Press) -> Int {
+  press.finished - first - press.rejects_from(first)
+}
 
 spec fn has_need(press: Press, need: Need) -> Bool {
   match need {
@@ -329,15 +361,19 @@ spec fn tells_needs(notices: [Notice], press: Press, order: Order, end: Int) -> 
   }
 }
 
-spec fn tells_all(notices: [Notice], at_start: Press, order: Order, end: Int) -> Bool {
-  tells_needs(notices, at_start, order, end)
-    and every Press.advance(turned, _) returned _ { tells_needs(notices, turned, order, end) }
+spec fn tells_all(notices: [Notice], at_start: Press, order: Order) -> Bool {
+  tells_needs(notices, at_start, order, end_of(order, at_start, at_start))
+    and every Press.advance(turned, _) returned _ {
+      tells_needs(notices, turned, order, end_of(order, at_start, turned))
+    }
 }
 
-spec fn tells_only(notices: [Notice], at_start: Press, order: Order, end: Int) -> Bool {
+spec fn tells_only(notices: [Notice], at_start: Press, order: Order) -> Bool {
   every notice in notices {
-    is_about(notice, at_start, order, end)
-      or any Press.advance(turned, _) returned _ { is_about(notice, turned, order, end) }
+    is_about(notice, at_start, order, end_of(order, at_start, at_start))
+      or any Press.advance(turned, _) returned _ {
+        is_about(notice, turned, order, end_of(order, at_start, turned))
+      }
   }
 }
 
