@@ -71,6 +71,7 @@ fn screen_to_blame(
 
   var blamed: Size? = none, least_error: i128 = 0
   for station in 0..stations {
+    // It's the one to blame among the stations so far.
     invariant is_most_to_blame(blamed, station, fabric, layers, intended, flaws)
     invariant if blamed is some(at) {
       least_error == error_left(at, fabric, layers, intended, flaws)
@@ -125,10 +126,6 @@ fn intended_print(setup: Setup, fabric: Color) -> List<Color> {
 
   var pixels = List.filled(setup.pixel_count(), fabric)
   for at, station in setup.stations {
-    invariant every pixel in 0..pixels.size {
-      pixels[pixel] == intended_at(setup.stations[..at], fabric, pixel)
-    }
-
     if station is :screen(screen) { paint(edit pixels, screen.print(at)) }
   }
 

@@ -169,6 +169,7 @@ export fn Press.advance(edit self, fabric: Color?) -> Shirt? {
     @loaded += 1
   }
 
+  // The queue is followed through the turn in steps, since the whole is too much for one search.
   prove is_queue(@boards[..loading_place], @finished, before.loaded)
   rotate(edit @boards)
   prove every at in 1..@boards.size { identical(@boards[at], before.boards[at - 1]) }

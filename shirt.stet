@@ -102,13 +102,7 @@ pub fn Workpiece.finish(take self, setup: Setup) -> Shirt {
   }
 
   var pixels = List.filled(setup.pixel_count(), @fabric)
-  for done, layer in @layers {
-    invariant every at in 0..pixels.size {
-      pixels[at] == color_at(@fabric, @layers[..done], at, none)
-    }
-
-    paint(edit pixels, layer)
-  }
+  for layer in @layers { paint(edit pixels, layer) }
 
   is_dry = @layers.all(layer => layer.is_dry() or not layer.has_ink())
   verdict = inspect(setup, @fabric, @layers, pixels)

@@ -183,6 +183,8 @@ fn see_to_needs(
 
   proved require are_passed_over(passed_over, notices, press)
   claim press.has_shirts_of(before)
+  claim before Press.clean(now, _) { now.has_shirts_of(before) }
+  claim before Press.cool(now) { now.has_shirts_of(before) }
   claim every station: Size {
     not (press.is_dirty(station) and is_due(press, :cleaning(station), order, end))
   }
