@@ -43,7 +43,7 @@ pub type Press {
   claim every number in @rejects { number < @finished }
   // **The standard is optional.**
   claim if @setup.standard is none {
-    @good == @finished and every spell in @spells { not spell.is_blamed }
+    @good == @finished and @rejects.size == 0 and every spell in @spells { not spell.is_blamed }
   }
   // A new shirt is never put on top of another.
   claim @boards[@setup.stations.size].shirt is none

@@ -55,6 +55,9 @@ export fn run(edit press: Press, order: Order, deliver: fn(Shirt)) -> List<Notic
     press.loaded - before.loaded == order.shirts + order.spares
   }
 
+  // **The standard is optional.** With none, no spare is used.
+  claim if before.setup.standard is none { press.loaded == before.loaded + order.shirts }
+
   // It loads just the order's shirts and their replacements, on every turn while one is to be
   // loaded, and turns until the last one is off.
   claim press.loaded == end_of(order, before, press) and press.finished == press.loaded
