@@ -1,11 +1,11 @@
 # Notes
 
 ## Open questions about the spec
-None.
+- **Should a hot board soften ink that's already dry?** The ticket on hot tack adds it to "each layer" that a hot stroke touches, but SPEC.md and rule 2 say that dry ink never transfers. Rule 2 is kept, so a dry layer loses nothing, while one that's all but dry gets its whole hot tack.
 
 ## Rules that must always hold
 1. **No ink from nowhere.** Ink reaches a shirt only through a stencil, or from a screen that picked it up earlier.
-2. **Dry ink stays put.** Dry ink never transfers.
+2. **Dry ink stays put.** Dry ink never transfers, however hot its board is.
 3. **One station at a time.** All boards advance together by one station, so no shirt is lost, skipped or overtaken.
 4. **Every smudge is signed.** A smudge names the screen that left it.
 5. **No ink goes missing.** What a shirt loses, the screen gains, and the other way round, until the screen is cleaned.
@@ -16,6 +16,8 @@ None.
 10. **The order is filled.** An order never makes more good shirts than it asked for, and makes fewer only when it has used all its spares.
 11. **Blame has evidence.** A blamed screen left a smudge on a flaw of that shirt.
 12. **The standard is optional.** With none, every shirt is good and has no flaws, so no screen is blamed and no spare is used.
+13. **Cooling keeps ink firm.** Hot tack changes no stroke that's made during an order that stops to cool.
+14. **Hot tack is optional.** With every hot tack at 0, the boards' heat changes no stroke.
 
 ## Other rules
 - The formulas stay simple and uncalibrated, and README.md has to say so. The caller sets their numbers.
@@ -23,6 +25,8 @@ None.
 - Only a heater dries ink, so a trace on a screen stays wet until it's cleaned off.
 - A closed part of a screen touches only the top full coat of ink on the shirt, wet or dry. A partly open part reaches less deep, and open mesh picks nothing up.
 - A screen lifts the ink's `tack` share of what it touches. That share falls to nothing as the ink dries, in whole percents that are rounded up.
+- A stroke is hot if the shirt's own board was at or above `too_hot` as that turn began, after any stops and before the boards moved. That goes by hand too, and whichever shirt the board got hot under.
+- A hot stroke adds each wet layer's `hot_tack` to that layer's share, up to 100 percent. The hot tack is that of the ink being lifted, in a smudge too, and never that of the lifting screen's own ink. It doesn't fall as the ink dries.
 - A screen holds at most a full coat of each earlier screen's ink at each pixel. The rest stays on the shirt.
 - In a stroke, a screen gives up some of its old traces, picks up new ones, drags them down a row, and prints. So the first shirt has no smudges, and a screen's print lies over its own smudges.
 - Ink that's dragged to the bottom row stays there.
@@ -30,7 +34,7 @@ None.
 - Every smudge is listed, however faint, even if it lies on its own color or under another.
 - Amounts are rounded down, so a very thin trace stays on a screen until it's cleaned.
 - A film that's a share f of a full coat hides 1 - (1 - f)^3 of what a full coat would. Colors are mixed as their bytes stand, with no gamma.
-- A heater dries every layer on the shirt alike, whatever its thickness. A hot board doesn't dry ink or change a print.
+- A heater dries every layer on the shirt alike, whatever its thickness. A hot board doesn't dry ink, or change what a stencil lays down.
 - A wet shirt may come off the press, since curing comes afterward. It's marked as not dry.
 - Every turn takes the same time, which is the move plus the slowest station or the loading.
 - A station does nothing to a bare board, except that a fan cools it.
