@@ -56,7 +56,8 @@ pub spec fn is_sound_underside(underside: Underside, setup: Setup, at: Int) -> B
   }
 }
 
-// Lets the station at `at` work on this board's shirt.
+// Lets the station at `at` work on this board's shirt. This comes before `spend_turn`, since a
+// stroke is hot if the board was too hot as the turn began.
 pub fn Board.work(edit self, setup: Setup, at: Size, edit underside: Underside) {
   require at < setup.stations.size
   proved require setup.is_valid()
@@ -65,10 +66,11 @@ pub fn Board.work(edit self, setup: Setup, at: Size, edit underside: Underside) 
   claim is_work(setup, at, old @shirt, @shirt, old underside, underside)
   claim @number == old @number
 
+  is_hot = @is_too_hot(setup)
   edit shirt = @shirt else return
   match setup.stations[at] {
     :idle | :fan(_) => {}
-    :screen(screen) => screen.stroke(at, setup.width, edit underside, edit shirt.layers)
+    :screen(screen) => screen.stroke(at, setup.width, is_hot, edit underside, edit shirt.layers)
     :heater(heater) => dry(edit shirt.layers, heater)
   }
 }

@@ -17,7 +17,8 @@ pub data BoardHeat {
   room: Celsius,
   // A stop for cooling lasts until every board is down to this. It has to be above `room`.
   resume_at: Celsius,
-  // A board needs cooling once it's this hot. It has to be above `resume_at`.
+  // A board needs cooling once it's this hot, and the wet ink on it gains its `hot_tack`. It has to
+  // be above `resume_at`.
   too_hot: Celsius,
   // In still air.
   lag_ms: Lag,

@@ -24,6 +24,9 @@ pub data Ink {
   // Those degrees times their seconds. An ink that dries above 100 and needs 240 is dry after four
   // seconds at 160.
   heat_to_dry: DegreeSeconds,
+  // How much more of it sticks, up to 100 in all, if the shirt's board was too hot as the turn
+  // began. This doesn't fall as the ink dries, but dry ink never sticks.
+  hot_tack: Percent = 0,
 }
 
 pub data Layer {
@@ -43,10 +46,12 @@ pub fn Layer.is_dry(self) -> Bool { @heat >= @ink.full_heat() }
 
 pub fn Layer.is_smudge(self) -> Bool { @left_by != @printed_by }
 
-// Returns how much of it sticks to a screen now. That falls steadily as it dries.
-pub fn Layer.grip(self) -> Percent {
+// Returns how much of it sticks to a screen now. That falls steadily as it dries, and a hot stroke
+// adds to it until it's dry.
+pub fn Layer.grip(self, is_hot: Bool) -> Percent {
   if @is_dry() { return 0 }
-  Percent((@ink.tack * (@ink.full_heat() - @heat)).ceil_div(@ink.full_heat()))
+  share = (@ink.tack * (@ink.full_heat() - @heat)).ceil_div(@ink.full_heat())
+  Percent(if is_hot { min(share + @ink.hot_tack, 100) } else { share })
 }
 
 pub fn Layer.has_ink(self) -> Bool { @film.any(film => film > 0) }

@@ -119,6 +119,7 @@ pub fn Screen.stroke(
   self,
   station: Size,
   width: Size,
+  is_hot: Bool,
   edit underside: Underside,
   edit layers: List<Layer>,
 ) {
@@ -129,7 +130,7 @@ pub fn Screen.stroke(
 
   // This comes first, so that a shirt only gets ink that was picked up from earlier shirts.
   smudges = underside.release(station, @release)
-  underside.pick_up(edit layers, @reach())
+  underside.pick_up(edit layers, @reach(), is_hot)
   underside.smear(width, @smear)
   layers.append(smudges)
   layers.push(@print(station))

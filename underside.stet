@@ -85,7 +85,7 @@ pub fn Underside.total(self) -> i128 {
 
 // Presses on a shirt's layers from the top down. `reach` says how deep it gets at each pixel, so
 // thick ink shields what's beneath it, whether it's wet or dry.
-pub fn Underside.pick_up(edit self, edit layers: [Layer], take reach: List<Film>) {
+pub fn Underside.pick_up(edit self, edit layers: [Layer], take reach: List<Film>, is_hot: Bool) {
   proved require @has_size(reach.size), every layer in layers { layer.film.size == reach.size }
   claim @has_size(reach.size) and @has_inks_of(old self, old layers)
   claim every at in 0..layers.size { layers[at].is_what_remains_of((old layers)[at]) }
@@ -109,11 +109,15 @@ pub fn Underside.pick_up(edit self, edit layers: [Layer], take reach: List<Film>
 
   for at in reverse 0..layers.size {
     edit layer = layers[at]
-    if layer.is_dry() { use_up(edit reach, layer.film) } else { @lift_from(edit layer, edit reach) }
+    if layer.is_dry() {
+      use_up(edit reach, layer.film)
+    } else {
+      @lift_from(edit layer, edit reach, is_hot)
+    }
   }
 }
 
-fn Underside.lift_from(edit self, edit layer: Layer, edit reach: [Film]) {
+fn Underside.lift_from(edit self, edit layer: Layer, edit reach: [Film], is_hot: Bool) {
   proved require @has_size(reach.size), layer.film.size == reach.size
   claim @has_size(reach.size) and @has_inks_of(old self, [old layer])
   claim layer.is_what_remains_of(old layer)
@@ -140,7 +144,7 @@ fn Underside.lift_from(edit self, edit layer: Layer, edit reach: [Film]) {
   }
 
   if edit slot is some(trace) {
-    lift(edit layer.film, edit trace.film, edit reach, layer.grip())
+    lift(edit layer.film, edit trace.film, edit reach, layer.grip(is_hot))
   }
 }
 

@@ -66,7 +66,8 @@ fn Model.ink_from(self, source: Int) -> Ink {
   screen.ink
 }
 
-fn Model.advance(edit self, fabric: Color?) -> Shirt? {
+// `hot_boards` are those that are at or above the mark as the turn begins.
+fn Model.advance(edit self, fabric: Color?, hot_boards: [Int]) -> Shirt? {
   loading_place = @setup.stations.size
   var dwell = Int(@setup.load_ms), finished: Shirt? = none
   for station in @setup.stations {
@@ -91,7 +92,10 @@ fn Model.advance(edit self, fabric: Color?) -> Shirt? {
     }
 
     station = @station_of(board)
-    if station is :screen(screen) { @stroke(@place_of(board), screen, edit shirt) }
+    if station is :screen(screen) {
+      @stroke(@place_of(board), screen, hot_boards.has(board), edit shirt)
+    }
+
     if station is :heater(heater) {
       @air(board, dwell - heater.on_ms)
       @expose(board, heater.celsius, heater.lag_ms, heater.on_ms)
@@ -137,7 +141,7 @@ fn Model.heat_wanted(self, dab: Dab) -> Int {
   max(0, 1000 * Int(@ink_from(dab.source).heat_to_dry) - dab.heat)
 }
 
-fn Model.stroke(edit self, at: Int, screen: Screen, edit shirt: ModelShirt) {
+fn Model.stroke(edit self, at: Int, screen: Screen, is_hot: Bool, edit shirt: ModelShirt) {
   @printed.add((at, shirt.number))
   for pixel in 0..pixels {
     var added = List<Dab>()
@@ -152,7 +156,8 @@ fn Model.stroke(edit self, at: Int, screen: Screen, edit shirt: ModelShirt) {
     for index in reverse 0..shirt.piles[pixel].size {
       dab = shirt.piles[pixel][index]
       ink = @ink_from(dab.source)
-      grip = (ink.tack * @heat_wanted(dab)).ceil_div(1000 * Int(ink.heat_to_dry))
+      var grip = (ink.tack * @heat_wanted(dab)).ceil_div(1000 * Int(ink.heat_to_dry))
+      if is_hot and @heat_wanted(dab) > 0 { grip += min(ink.hot_tack, 100 - grip) }
       room = 10_000 - @held(at, dab.source, pixel)
       lifted = min(dab.amount.clamp(0, max(depth, 0)) * grip / 100, room)
       depth -= dab.amount
@@ -312,7 +317,7 @@ fn Pair.new(setup: Setup) -> Pair {
 }
 
 fn Pair.advance(edit self, fabric: Color?) -> Shirt? {
-  shirt = @model.advance(fabric)
+  shirt = @model.advance(fabric, @hot_boards())
   expect @press.advance(fabric) == shirt
   @compare()
   shirt
@@ -345,9 +350,12 @@ fn Pair.cool(edit self) {
 
 // This goes by the press's temperatures, since the model's may round to the other side of the
 // limit.
-fn Pair.is_hot(self) -> Bool {
-  @press.view_boards().any(view => view.celsius >= F64(@model.setup.board_heat.too_hot))
+fn Pair.hot_boards(self) -> List<Int> {
+  mark = F64(@model.setup.board_heat.too_hot)
+  @press.view_boards().filter(view => view.celsius >= mark).map(view => Int(view.number))
 }
+
+fn Pair.is_hot(self) -> Bool { not @hot_boards().is_empty() }
 
 fn Pair.compare(self) {
   views = @press.view_boards()
@@ -467,6 +475,7 @@ fn any_screen(edit rng: random.Rng) -> Screen {
       tack: u8(rng.below(101)),
       dries_above: i16(80 + rng.below(60)),
       heat_to_dry: u32(1 + rng.below(400)),
+      hot_tack: u8([0, rng.below(101)][rng.below(2)]),
     },
     stencil: List.filled_by(pixels, _ => u8([0, 255, rng.below(256)][rng.below(3)])),
     coat: u8(rng.below(101)),
