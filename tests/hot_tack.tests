@@ -74,6 +74,16 @@ test "stopping to cool keeps the ink firm" {
   expect job.stops().map(stop => stop.stop_ms) == [171_599, 171_599] and job.elapsed_ms == 373_198
 }
 
+test "an order that stops to cool spares a shirt that it finds on a hot board" {
+  stops_to_cool = each(false, true)
+  var press = Press(studio_setup(1, 2, [top(), heater(65), closed()])), tops = List<Color>()
+  _ = press.advance(black)
+  _ = press.advance(none)
+  order = Order { ..nonstop, shirts: 0, stops_to_cool }
+  _ = run(edit press, order, shirt => tops.push(shirt.pixels[0]))
+  expect tops == [gray(if stops_to_cool { 255 } else { 239 })]
+}
+
 test "only the shirt's own board counts" {
   job = print([top(), heater(65), :idle, closed()])
   expect job.tops() == [white; 2] and job.smudges() == [(1, 3, 500)]

@@ -565,6 +565,42 @@ test "blank rows above the art, or columns beside it, change no notice and no ra
   }
 }
 
+fn without_hot_tack(take setup: Setup) -> Setup {
+  for edit station in setup.stations {
+    if edit station is :screen(screen) { screen.ink.hot_tack = 0 }
+  }
+
+  setup
+}
+
+fn shirts_and_notices(edit press: Press, order: Order) -> (List<Shirt>, List<Notice>) {
+  var shirts = List<Shirt>()
+  notices = run(edit press, order, shirt => shirts.push(shirt))
+  (shirts, notices)
+}
+
+test "hot tack changes nothing in orders that stop to cool" (seed: u64) {
+  var rng = random.new(seed)
+  setup = busy_setup(edit rng)
+  var soft = Press(setup), firm = Press(without_hot_tack(setup))
+  for _ in 0..4 {
+    order = Order { ..any_order(edit rng), stops_to_cool: true }
+    expect shirts_and_notices(edit soft, order) == shirts_and_notices(edit firm, order)
+    expect soft.output() == firm.output()
+  }
+}
+
+test "with no hot tack, skipping the cooling stops changes no shirt" (seed: u64) {
+  var rng = random.new(seed)
+  var cooled = Press(without_hot_tack(busy_setup(edit rng)))
+  var hot = copy cooled
+  for _ in 0..4 {
+    order = any_order(edit rng)
+    expect shirts_and_notices(edit hot, Order { ..order, stops_to_cool: false }).0
+      == shirts_and_notices(edit cooled, Order { ..order, stops_to_cool: true }).0
+  }
+}
+
 // A press refuses a stencil of another size, unordered temperatures and a move that takes no time.
 fn mended_setup(
   take stations: List<Station>,

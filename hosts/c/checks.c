@@ -79,6 +79,36 @@ static void turns_by_hand(void) {
   shirtpress_drop_Press(press);
 }
 
+static void note_smudge(void *context, const shirtpress_Shirt *shirt) {
+  if (shirt->smudges.size > 0) *(int *)context = shirt->smudges.data[0].film.data[0];
+}
+
+// Returns how thick the second shirt's smudge is. The heater makes each board too hot, and dries nothing.
+static int smudge_with(uint8_t hot_tack, bool stops_to_cool) {
+  uint8_t left[] = {255, 0}, right[] = {0, 255};
+  shirtpress_Station stations[] = {
+    red_screen(left, 2),
+    {.kind = shirtpress_Station_heater, .heater = {.celsius = 100, .on_ms = 4000, .lag_ms = 60000}},
+    red_screen(right, 2),
+  };
+  stations[0].screen.ink.hot_tack = hot_tack;
+  shirtpress_Setup setup = setup_of(2, 1, stations, 3);
+  shirtpress_PressOrBadSetup made = shirtpress_Press_new(&setup);
+  CHECK(made.kind == shirtpress_PressOrBadSetup_ok);
+
+  shirtpress_Order order = {.shirts = 2, .fabric = WHITE, .stops_to_cool = stops_to_cool};
+  int film = 0;
+  shirtpress_NoticeList notices = shirtpress_run(&made.ok, &order, note_smudge, &film);
+  shirtpress_drop_NoticeList(&notices);
+  shirtpress_drop_Press(&made.ok);
+  return film;
+}
+
+static void lifts_more_from_a_hot_board(void) {
+  CHECK(smudge_with(30, false) == 2500);
+  CHECK(smudge_with(30, true) == 1000 && smudge_with(0, false) == 1000);
+}
+
 static void refuses_bad_setups(void) {
   uint8_t stencil[] = {255, 0};
   shirtpress_Station station = red_screen(stencil, 2);
@@ -113,6 +143,7 @@ static void checks_each_range(void) {
   shirtpress_Screen *screen = &stations[0].screen;
   CHECK_RANGE(screen->ink.opacity, 100, 101);
   CHECK_RANGE(screen->ink.tack, 100, 101);
+  CHECK_RANGE(screen->ink.hot_tack, 100, 101);
   CHECK_RANGE(screen->ink.dries_above, -273, -274);
   CHECK_RANGE(screen->ink.heat_to_dry, 1, 0);
   CHECK_RANGE(screen->coat, 100, 101);
@@ -217,6 +248,7 @@ static void inspects_a_large_press(void) {
 
 int main(void) {
   turns_by_hand();
+  lifts_more_from_a_hot_board();
   refuses_bad_setups();
   checks_each_range();
   keeps_to_one_heap();
