@@ -49,6 +49,8 @@ pub fn Layer.is_smudge(self) -> Bool { @left_by != @printed_by }
 // Returns how much of it sticks to a screen now. That falls steadily as it dries, and a hot stroke
 // adds to it until it's dry.
 pub fn Layer.grip(self, is_hot: Bool) -> Percent {
+  claim result == @share_lifted(is_hot)
+
   if @is_dry() { return 0 }
   share = (@ink.tack * (@ink.full_heat() - @heat)).ceil_div(@ink.full_heat())
   Percent(if is_hot { min(share + @ink.hot_tack, 100) } else { share })
@@ -75,6 +77,14 @@ pub spec fn ink_from(layers: [Layer], source: Int) -> Int {
 // The same, at one pixel.
 pub spec fn ink_from_at(layers: [Layer], source: Int, at: Int) -> Int {
   layers.sum(layer => if layer.printed_by == source { layer.film.get(at) else 0 } else { 0 })
+}
+
+// The percentage that a stroke lifts of what it touches of this layer.
+pub spec fn Layer.share_lifted(self, is_hot: Bool) -> Int {
+  needed = 1000 * @ink.heat_to_dry
+  if @heat >= needed { return 0 }
+  firm = @ink.tack - @ink.tack * @heat / needed
+  min(100, firm + if is_hot { @ink.hot_tack } else { 0 })
 }
 
 // A screen may have taken some of this layer, but only if it was wet, and has changed nothing else.

@@ -3,6 +3,7 @@
 import ./board { Board, is_sound_shirt, is_sound_underside, is_work }
 import ./heat { drift, longest_cooling_ms, temperature_is_impossible }
 import ./ink { Color }
+import ./screen { Screen }
 import ./setup { BadSetup, Setup }
 import ./shirt { Shirt, Workpiece }
 import ./underside { Underside }
@@ -130,6 +131,12 @@ export fn Press.advance(edit self, fabric: Color?) -> Shirt? {
       before.undersides[at],
       @undersides[at],
     )
+  }
+
+  // A stroke is hot just if the shirt's own board was at or above the mark as the turn began.
+  claim before Screen.stroke(station: at, is_hot: is_hot) {
+    board = before.boards[if at == 0 { before.boards.size - 1 } else { at - 1 }]
+    is_hot == (board.celsius >= F64(before.setup.board_heat.too_hot))
   }
 
   claim if before.arriving_at(@setup.stations.size, fabric) is some(piece) {

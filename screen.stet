@@ -127,6 +127,7 @@ pub fn Screen.stroke(
   proved require every layer in layers { layer.film.size == @stencil.size }
   claim @is_stroke(station, width, old layers, layers, old underside, underside)
   claim underside.has_size(@stencil.size) and underside.has_inks_of(old underside, old layers)
+  claim before Underside.lift_from(is_hot: is_layer_hot) { is_layer_hot == is_hot }
 
   // This comes first, so that a shirt only gets ink that was picked up from earlier shirts.
   smudges = underside.release(station, @release)

@@ -5,7 +5,7 @@
 must only panic explicitly
 
 import ./heat { temperature_is_impossible }
-import ./ink { Color }
+import ./ink { Color, Layer }
 import ./press { Press, clock_is_full }
 import ./shirt { Shirt }
 
@@ -102,6 +102,9 @@ export fn run(edit press: Press, order: Order, deliver: fn(Shirt)) -> List<Notic
       }
     }
   }
+
+  // **Cooling keeps ink firm.** So none of its strokes adds any hot tack.
+  claim before Layer.grip(_, is_hot) { not (order.stops_to_cool and is_hot) }
 
   // It makes no stop that the order didn't ask for, or that no shirt is left to wait for.
   claim before Press.clean(now, station) {

@@ -121,6 +121,13 @@ fn Underside.lift_from(edit self, edit layer: Layer, edit reach: [Film], is_hot:
   proved require @has_size(reach.size), layer.film.size == reach.size
   claim @has_size(reach.size) and @has_inks_of(old self, [old layer])
   claim layer.is_what_remains_of(old layer)
+
+  // It lifts the layer's share of what it touches, as far as it has room.
+  claim every at, film in (old layer).film {
+    share = min(film, (old reach)[at]) * (old layer).share_lifted(is_hot) / 100
+    layer.film[at] == film - min(share, full_coat - (old self).carried_at(layer.printed_by, at))
+  }
+
   claim every at in 0..reach.size {
     if (old reach)[at] == 0 { reach[at] == 0 and layer.film[at] == (old layer).film[at] }
   }
