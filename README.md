@@ -41,6 +41,8 @@ dist/c/shirtpress.h explains every setting, and hosts/c/studio.c is a caller to 
 
 Give the `Setup` a `standard`, and every shirt is judged as it comes off, by hand too. It's compared with its intended print, which is how it would look on its own fabric if no screen lifted or smudged any ink. A pixel is a flaw if it's off by more than `tolerance` in red, green or blue, and a shirt with more flaws than `flaws_allowed` is a reject. Its `verdict` has its `flaws`, `is_reject` and the screen that it `blames`. A reject blames none if it would still be one without its smudges. A screen that carries ink needs cleaning once a shirt that it printed since its last cleaning blames it. NOTES.md has the exact rules. Leave `standard` and `spares` zeroed, and every shirt is good.
 
+Give an ink a `hot_tack`, and it sticks more on a hot board, so you can see what skipping the cooling stops would cost. A stroke is hot if the shirt's own board was at or above `too_hot` as the turn began, after any stops, by hand too. The screen then lifts each wet layer's usual share plus the `hot_tack` of that layer's ink, up to 100 percent. Dry ink still stays put. An order that stops to cool makes no hot stroke, though its screens may still carry what earlier ones lifted. Leave `hot_tack` at 0, and the boards' heat changes no stroke.
+
 `clean_at` is measured over the design, which is the pixels at which any of the press's stencils is above 0. So blank rows above the art, or blank columns beside it, change no notice and no rate. `run` doesn't stop to cool for shirts that only have to come off, so an order may end with the boards too hot. The next order that stops to cool sees to that before its first turn.
 
 A screen is named by its place in `Setup.stations`, from 0. A number outside its range, such as a percentage of 101, ends the process unless the call is inside `shirtpress_TRY`, and so does running out of memory. Free what a call returns with its `shirtpress_drop_` function. Use a press on one thread at a time, and don't call it from `run`'s callback.
@@ -61,10 +63,17 @@ The proofs are about the Stet source, and calls that return. They assume that me
 - A screen carries only the inks of earlier screens, each under the station that printed it. It lifts nothing where its mesh is fully open. What it carries at a pixel was there before the stroke, was lifted there, or was dragged from the row above.
 - Each color adds up: the ink that a screen carries changes by exactly what it took from the shirt, less what it left there.
 - All ink lands fully wet, and only a heater dries it. It's dry just when its heaters' degrees above `dries_above`, times their seconds, add up to `heat_to_dry`.
-- A layer that's dry never loses ink, and never becomes wet again.
+- A layer that's dry never loses ink, however hot its board is, and never becomes wet again.
 - A smudge is laid down in the name of the screen that left it, and keeps that name. A finished shirt lists each of its smudges once, in the order that they lie, and no others, is called dry just if all of its ink is, and shows plain fabric wherever it has no ink.
 
-These are limits on where ink can go. A screen that picked nothing up would keep them too, so the amounts are left to tests.
+These are limits on where ink can go. A screen that picked nothing up would keep them too.
+
+**Hot tack**
+- A stroke is hot just if the shirt's own board was at or above `too_hot` as the turn began.
+- When a screen lifts from a wet layer, it takes that layer's share of what it touches, rounded down, as far as it has room. The share is what drying has left of the ink's `tack`, plus that same ink's `hot_tack` just if the stroke is hot, up to 100 percent.
+- No hot tack is added in any stroke of an order that stops to cool.
+
+That a screen lifts once from each wet layer, how deep it touches, and how much it drags and releases are only tested.
 
 **The standard**
 - Every shirt that comes off has exactly the count of flaws that its picture and its intended print give, and is a reject just if that's more than allowed.
@@ -95,7 +104,7 @@ These take the formula for how one film of ink looks over a color as given. That
 ## What's only tested
 The prover can't follow the formula for heat, which uses `exp`. So the boards' temperatures are only tested, to a millionth of a degree.
 
-Those are compared with a separate, plain model in tests/model.tests. So are how much ink moves, the colors in the picture, the order of one screen's smudges, the order of notices, that no notice is repeated, each stop's own length, and the one line that passes a shirt on to your callback. That blank margins change no notice and no rate is tested on generated presses. Which reason a bad setup is given has example tests, and test/hosts.sh runs the C callers, and checks the studio's report and the marks in its picture.
+Those are compared with a separate, plain model in tests/model.tests. So are the amounts of ink on each shirt, the colors in the picture, the order of one screen's smudges, the order of notices, that no notice is repeated, each stop's own length, and the one line that passes a shirt on to your callback. Generated presses test that blank margins change no notice and no rate, that hot tack changes no answer while every order stops to cool, and that with no hot tack, skipping those stops changes no shirt. Which reason a bad setup is given has example tests, and test/hosts.sh runs the C callers, and checks the studio's report and the marks in its picture.
 
 The ranges of the numbers that you pass are checked on every call. The formulas are simple and uncalibrated: nothing has been measured against a real press.
 
