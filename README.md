@@ -52,59 +52,63 @@ A screen is named by its place in `Setup.stations`, from 0. A number outside its
 Four screens of 128 by 128 pixels take under a millisecond a shirt. Sixteen of 256 by 256, with nothing dried, take about 55 ms a shirt and 150 MB. A standard adds little for a good shirt. Finding the screen to blame takes time for each flaw, screen and layer: about 1 ms a shirt on the smaller press if most pixels are flaws, and up to 750 ms on the larger. If nothing is dried, memory grows with up to the cube of the number of screens, and a heap's `limit` caps it.
 
 ## What's proved
-The proofs are about the Stet source, and calls that return. They assume that memory doesn't run out, and that `run`'s callback returns and leaves the press alone.
+The proofs are about the Stet source, and calls that return. They assume that memory doesn't run out, that your C code never mixes heaps, and that `run`'s callback returns and leaves the press alone.
+
+How fast a board warms and cools is only tested. So the rules on hot boards say what the press does at a given temperature, and not that the temperature is right.
 
 **A press**
-- `Press_new` refuses exactly the setups that have no stations, a move that takes no time, temperatures out of order, a picture of no pixels or over 2^56, or a stencil of another size. A new press is bare, clean and at the room's temperature, with its boards numbered in order and its clock at 0. Its setup never changes.
+- `Press_new` refuses exactly the setups that have no stations, a move that takes no time, temperatures out of order, a picture with no pixels or more than 2^56, or a stencil that isn't the picture's size.
+- A new press is bare, clean and at the room's temperature, with its boards numbered in order and its clock at 0. Its setup never changes.
 - All boards advance together by one station, and take their shirts with them. Shirts come off once each, in the order that they were loaded.
 
 **Ink**
 - A shirt only gains ink at a screen. That's either the stencil's print, or no more, at any pixel, than the screen was already carrying.
-- A screen carries only the inks of earlier screens, each under the station that printed it. It lifts nothing where its mesh is fully open. What it carries at a pixel was there before the stroke, was lifted there, or was dragged from the row above.
+- A screen carries only the inks of earlier screens. It lifts nothing where its mesh is fully open. What it carries at a pixel was there before the stroke, was lifted there, or was dragged from the row above.
 - Each color adds up: the ink that a screen carries changes by exactly what it took from the shirt, less what it left there.
-- All ink lands fully wet, and only a heater dries it. It's dry just when its heaters' degrees above `dries_above`, times their seconds, add up to `heat_to_dry`.
+- All ink lands fully wet, and only a heater dries it. Each heater gives a layer its degrees above the ink's `dries_above`, times its seconds. The layer is dry just when those add up to `heat_to_dry`.
 - A layer that's dry never loses ink, however hot its board is, and never becomes wet again.
-- A smudge is laid down in the name of the screen that left it, and keeps that name. A finished shirt lists each of its smudges once, in the order that they lie, and no others, is called dry just if all of its ink is, and shows plain fabric wherever it has no ink.
-
-These are limits on where ink can go. A screen that picked nothing up would keep them too.
+- Every smudge names the screen that left it. A finished shirt lists exactly its own smudges, from the fabric up.
+- A finished shirt is called dry just if all of its ink is, and shows plain fabric wherever it has no ink.
 
 **Hot tack**
 - A stroke is hot just if the shirt's own board was at or above `too_hot` as the turn began.
-- When a screen lifts from a wet layer, it takes that layer's share of what it touches, rounded down, as far as it has room. The share is what drying has left of the ink's `tack`, plus that same ink's `hot_tack` just if the stroke is hot, up to 100 percent.
+- When a screen lifts from a wet layer, it takes a share of the ink that it touches, rounded down, as far as it has room. The share is that ink's `tack`, which falls as it dries. A hot stroke adds that same ink's `hot_tack`, up to 100 percent in all.
 - No hot tack is added in any stroke of an order that stops to cool.
 
-That a screen lifts once from each wet layer, how deep it touches, and how much it drags and releases are only tested.
+A screen that picked nothing up would keep all the rules on ink and hot tack. It's only tested that a screen lifts once from each wet layer, how deep it touches, and how much it drags and releases.
 
 **The standard**
-- Every shirt that comes off has exactly the count of flaws that its picture and its intended print give, and is a reject just if that's more than allowed.
-- It blames a screen just if it's a reject and would be good without its smudges. Of the screens that smudged a flaw, that's the one without whose smudges its flaws have the least error in total, or in a tie, the latest.
-- A blamed screen left one of the shirt's listed smudges, on a flaw in its picture.
+- A shirt's `flaws` counts exactly the pixels that are off its intended print by more than `tolerance`. It's a reject just if that's more than `flaws_allowed`.
+- A shirt blames a screen just if it's a reject, and would be good with all its smudges left out of the picture.
+- The blamed screen left one of the shirt's listed smudges on a flaw. Of the screens that did, it's the one whose smudges do the most harm: leaving out just those would leave the least error in total on the flaws. In a tie, it's the latest station.
 - With no standard, every shirt is good and has no flaws, no screen is blamed and no spare is used.
 
-These take the formula for how one film of ink looks over a color as given. That's only tested.
+These rely on the formula for how a film of ink looks over a color, which is only tested.
 
 **Limits and time**
-- `Press_dirty_screens` lists exactly the screens that carry some ink, and either carry enough to be `clean_at` thick over the design, or are blamed. The design has at least as many pixels as any one stencil has open, and no more than all of them have together.
-- A screen becomes blamed just when it's named by a shirt that had yet to reach it at its last cleaning, or by any shirt if it has had none. It stays so until it's cleaned.
+- `Press_dirty_screens` lists exactly the screens that carry some ink, and either carry enough to be `clean_at` thick over the design, or are blamed. The design is exactly the pixels at which any stencil is above 0.
+- A screen counts as blamed just if a shirt that it printed since its last cleaning has blamed it.
 - `Press_needs_cooling` is true just when a board has reached `too_hot`.
-- Cleaning empties just that screen, and never makes a board too hot. `Press_cool` takes time just if a board is above `resume_at`, and leaves none above it. By the cooling formula, a millisecond less wouldn't have been enough. Neither moves a board or changes a shirt.
-- A turn adds the move, and the loading or the slowest station, to the clock, and a stop adds its own time. The rate is the finished shirts over that clock, and the good rate is those that weren't rejects over it, to one part in a trillion.
+- `Press_clean` empties just that screen, and never makes a board too hot.
+- `Press_cool` waits until every board is down to `resume_at`, and not a millisecond longer. Neither it nor cleaning moves a board or changes a shirt.
+- The clock counts every turn and every stop. A turn takes the move, plus the loading or the slowest station, whichever is longer.
+- The rate is the finished shirts over that clock, and the good rate leaves out the rejects. Both cover the press's whole life, and are right to one part in a trillion.
 
 **`run`**
 - An order never makes more good shirts than it asked for, and makes fewer only when it has used all its spares. Shirts that were already on the press don't count.
-- It loads just the order's shirts, and one more for each of its own rejects while a spare remains, all in its fabric. It loads on every turn while one is still to be loaded, and ends as soon as none is and the press is empty. Here and below, a replacement is still to be loaded from the moment that its reject comes off, and counts for nothing before.
-- Every shirt is handed over just as it came off, once and in order.
+- It loads just the order's shirts, and one more for each of its own rejects while a spare remains, all in the order's fabric.
+- It loads on every turn while a shirt is still to be loaded, and ends as soon as none is and the press is empty. A replacement only counts as a shirt to come once its reject is off.
+- Every shirt is handed over just as it came off, once and in order. The last step, which calls your callback, is only tested.
 - If the order stops to clean, the press never turns while a dirty screen has a shirt still to come.
-- If the order stops to cool, and a shirt has yet to reach a screen or a heater, the press never turns with a board that's too hot, and if the last turn left one too hot, it waits until all are down to `resume_at`. So no shirt is printed or heated in a turn that begins too hot.
+- If the order stops to cool, no shirt is printed or heated in a turn that begins too hot. When a board is too hot and a shirt has yet to reach a screen or a heater, the press waits until all boards are down to `resume_at`.
 - It makes no stop without one of those two needs. So it never stops to cool for shirts that only have to come off.
-- Each need is listed with the time and the count of shirts at which it came up, unless it's passed over and was passed over before. No need is listed that the press didn't have then. The clock moves on by just the turns and the listed stops.
+- Every stop is listed, and so is each need the first time that the order carries on without stopping for it. A notice gives a time and a count of shirts at which the press really had that need.
+- The clock moves on by just the turns and the listed stops.
 
-**Crashes.** No index, sum, division or conversion can fail. The library has two panics of its own, which end the process as a number out of range does. One is for a clock that passes 2^63 ms, which is 292 million years. The other is for a board that would never cool, as it's hotter than any heater can be. `Press_cool` checks for that on every call, and that it never happens is only tested.
+**Crashes.** No index, sum, division or conversion in the library can fail. The library has two panics of its own, which end the process as a number out of range does. One is for a clock that passes 2^63 ms, which is 292 million years. The other is for a board that would never cool, as it's hotter than any heater can be. `Press_cool` checks for that on every call, and that it never happens is only tested.
 
 ## What's only tested
-The prover can't follow the formula for heat, which uses `exp`. So the boards' temperatures are only tested, to a millionth of a degree.
-
-Those are compared with a separate, plain model in tests/model.tests. So are the amounts of ink on each shirt, the colors in the picture, the order of one screen's smudges, the order of notices, that no notice is repeated, each stop's own length, and the one line that passes a shirt on to your callback. Generated presses test that blank margins change no notice and no rate, that hot tack changes no answer while every order stops to cool, and that with no hot tack, skipping those stops changes no shirt. Which reason a bad setup is given has example tests, and test/hosts.sh runs the C callers, and checks the studio's report and the marks in its picture.
+The prover can't follow the formula for heat, which uses `exp`. So the boards' temperatures are compared, to a millionth of a degree, with a separate, plain model in tests/model.tests. The model also checks the amounts of ink on each shirt, the colors in the picture, the order of one screen's smudges, the order of notices, that no notice is repeated, and the length that each notice gives for its stop. Generated presses test that blank rows above the art, or columns beside it, change no notice and no rate (rows below it can), that hot tack changes no answer while every order stops to cool, and that with no hot tack, skipping those stops changes no shirt. Which reason a bad setup is given has example tests, and test/hosts.sh runs the C callers, and checks the studio's report and the marks in its picture.
 
 The ranges of the numbers that you pass are checked on every call. The formulas are simple and uncalibrated: nothing has been measured against a real press.
 
