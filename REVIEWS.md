@@ -34,3 +34,21 @@ README.md says that for a press made inside `shirtpress_TRY`, "every `run`, `Pre
 - Bad setups from C, a heap that reaches its limit, and four presses on four threads. Each gave the right answer or refusal.
 - Four million shirts in one order, 100 screens, eight screens of 1024 by 1024, and sixteen of 256 by 256 with faint halftones. Nothing took unduly long. Blame on faint halftones was a little slower than README.md says: about 800 ms a shirt on its larger press, and 3 ms a shirt in all on its smaller.
 - The studio, with the README's orders, 1,200 random ones, orders with no screen or a screen twice, and a picture that can't be written.
+
+## 2027-01-09, second review, at dbd72d8
+I found no new bug. The one above is still open, since neither the code nor README.md's rule on heaps has changed.
+
+### For the owner to decide
+- **Should the size of the pixels change the forecast?** `smear` drags ink one row, however fine the picture is. Take the studio's sunset at 256 by 256, with each pixel made 2 by 2 and `flaws_allowed` made 800 to match. `WYRB...` goes from 173 blanks, 15 cleanings and 243 good shirts an hour to 120 blanks, no cleaning and 567. That ties with `BYRhW..`, so the heater seems to buy nothing. Doubling `smear` to 90 about makes up for it (232 an hour), but at 512 by 512 even 100 doesn't (567). The header says what `smear` does, but nothing warns that it has to go with the picture's size.
+- **Should an all but closed background count as design?** The rule is "above 0", so a stencil that was saved with a background of 1 makes the whole picture the design. On `RYBW...` with no standard and a `clean_at` of 5,000, doing that to the red stencil alone takes 33 cleanings to none, and 192 shirts an hour to 567, with no warning.
+- **Should the studio say when its report can't be written?** `studio shirts.ppm RYBW > /dev/full` loses the report, says nothing and exits with 0. A picture that can't be written gives a message and 1.
+- **Should the studio mention a need that it didn't stop for?** With `.hBW..RYhh` the boards get too hot after 174 shirts, and the report only says "0 to cool". That was 2 of some 18,000 orders, both on the last shirts. In the rest, "first needs cleaning" and "first need cooling" gave the first need.
+
+### What I tried
+All of it was on the release build, from C or C++.
+- The two earlier tickets that changed the rules, against NOTES.md, since the last review's model took NOTES.md as given. They agree.
+- A new model of the ink, verdicts and dirty screens on wider pictures, up to 257 by 259, with stencils at odd addresses. On 3,000 presses (30,000 shirts) it agreed with both the library's plain and its wide vector code.
+- Turning one press from another's callback, each with a heap of its own or none, moving a press to a new thread on each turn, moving its struct, and keeping shirts after their press is dropped. The answers were the same, and Valgrind found nothing in those that I ran under it.
+- Junk in a setup's unused bytes, lists with a nonzero `capacity`, and a caller with other rounding modes or floating-point traps. None changed an answer or crashed.
+- An allocator that fails at each of an order's 1,082 allocations in turn, and pictures of 2^48 to 2^56 pixels. Each gave `OUT_OF_MEMORY`, and the allocator got all its blocks back. A heap didn't grow over 300,000 turns.
+- README.md's example, and its times and memory with no standard, which are about right. Mirroring the sunset left to right changed no count or rate.
