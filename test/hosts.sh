@@ -28,3 +28,6 @@ test "$status" -eq 2
 
 compile checks
 tmp/hosts/checks
+
+compile heaps
+tmp/hosts/heaps
