@@ -29,5 +29,30 @@ test "$status" -eq 2
 compile checks
 tmp/hosts/checks
 
+# The rule on heaps covers every function in the header. So heaps.c has to call each one, and the
+# studio, whose presses have heaps, may only call one inside shirtpress_TRY.
+failures=0
+fail() {
+  echo "$1" >&2
+  failures=$((failures + 1))
+}
+
+names=$(sed -n 's/^static inline [^(]* \(shirtpress_[A-Za-z0-9_]*\)(.*/\1/p' tmp/hosts/c/shirtpress.h)
+test -n "$names"
+for name in $names; do
+  grep -q "$name(" hosts/c/heaps.c || fail "heaps.c never calls $name"
+  if grep "$name(" hosts/c/studio.c | grep -qv 'TRY(&heap, '; then fail "the studio calls $name without its heap"; fi
+done
+
+# The header has to have, word for word, the paragraph of README.md that has this title in bold.
+said_alike() {
+  paragraph=$(grep "^\*\*$1\*\* " README.md) || { fail "README.md doesn't say: $1"; return; }
+  sed -n 's|^ *// ||p' tmp/hosts/c/shirtpress.h | tr '\n' ' ' | grep -qF "$paragraph" || fail "the header differs from README.md on: $1"
+}
+
+said_alike 'A press keeps to the heap that it was made with.'
+
 compile heaps
 tmp/hosts/heaps
+
+test "$failures" -eq 0
