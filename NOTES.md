@@ -18,6 +18,7 @@
 12. **The standard is optional.** With none, every shirt is good and has no flaws, so no screen is blamed and no spare is used.
 13. **Cooling keeps ink firm.** Hot tack changes no stroke that's made during an order that stops to cool.
 14. **Hot tack is optional.** With every hot tack at 0, the boards' heat changes no stroke.
+15. **The rule on heaps is enough.** A caller that follows README.md's rule on heaps never corrupts memory, whichever calls it makes. The header gives the same rule, and the studio follows it.
 
 ## Other rules
 - The formulas stay simple and uncalibrated, and README.md has to say so. The caller sets their numbers.
@@ -55,3 +56,4 @@
 - When a shirt that an order loaded comes off as a reject, and a spare remains, one more is to be loaded, in the order's fabric. That goes for a rejected spare too. Shirts that were already on the press may blame a screen, but aren't replaced and don't count toward the order.
 - A replacement is still to be loaded from the moment that its reject comes off, so that turn's stops are made for it. Until then it counts for nothing.
 - `run` loads a shirt on every turn while any is still to be loaded, and ends when none is and the press is empty. It hands over rejects too.
+- A number out of range may lose the press, and breaking the rule on heaps may crash. README.md has to warn of both.

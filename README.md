@@ -45,14 +45,16 @@ Give an ink a `hot_tack`, and it sticks more on a hot board, so you can see what
 
 `clean_at` is measured over the design, which is the pixels at which any of the press's stencils is above 0. So blank rows above the art, or blank columns beside it, change no notice and no rate. `run` doesn't stop to cool for shirts that only have to come off, so an order may end with the boards too hot. The next order that stops to cool sees to that before its first turn.
 
-A screen is named by its place in `Setup.stations`, from 0. A number outside its range, such as a percentage of 101, ends the process unless the call is inside `shirtpress_TRY`, and so does running out of memory. Free what a call returns with its `shirtpress_drop_` function. Use a press on one thread at a time, and don't call it from `run`'s callback.
+A screen is named by its place in `Setup.stations`, from 0. A number outside its range, such as a percentage of 101, ends the process unless the call is inside `shirtpress_TRY`, and so does running out of memory. There it stops the call, which loses the press. Free what a call returns, once, with its `shirtpress_drop_` function. Use a press on one thread at a time, and don't call it from `run`'s callback, whose shirt is only lent.
 
-**A press keeps to the heap that it was made with.** If you make it inside `shirtpress_TRY`, then every `run`, `Press_advance`, `Press_clean`, `Press_cool` and drop of it or of its results has to be inside `shirtpress_TRY` with the same heap. If you make it with no heap, give those calls none. Mixing them corrupts memory, and nothing checks it. Freeing a heap frees all that was made with it, and so does any call that stops there, so the press is then gone.
+**Whatever a call returns keeps to that call's heap.** Every call that you pass it to has to use the same heap, even one that only reads it or frees it. So if you make a press inside `shirtpress_TRY` with a heap, put every call on it, and on each shirt, list or text that comes of it, inside `shirtpress_TRY` with that heap. If you make it with no heap, give them all none. Breaking this rule corrupts memory, and nothing checks it.
+
+**What's lost stays lost.** Freeing a heap frees all that was made with it, and so does any call that stops with that heap, as one does for a number out of range. With no heap, a call that stops loses the press that it was changing. Never use or drop what's lost. Use a heap on one thread at a time, and don't move it.
 
 Four screens of 128 by 128 pixels take under a millisecond a shirt. Sixteen of 256 by 256, with nothing dried, take about 55 ms a shirt and 150 MB. A standard adds little for a good shirt. Finding the screen to blame takes time for each flaw, screen and layer: about 1 ms a shirt on the smaller press if most pixels are flaws, and up to 750 ms on the larger. If nothing is dried, memory grows with up to the cube of the number of screens, and a heap's `limit` caps it.
 
 ## What's proved
-The proofs are about the Stet source, and calls that return. They assume that memory doesn't run out, that your C code never mixes heaps, and that `run`'s callback returns and leaves the press alone.
+The proofs are about the Stet source, and calls that return. They assume that memory doesn't run out, that your C code follows the rule on heaps, and that `run`'s callback returns and leaves the press alone.
 
 How fast a board warms and cools is only tested. So the rules on hot boards say what the press does at a given temperature, and not that the temperature is right.
 
@@ -109,6 +111,8 @@ These rely on the formula for how a film of ink looks over a color, which is onl
 
 ## What's only tested
 The prover can't follow the formula for heat, which uses `exp`. So the boards' temperatures are compared, to a millionth of a degree, with a separate, plain model in tests/model.tests. The model also checks the amounts of ink on each shirt, the colors in the picture, the order of one screen's smudges, the order of notices, that no notice is repeated, and the length that each notice gives for its stop. Generated presses test that blank rows above the art, or columns beside it, change no notice and no rate (rows below it can), that hot tack changes no answer while every order stops to cool, and that with no hot tack, skipping those stops changes no shirt. Which reason a bad setup is given has example tests, and test/hosts.sh runs the C callers, and checks the studio's report and the marks in its picture.
+
+The rule on heaps is tested with drawn callers, who make every call in the header, on two heaps and on none.
 
 The ranges of the numbers that you pass are checked on every call. The formulas are simple and uncalibrated: nothing has been measured against a real press.
 

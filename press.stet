@@ -71,8 +71,18 @@ spec fn holds(boards: [Board], number: Int) -> Bool {
   any board in boards { board.shirt?.number == number }
 }
 
-// Makes an empty press, with a copy of the setup. Board i begins at station i. If it's made inside
-// `shirtpress_TRY`, every call that edits or frees it has to use the same heap.
+// Makes an empty press, with a copy of the setup. Board i begins at station i.
+//
+// **Whatever a call returns keeps to that call's heap.** Every call that you pass it to has to use
+// the same heap, even one that only reads it or frees it. So if you make a press inside
+// `shirtpress_TRY` with a heap, put every call on it, and on each shirt, list or text that comes of
+// it, inside `shirtpress_TRY` with that heap. If you make it with no heap, give them all none.
+// Breaking this rule corrupts memory, and nothing checks it.
+//
+// **What's lost stays lost.** Freeing a heap frees all that was made with it, and so does any call
+// that stops with that heap, as one does for a number out of range. With no heap, a call that stops
+// loses the press that it was changing. Never use or drop what's lost. Use a heap on one thread at
+// a time, and don't move it.
 export fn Press.new(setup: Setup) -> Press fails BadSetup {
   claim succeeds == setup.is_valid()
   claim if succeeds { identical(result.setup, setup) }

@@ -50,7 +50,8 @@ said_alike() {
   sed -n 's|^ *// ||p' tmp/hosts/c/shirtpress.h | tr '\n' ' ' | grep -qF "$paragraph" || fail "the header differs from README.md on: $1"
 }
 
-said_alike 'A press keeps to the heap that it was made with.'
+said_alike "Whatever a call returns keeps to that call's heap."
+said_alike "What's lost stays lost."
 
 compile heaps
 tmp/hosts/heaps

@@ -161,7 +161,7 @@ static void checks_each_range(void) {
 
 static void ignore_shirt(void *context, const shirtpress_Shirt *shirt) { (void)context, (void)shirt; }
 
-// A press that's made with a heap is edited and freed with it, and is lost if any such call stops.
+// A press that's made with a heap is used and freed with it, and is lost if any such call stops.
 static void keeps_to_one_heap(void) {
   uint8_t stencil[] = {255, 0};
   shirtpress_Station station = red_screen(stencil, 2);
@@ -171,7 +171,8 @@ static void keeps_to_one_heap(void) {
   shirtpress_PressOrBadSetup made;
   CHECK(shirtpress_TRY(&heap, made = shirtpress_Press_new(&setup)) == shirtpress_RETURNED);
   CHECK(shirtpress_TRY(&heap, shirtpress_run(&made.ok, &order, ignore_shirt, NULL)) == shirtpress_RETURNED);
-  CHECK(shirtpress_Press_output(&made.ok).shirts == 3);
+  shirtpress_Output output;
+  CHECK(shirtpress_TRY(&heap, output = shirtpress_Press_output(&made.ok)) == shirtpress_RETURNED && output.shirts == 3);
   CHECK(shirtpress_TRY(&heap, shirtpress_drop_Press(&made.ok)) == shirtpress_RETURNED);
 
   order.shirts = -1;

@@ -35,8 +35,7 @@ static const shirtpress_Setup SETUP = {
   .board_heat = {.room = 22, .resume_at = 50, .too_hot = 65, .lag_ms = 400000},
 };
 
-// The rule lets a caller ask for a list with any heap, and has it free the list with the press's.
-static void turns_by_hand(shirtpress_Heap *heap, shirtpress_Heap *asking_heap) {
+static void turns_by_hand(shirtpress_Heap *heap) {
   shirtpress_PressOrBadSetup made;
   WITH(heap, made = shirtpress_Press_new(&SETUP));
   CHECK(made.kind == shirtpress_PressOrBadSetup_ok);
@@ -49,17 +48,17 @@ static void turns_by_hand(shirtpress_Heap *heap, shirtpress_Heap *asking_heap) {
     WITH(heap, shirtpress_drop_ShirtOrNone(&off));
 
     shirtpress_IntList dirty;
-    WITH(asking_heap, dirty = shirtpress_Press_dirty_screens(&made.ok));
+    WITH(heap, dirty = shirtpress_Press_dirty_screens(&made.ok));
     for (size_t i = 0; i < dirty.size; i++) WITH(heap, cleanings += shirtpress_Press_clean(&made.ok, dirty.data[i]));
     WITH(heap, shirtpress_drop_IntList(&dirty));
 
     shirtpress_BoardViewList boards;
-    WITH(asking_heap, boards = shirtpress_Press_view_boards(&made.ok));
+    WITH(heap, boards = shirtpress_Press_view_boards(&made.ok));
     WITH(heap, shirtpress_drop_BoardViewList(&boards));
   }
 
   shirtpress_Output output;
-  WITH(asking_heap, output = shirtpress_Press_output(&made.ok));
+  WITH(heap, output = shirtpress_Press_output(&made.ok));
   CHECK(shirts == 118 && cleanings == 119 && output.elapsed_ms == 6075000);
   WITH(heap, shirtpress_drop_Press(&made.ok));
   if (heap) shirtpress_free_heap(heap);
@@ -123,12 +122,6 @@ static Value values[VALUES];
 
 static int below(int limit) { return rand() % limit; }
 
-// The rule doesn't say which heap these calls use.
-static shirtpress_Heap *any_heap(void) {
-  Owner *owner = &owners[below(OWNERS)];
-  return owner->is_running ? NULL : owner->heap;
-}
-
 static void drop_shirt(shirtpress_Heap *heap, shirtpress_ShirtOrNone *off) {
   shirtpress_SmudgeList *smudges = &off->value.smudges;
   if (!off->is_some || below(2)) {
@@ -182,43 +175,43 @@ static void step_meanwhile(void *context, const shirtpress_Shirt *shirt) {
 // Makes any call on a press, and keeps what it returns in `result`.
 static void call(shirtpress_Press *press, Value *result) {
   Owner *owner = result->owner;
-  shirtpress_Heap *heap = owner->heap, *asking_heap = any_heap();
+  shirtpress_Heap *heap = owner->heap;
   shirtpress_Order order = {.shirts = below(4), .stops_to_clean = below(2)};
-  switch (below(10)) {
-    case 0: WITH(asking_heap, shirtpress_Press_output(press)); break;
-    case 1: WITH(asking_heap, shirtpress_Press_is_empty(press)); break;
-    case 2: WITH(asking_heap, shirtpress_Press_needs_cooling(press)); break;
+  switch (below(20)) {
+    case 0: WITH(heap, shirtpress_Press_output(press)); break;
+    case 1: WITH(heap, shirtpress_Press_is_empty(press)); break;
+    case 2: WITH(heap, shirtpress_Press_needs_cooling(press)); break;
     case 3: WITH(heap, shirtpress_Press_cool(press)); break;
     case 4: WITH(heap, shirtpress_Press_clean(press, below(3))); break;
-    case 5: result->kind = SHIRT, WITH(heap, result->shirt = shirtpress_Press_advance(press, BLACK_SHIRT)); break;
-    case 6: result->kind = SCREENS, WITH(asking_heap, result->screens = shirtpress_Press_dirty_screens(press)); break;
-    case 7: result->kind = BOARDS, WITH(asking_heap, result->boards = shirtpress_Press_view_boards(press)); break;
-    case 8:
+    case 5: result->kind = SCREENS, WITH(heap, result->screens = shirtpress_Press_dirty_screens(press)); break;
+    case 6: result->kind = BOARDS, WITH(heap, result->boards = shirtpress_Press_view_boards(press)); break;
+    case 7:
       result->kind = NOTICES, owner->is_running = true;
       WITH(heap, result->notices = shirtpress_run(press, &order, step_meanwhile, NULL));
       owner->is_running = false;
       break;
-    case 9:
+    case 8:
       // A number that's out of range loses all that was made with the heap.
       if (!heap || below(10)) break;
       order.shirts = -1;
       CHECK(shirtpress_TRY(heap, shirtpress_run(press, &order, step_meanwhile, NULL)) == shirtpress_PANICKED);
       CHECK(shirtpress_TRY(heap, shirtpress_drop_Press(press)) == shirtpress_HEAP_LOST);
       start_afresh(owner);
+      break;
+    default: result->kind = SHIRT, WITH(heap, result->shirt = shirtpress_Press_advance(press, BLACK_SHIRT));
   }
 }
 
 // Frees one value, and makes another in its place. A callback leaves the running press's heap alone.
 static void take_a_step(void) {
   Value *result = &values[below(VALUES)], *source = &values[below(VALUES)];
-  if (result->owner->is_running || source->owner->is_running || (result->kind == PRESS && below(8))) return;
+  if (result->owner->is_running || source->owner->is_running || (result->kind == PRESS && below(16))) return;
   drop(result);
   result->owner = source->owner;
   if (source->kind == PRESS) {
     call(&source->made.ok, result);
   } else if (source->kind == BAD_SETUP) {
-    shirtpress_Heap *asking_heap = any_heap();
-    result->kind = TEXT, WITH(asking_heap, result->text = shirtpress_explain(&source->made.failed));
+    result->kind = TEXT, WITH(source->owner->heap, result->text = shirtpress_explain(&source->made.failed));
   } else if (below(4) == 0) {
     shirtpress_Setup setup = SETUP;
     setup.width += below(4) == 0;
@@ -243,8 +236,7 @@ int main(void) {
   shirtpress_use_allocator(&allocator);
   makes_any_calls();
 
-  shirtpress_Heap first = {0}, second = {0};
-  turns_by_hand(NULL, NULL);
-  turns_by_hand(&first, &first);
-  turns_by_hand(&second, NULL);
+  shirtpress_Heap heap = {0};
+  turns_by_hand(&heap);
+  turns_by_hand(NULL);
 }

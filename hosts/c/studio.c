@@ -136,6 +136,10 @@ _Noreturn static void die(const char *what, const char *why) {
   exit(1);
 }
 
+// Without shirtpress_TRY, a number that's out of its range would end the process. A press that's made inside it needs
+// the same heap for every call, on the press or on anything that comes of it.
+#define TRY(heap, what, ...) (shirtpress_TRY(heap, __VA_ARGS__) == shirtpress_RETURNED ? (void)0 : die(what, shirtpress_stopped()))
+
 static void try_order(const char *letters, shirtpress_Color *row) {
   size_t count = strlen(letters);
   shirtpress_Station *stations = calloc(count, sizeof *stations);
@@ -153,13 +157,13 @@ static void try_order(const char *letters, shirtpress_Color *row) {
     .standard = {.is_some = true, .value = {.tolerance = 64, .flaws_allowed = 200}},
   };
 
-  // Without shirtpress_TRY, a number that's out of its range would end the process.
   shirtpress_Heap heap = {0};
   shirtpress_PressOrBadSetup made;
-  if (shirtpress_TRY(&heap, made = shirtpress_Press_new(&setup)) != shirtpress_RETURNED) die(letters, shirtpress_stopped());
+  TRY(&heap, letters, made = shirtpress_Press_new(&setup));
   free(stations);
   if (made.kind == shirtpress_PressOrBadSetup_failed) {
-    shirtpress_Text why = shirtpress_explain(&made.failed);
+    shirtpress_Text why;
+    TRY(&heap, letters, why = shirtpress_explain(&made.failed));
     fprintf(stderr, "studio: %s: %.*s\n", letters, (int)why.size, why.data);
     exit(1);
   }
@@ -174,11 +178,11 @@ static void try_order(const char *letters, shirtpress_Color *row) {
   Tally tally = {.row = row, .blames = calloc(count, sizeof *tally.blames)};
   if (!tally.blames) die(letters, "out of memory");
   shirtpress_NoticeList notices;
-  if (shirtpress_TRY(&heap, notices = shirtpress_run(&made.ok, &order, take_shirt, &tally)) != shirtpress_RETURNED) {
-    die(letters, shirtpress_stopped());
-  }
+  TRY(&heap, letters, notices = shirtpress_run(&made.ok, &order, take_shirt, &tally));
+  shirtpress_Output output;
+  TRY(&heap, letters, output = shirtpress_Press_output(&made.ok));
 
-  report(letters, shirtpress_Press_output(&made.ok), &tally, notices);
+  report(letters, output, &tally, notices);
   free(tally.blames);
   shirtpress_free_heap(&heap);  // This frees the press and the notices.
 }
