@@ -59,3 +59,20 @@ pub fn studio_setup(width: u32, height: u32, stations: [Station]) -> Setup {
     board_heat: BoardHeat { room: 22, resume_at: 50, too_hot: 65, lag_ms: 400_000 },
   }
 }
+
+// The same press, with each pixel made n by n, and the settings that go with that.
+pub fn finer(take setup: Setup, n: u32) -> Setup {
+  width = Int(setup.width)
+  setup.width *= n
+  setup.height *= n
+  if edit setup.standard is some(standard) { standard.flaws_allowed *= n * n }
+  for edit station in setup.stations {
+    if edit station is :screen(screen) {
+      screen.stencil = List.filled_by(screen.stencil.size * n * n, at => {
+        screen.stencil[at / (width * n) / n * width + at % (width * n) / n]
+      })
+    }
+  }
+
+  setup
+}

@@ -3,7 +3,7 @@
 import ../heat { Heater }
 import ../ink { Color, Ink }
 import ../press { Press }
-import ../samples { studio_setup }
+import ../samples { finer, studio_setup }
 import ../screen { Screen }
 import ../setup { Setup, Standard, Station }
 import ../shirtpress { Order, run }
@@ -65,11 +65,17 @@ fn tally(letters: [u8]) -> Text {
   text
 }
 
+fn setup_for(letters: Str) -> Setup {
+  setup = studio_setup(side, side, letters.bytes.map(station_for))
+  Setup { ..setup, standard: Standard { tolerance: 64, flaws_allowed: 200 } }
+}
+
+fn sunset(letters: Str) -> Text { forecast(letters, setup_for(letters)) }
+
 // Returns the good shirts, the blanks, the clock, the good shirts an hour, the first reject and its
 // flaws, the rejects that blame each screen, and each screen's cleanings.
-fn sunset(letters: Str) -> Text {
-  setup = studio_setup(side, side, letters.bytes.map(station_for))
-  var press = Press(Setup { ..setup, standard: Standard { tolerance: 64, flaws_allowed: 200 } })
+fn forecast(letters: Str, setup: Setup) -> Text {
+  var press = Press(setup)
   fabric = Color { red: 24, green: 28, blue: 48 }
   order = Order { shirts: 120, fabric, stops_to_clean: true, stops_to_cool: true, spares: 60 }
 
@@ -96,3 +102,9 @@ expect sunset("RYBW...") == "55 180 2292000 86 | 7 with 248 | B61 W55 Y9 | B10 W
 expect sunset("WYRB...") == "120 173 1779000 243 | 14 with 225 | B48 R5 | B10 R5 |"
 expect sunset("RhYhBhW") == "120 120 1649959 262 | | | |"
 expect sunset("BYRhW..") == "120 120 762000 567 | | | |"
+
+test "finer art streaks just as much" {
+  n = each(u32(2), u32(4))
+  expect forecast("WYRB...", finer(setup_for("WYRB..."), n))
+    == "120 173 1779000 243 | 14 with {225 * n * n} | B48 R5 | B10 R5 |"
+}
