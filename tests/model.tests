@@ -6,6 +6,7 @@ import ../heat { BoardHeat, Fan, Heater }
 import ../ink { Color, Film, Ink }
 import ../inspection { Verdict }
 import ../press { Press }
+import ../samples { finer }
 import ../screen { Screen }
 import ../setup { Setup, Standard, Station }
 import ../shirt { Shirt, Smudge }
@@ -577,6 +578,20 @@ fn shirts_and_notices(edit press: Press, order: Order) -> (List<Shirt>, List<Not
   var shirts = List<Shirt>()
   notices = run(edit press, order, shirt => shirts.push(shirt))
   (shirts, notices)
+}
+
+test "making each pixel n by n changes no reject, blame, notice or rate" (seed: u64) {
+  var rng = random.new(seed)
+  (setup, n) = (busy_setup(edit rng), u32(2 + rng.below(4)))
+  var coarse = Press(setup), fine = Press(finer(setup, n))
+  for _ in 0..3 {
+    order = any_order(edit rng)
+    (shirts, notices) = shirts_and_notices(edit coarse, order)
+    (fine_shirts, fine_notices) = shirts_and_notices(edit fine, order)
+    expect fine_shirts.map(shirt => shirt.verdict)
+      == shirts.map(shirt => Verdict { ..shirt.verdict, flaws: shirt.verdict.flaws * n * n })
+    expect fine_notices == notices and fine.output() == coarse.output()
+  }
 }
 
 test "hot tack changes nothing in orders that stop to cool" (seed: u64) {
