@@ -19,6 +19,8 @@
 13. **Cooling keeps ink firm.** Hot tack changes no stroke that's made during an order that stops to cool.
 14. **Hot tack is optional.** With every hot tack at 0, the boards' heat changes no stroke.
 15. **The rule on heaps is enough.** A caller that follows README.md's rule on heaps never corrupts memory, whichever calls it makes. The header gives the same rule, and the studio follows it.
+16. **Fineness changes no forecast.** Making each pixel n by n, with n times the rows dragged and n squared times the flaws allowed, changes no reject, blame, notice or rate.
+17. **The drag is optional.** A drag of 0 is one row, so every answer is the same as with a drag of 1.
 
 ## Other rules
 - The formulas stay simple and uncalibrated, and README.md has to say so. The caller sets their numbers.
@@ -29,8 +31,9 @@
 - A stroke is hot if the shirt's own board was at or above `too_hot` as that turn began, after any stops and before the boards moved. That goes by hand too, and whichever shirt the board got hot under.
 - A hot stroke adds each wet layer's `hot_tack` to that layer's share, up to 100 percent. The hot tack is that of the ink being lifted, in a smudge too, and never that of the lifting screen's own ink. It doesn't fall as the ink dries.
 - A screen holds at most a full coat of each earlier screen's ink at each pixel. The rest stays on the shirt.
-- In a stroke, a screen gives up some of its old traces, picks up new ones, drags them down a row, and prints. So the first shirt has no smudges, and a screen's print lies over its own smudges.
-- Ink that's dragged to the bottom row stays there.
+- In a stroke, a screen gives up some of its old traces, picks up new ones, drags them down, and prints. So the first shirt has no smudges, and a screen's print lies over its own smudges.
+- Each stroke moves the `smear` share of a trace down by the press's `drag` in rows, as far as there's room there, and to no row in between. The ink below moves first, and no ink moves twice in a stroke.
+- Ink with fewer rows than the drag beneath it stays where it is, so it never leaves the picture.
 - A smudge is fully wet when it lands, so a later screen can pass it on, in that screen's name.
 - Every smudge is listed, however faint, even if it lies on its own color or under another.
 - Amounts are rounded down, so a very thin trace stays on a screen until it's cleaned.

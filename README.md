@@ -39,6 +39,8 @@ dist/c/shirtpress.h explains every setting, and hosts/c/studio.c is a caller to 
 | `Press_needs_cooling`, `Press_cool` | Say whether a board is too hot, and wait until all have cooled |
 | `Press_view_boards`, `Press_is_empty` | Show where each board and shirt is, and how hot each board is |
 
+Each stroke moves a screen's `smear` share of the ink that it carries down the picture, by the `Setup`'s `drag` in rows, and to no row in between. Ink with fewer rows than that beneath it stays where it is. Left at 0, the drag is one row. **The drag goes with your picture's fineness,** since only you know how large a pixel is. If you make each pixel n by n, drag n times as many rows and allow n squared times the flaws, and no reject, blame, notice or rate changes. Otherwise finer art hides streaks: at 256 by 256 with 800 flaws allowed, `WYRB...` gives its 243 good shirts an hour with a drag of 2, but 567 with a drag of 1.
+
 Give the `Setup` a `standard`, and every shirt is judged as it comes off, by hand too. It's compared with its intended print, which is how it would look on its own fabric if no screen lifted or smudged any ink. A pixel is a flaw if it's off by more than `tolerance` in red, green or blue, and a shirt with more flaws than `flaws_allowed` is a reject. Its `verdict` has its `flaws`, `is_reject` and the screen that it `blames`. A reject blames none if it would still be one without its smudges. A screen that carries ink needs cleaning once a shirt that it printed since its last cleaning blames it. NOTES.md has the exact rules. Leave `standard` and `spares` zeroed, and every shirt is good.
 
 Give an ink a `hot_tack`, and it sticks more on a hot board, so you can see what skipping the cooling stops would cost. A stroke is hot if the shirt's own board was at or above `too_hot` as the turn began, after any stops, by hand too. The screen then lifts each wet layer's usual share plus the `hot_tack` of that layer's ink, up to 100 percent. Dry ink still stays put. An order that stops to cool makes no hot stroke, though its screens may still carry what earlier ones lifted. Leave `hot_tack` at 0, and the boards' heat changes no stroke.

@@ -25,10 +25,12 @@ pub spec fn is_work(
   is_underside_kept = identical(underside_after, underside_before)
   came = before else return after is none and is_underside_kept
   left = after else return false
+  drag_distance = setup.width * if setup.drag == 0 { 1 } else { setup.drag }
   left.number == came.number and left.fabric == came.fabric and match station {
     :idle | :fan(_) => left.layers == came.layers and is_underside_kept
-    :screen(screen) =>
-      screen.is_stroke(at, setup.width, came.layers, left.layers, underside_before, underside_after)
+    :screen(screen) => screen.is_stroke(
+      at, drag_distance, came.layers, left.layers, underside_before, underside_after,
+    )
     :heater(heater) => is_underside_kept
       and left.layers.size == came.layers.size
       and every i in 0..left.layers.size { left.layers[i].is_heated_from(came.layers[i], heater) }
@@ -70,7 +72,8 @@ pub fn Board.work(edit self, setup: Setup, at: Size, edit underside: Underside) 
   edit shirt = @shirt else return
   match setup.stations[at] {
     :idle | :fan(_) => {}
-    :screen(screen) => screen.stroke(at, setup.width, is_hot, edit underside, edit shirt.layers)
+    :screen(screen) =>
+      screen.stroke(at, setup.drag_distance(), is_hot, edit underside, edit shirt.layers)
     :heater(heater) => dry(edit shirt.layers, heater)
   }
 }

@@ -65,6 +65,7 @@ pub fn finer(take setup: Setup, n: u32) -> Setup {
   width = Int(setup.width)
   setup.width *= n
   setup.height *= n
+  setup.drag = max(setup.drag, 1) * n
   if edit setup.standard is some(standard) { standard.flaws_allowed *= n * n }
   for edit station in setup.stations {
     if edit station is :screen(screen) {

@@ -12,7 +12,7 @@ pub data Screen {
   stroke_ms: u32,
   // How much of the ink that it has picked up comes off on each shirt.
   release: Percent,
-  // How much of that ink each stroke drags one row down the picture.
+  // How much of that ink each stroke moves down the picture, by the setup's `drag`.
   smear: Percent,
   // It needs cleaning once all the ink that it carries would be this thick, if it were spread over
   // the design. That's the pixels at which any of the press's stencils is above 0. At 0, any ink at
@@ -44,7 +44,7 @@ spec fn Screen.is_print(self, layer: Layer, station: Int) -> Bool {
 pub spec fn Screen.is_stroke(
   self,
   station: Int,
-  width: Int,
+  drag_distance: Int,
   before: [Layer],
   after: [Layer],
   underside_before: Underside,
@@ -87,15 +87,15 @@ pub spec fn Screen.is_stroke(
     }
   }
 
-  // What it carries at a pixel was there already, was lifted there, or was dragged from the row
-  // above.
+  // What it carries at a pixel was there already, was lifted there, or was dragged from the pixel
+  // that's the whole drag above it.
   remains = after[..before.size]
   traces_stay_in_place = every source: Int {
     every pixel in 0..@stencil.size {
       here = gathered(underside_before, before, remains, source, pixel)
-      above = gathered(underside_before, before, remains, source, pixel - width)
+      above = gathered(underside_before, before, remains, source, pixel - drag_distance)
       underside_after.carried_at(source, pixel)
-        <= here + if @smear > 0 and pixel >= width { above } else { 0 }
+        <= here + if @smear > 0 and pixel >= drag_distance { above } else { 0 }
     }
   }
 
@@ -118,21 +118,21 @@ spec fn gathered(had: Underside, before: [Layer], remains: [Layer], source: Int,
 pub fn Screen.stroke(
   self,
   station: Size,
-  width: Size,
+  drag_distance: Size,
   is_hot: Bool,
   edit underside: Underside,
   edit layers: List<Layer>,
 ) {
   proved require underside.has_size(@stencil.size)
   proved require every layer in layers { layer.film.size == @stencil.size }
-  claim @is_stroke(station, width, old layers, layers, old underside, underside)
+  claim @is_stroke(station, drag_distance, old layers, layers, old underside, underside)
   claim underside.has_size(@stencil.size) and underside.has_inks_of(old underside, old layers)
   claim before Underside.lift_from(is_hot: is_layer_hot) { is_layer_hot == is_hot }
 
   // This comes first, so that a shirt only gets ink that was picked up from earlier shirts.
   smudges = underside.release(station, @release)
   underside.pick_up(edit layers, @reach(), is_hot)
-  underside.smear(width, @smear)
+  underside.smear(drag_distance, @smear)
   layers.append(smudges)
   layers.push(@print(station))
 }

@@ -32,6 +32,10 @@ pub data Setup {
   board_heat: BoardHeat,
   // With none, every shirt is good.
   standard: Standard? = none,
+  // How many rows down each stroke moves a screen's `smear` share of its traces. At 0, it's one
+  // row. It goes with the picture's fineness: if you make each pixel n by n, drag n times as many
+  // rows, and allow n squared times the flaws.
+  drag: u32 = 0,
 }
 
 // `wrong_stencil_size` holds the screen's station.
@@ -93,6 +97,14 @@ pub fn Setup.pixel_count(self) -> Size {
   proved require @is_valid()
 
   Int(@width) * @height
+}
+
+// Returns how far a stroke drags ink, in pixels counted row by row. A drag of the whole height
+// already moves nothing, and a longer one might not fit in a Size.
+pub fn Setup.drag_distance(self) -> Size {
+  proved require @is_valid()
+
+  Int(min(max(@drag, 1), @height)) * @width
 }
 
 // Returns how many pixels the design has. Those are the ones at which any stencil is open at all.

@@ -224,42 +224,47 @@ fn split_off(edit trace: [Film], share: Percent) -> List<Film> {
   part
 }
 
-// Drags a share of each trace one row down the picture, as the squeegee does. So a smudge grows
-// into a streak as the run goes on.
-pub fn Underside.smear(edit self, width: Size, share: Percent) {
+// Drags a share of each trace down the picture, as the squeegee does. So a smudge grows into a
+// streak as the run goes on. `distance` is in pixels, counted row by row.
+pub fn Underside.smear(edit self, distance: Size, share: Percent) {
   claim @has_files_of(old self)
   claim every source: Int { @carried(source) == (old self).carried(source) }
   claim every source: Int {
     every at: Size {
       @carried_at(source, at)
         <= (old self).carried_at(source, at)
-          + if share > 0 { (old self).carried_at(source, at - width) } else { 0 }
+          + if share > 0 { (old self).carried_at(source, at - distance) } else { 0 }
     }
   }
 
   for source, edit slot in @traces {
     invariant every i in source..@traces.size { @traces[i] == (old self).traces[i] }
 
-    if edit slot is some(trace) { drag(edit trace.film, width, share) }
+    if edit slot is some(trace) { drag(edit trace.film, distance, share) }
   }
 }
 
-fn drag(edit trace: [Film], width: Size, share: Percent) {
+fn drag(edit trace: [Film], distance: Size, share: Percent) {
   claim trace.sum() == (old trace).sum()
   claim every at in 0..trace.size {
     trace[at]
-      <= (old trace)[at] + if share > 0 and at >= width { (old trace)[at - width] } else { 0 }
+      <= (old trace)[at] + if share > 0 and at >= distance { (old trace)[at - distance] } else { 0 }
   }
 
   // It starts at the bottom, so that no ink moves twice in one stroke.
-  for to in reverse width..trace.size {
+  for to in reverse distance..trace.size {
     invariant every at in 0..trace.size {
-      from_above = if share > 0 and at >= max(to, width) { (old trace)[at - width] } else { 0 }
+      from_above = if share > 0 and at >= max(to, distance) {
+        (old trace)[at - distance]
+      } else {
+        0
+      }
+
       trace[at] <= (old trace)[at] + from_above
     }
 
-    moved = min(share_of(trace[to - width], share), full_coat - trace[to])
-    trace[to - width] -= moved
+    moved = min(share_of(trace[to - distance], share), full_coat - trace[to])
+    trace[to - distance] -= moved
     trace[to] += moved
   }
 }

@@ -170,12 +170,16 @@ fn Model.stroke(edit self, at: Int, screen: Screen, is_hot: Bool, edit shirt: Mo
     shirt.piles[pixel].append(added)
   }
 
+  rows = if @setup.drag == 0 { 1 } else { Int(@setup.drag) }
   for source in 0..at {
-    for pixel in reverse 0..pixels - width {
-      room = 10_000 - @held(at, source, pixel + width)
+    for pixel in reverse 0..pixels {
+      rows_beneath = pixels / width - 1 - pixel / width
+      if rows_beneath < rows { continue }
+      below = pixel + rows * width
+      room = 10_000 - @held(at, source, below)
       moved = min(@held(at, source, pixel) * screen.smear / 100, room)
       @carried.get_or_insert((at, source, pixel), 0) -= moved
-      @carried.get_or_insert((at, source, pixel + width), 0) += moved
+      @carried.get_or_insert((at, source, below), 0) += moved
     }
   }
 }
@@ -451,6 +455,7 @@ fn setup_with(
   board_heat: BoardHeat,
   times: [u32; 3],
   standard: Standard?,
+  drag: u32,
 ) -> Setup {
   Setup {
     width,
@@ -461,6 +466,7 @@ fn setup_with(
     clean_ms: times[2],
     board_heat,
     standard,
+    drag,
   }
 }
 
@@ -504,7 +510,7 @@ fn busy_setup(edit rng: random.Rng) -> Setup {
   }
 
   board_heat = BoardHeat { room: 20, resume_at: 35, too_hot: 50, lag_ms: 200_000 }
-  setup_with(stations, board_heat, [1000, 3000, 20_000], any_standard(edit rng))
+  setup_with(stations, board_heat, [1000, 3000, 20_000], any_standard(edit rng), u32(rng.below(4)))
 }
 
 fn any_order(edit rng: random.Rng) -> Order {
@@ -623,6 +629,7 @@ fn mended_setup(
   heat: BoardHeat,
   times: [u32; 3],
   standard: Standard?,
+  drag: u32,
 ) -> Setup {
   for at in 0..stations.size {
     if edit stations[at] is :screen(screen) {
@@ -636,7 +643,7 @@ fn mended_setup(
     board_heat = BoardHeat { ..heat, room: -273, resume_at: -272, too_hot: 32_767 }
   }
 
-  setup_with(stations, board_heat, [max(times[0], 1), times[1], times[2]], standard)
+  setup_with(stations, board_heat, [max(times[0], 1), times[1], times[2]], standard, drag)
 }
 
 // More than a real press has. The model's time grows with the fourth power of this.
@@ -649,9 +656,11 @@ test "so does one with settings at the ends of their ranges" (
   heat: BoardHeat,
   times: [u32; 3],
   standard: Standard?,
+  drag: u32,
   steps: List<Step>,
 ) {
-  var pair = Pair(mended_setup([Station.screen(first)] + others, stencil, heat, times, standard))
+  var pair =
+    Pair(mended_setup([Station.screen(first)] + others, stencil, heat, times, standard, drag))
   pair.take_steps(steps + List.filled(1 + others.size, Step.skip))
 }
 
@@ -666,10 +675,12 @@ test "so does a whole order, with such settings" (
   heat: BoardHeat,
   times: [u32; 3],
   standard: Standard?,
+  drag: u32,
   steps: [Step; 4],
   orders: [SmallOrder; 2],
 ) {
-  var pair = Pair(mended_setup([Station.screen(first)] + others, stencil, heat, times, standard))
+  var pair =
+    Pair(mended_setup([Station.screen(first)] + others, stencil, heat, times, standard, drag))
   pair.take_steps(steps)
   for order in orders { pair.run(order) }
 }

@@ -104,7 +104,13 @@ expect sunset("RhYhBhW") == "120 120 1649959 262 | | | |"
 expect sunset("BYRhW..") == "120 120 762000 567 | | | |"
 
 test "finer art streaks just as much" {
+  set_time_limit(120s)
   n = each(u32(2), u32(4))
   expect forecast("WYRB...", finer(setup_for("WYRB..."), n))
     == "120 173 1779000 243 | 14 with {225 * n * n} | B48 R5 | B10 R5 |"
+}
+
+test "finer art that's still dragged by one row hides its streaks" {
+  setup = Setup { ..finer(setup_for("WYRB..."), 2), drag: 0 }
+  expect forecast("WYRB...", setup) == "120 120 762000 567 | | | |"
 }

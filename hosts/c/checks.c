@@ -109,6 +109,33 @@ static void lifts_more_from_a_hot_board(void) {
   CHECK(smudge_with(30, true) == 1000 && smudge_with(0, false) == 1000);
 }
 
+static void note_lowest_row(void *context, const shirtpress_Shirt *shirt) {
+  for (int row = 0; row < 3 && shirt->smudges.size > 0; row++) {
+    if (shirt->smudges.data[0].film.data[row] > 0) *(int *)context = row;
+  }
+}
+
+// Returns how far down the second shirt's smudge reaches, from ink at the top of three rows.
+static int lowest_row_with(uint32_t drag) {
+  uint8_t top[] = {255, 0, 0}, closed[] = {0, 0, 0};
+  shirtpress_Station stations[] = {red_screen(top, 3), red_screen(closed, 3)};
+  shirtpress_Setup setup = setup_of(1, 3, stations, 2);
+  setup.drag = drag;
+  shirtpress_PressOrBadSetup made = shirtpress_Press_new(&setup);
+  CHECK(made.kind == shirtpress_PressOrBadSetup_ok);
+
+  shirtpress_Order order = {.shirts = 2, .fabric = WHITE};
+  int row = -1;
+  shirtpress_NoticeList notices = shirtpress_run(&made.ok, &order, note_lowest_row, &row);
+  shirtpress_drop_NoticeList(&notices);
+  shirtpress_drop_Press(&made.ok);
+  return row;
+}
+
+static void drags_by_the_setting(void) {
+  CHECK(lowest_row_with(0) == 1 && lowest_row_with(2) == 2 && lowest_row_with(UINT32_MAX) == 0);
+}
+
 static void refuses_bad_setups(void) {
   uint8_t stencil[] = {255, 0};
   shirtpress_Station station = red_screen(stencil, 2);
@@ -250,6 +277,7 @@ static void inspects_a_large_press(void) {
 int main(void) {
   turns_by_hand();
   lifts_more_from_a_hot_board();
+  drags_by_the_setting();
   refuses_bad_setups();
   checks_each_range();
   keeps_to_one_heap();

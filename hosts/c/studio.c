@@ -155,6 +155,7 @@ static void try_order(const char *letters, shirtpress_Color *row) {
     .clean_ms = 45000,
     .board_heat = {.room = 22, .resume_at = 50, .too_hot = 65, .lag_ms = 400000},
     .standard = {.is_some = true, .value = {.tolerance = 64, .flaws_allowed = 200}},
+    .drag = 1,  // This and the flaws allowed go with SIDE, so finer art needs more of both.
   };
 
   shirtpress_Heap heap = {0};

@@ -1,0 +1,48 @@
+// How far a stroke drags ink, tried through the calls that a studio makes.
+
+import ../ink { Film, Percent }
+import ../press { Press }
+import ../samples { black, screen_of, studio_setup, white }
+import ../screen { Screen }
+import ../setup { Setup, Station }
+import ../shirtpress { Order, run }
+
+fn white_screen(stencil: [u8], smear: Percent) -> Station {
+  var screen = Screen { ..screen_of(white, stencil), stroke_ms: 3000, smear }
+  screen.ink.tack = 10
+  :screen(screen)
+}
+
+// Returns the smudges of four shirts, on a picture that's one pixel wide and has ink at its top.
+fn smudges(drag: u32, smear: Percent) -> List<List<List<Film>>> {
+  stations = [white_screen([255, 0, 0, 0, 0], smear), white_screen([0; 5], smear)]
+  var press = Press(Setup { ..studio_setup(1, 5, stations), drag })
+  var films = List<List<List<Film>>>()
+  order = Order { shirts: 4, fabric: black, stops_to_clean: false, stops_to_cool: false }
+  _ = run(edit press, order, shirt => films.push(shirt.smudges.map(smudge => smudge.film)))
+  films
+}
+
+test "a drag of 0 is one row" {
+  expect smudges(each(u32(0), u32(1)), 100)[3] == [[0, 500, 250, 125, 0]]
+}
+
+test "ink moves by the whole drag, once in a stroke, and to no row in between" {
+  expect smudges(2, 100)[3] == [[0, 0, 500, 0, 375]]
+}
+
+test "ink with fewer rows than the drag beneath it stays where it is" {
+  expect smudges(3, 100)[3] == [[0, 0, 0, 875, 0]]
+  expect smudges(4, 100)[3] == [[0, 0, 0, 0, 875]]
+  expect smudges(each(u32(5), u32.max_value()), 100)[3] == [[875, 0, 0, 0, 0]]
+}
+
+test "only the smear's share is dragged" {
+  expect smudges(2, 50)
+    == [[], [[250, 0, 250, 0, 0]], [[312, 0, 375, 0, 62]], [[328, 0, 422, 0, 125]]]
+}
+
+test "the largest drag is accepted on the widest picture" {
+  setup = Setup { ..studio_setup(u32.max_value(), 1 << 24, [:idle]), drag: u32.max_value() }
+  expect Press(setup).setup.drag_distance() == setup.pixel_count()
+}
