@@ -67,7 +67,8 @@ How fast a board warms and cools is only tested. So the rules on hot boards say 
 
 **Ink**
 - A shirt only gains ink at a screen. That's either the stencil's print, or no more, at any pixel, than the screen was already carrying.
-- A screen carries only the inks of earlier screens. It lifts nothing where its mesh is fully open. What it carries at a pixel was there before the stroke, was lifted there, or was dragged from the row above.
+- A screen carries only the inks of earlier screens. It lifts nothing where its mesh is fully open. What it carries at a pixel was there before the stroke, was lifted there, or was dragged from exactly `drag` rows above, where 0 counts as 1. So no ink is dragged to a row in between, or twice in a stroke.
+- Ink with fewer rows than that beneath it isn't dragged.
 - Each color adds up: the ink that a screen carries changes by exactly what it took from the shirt, less what it left there.
 - All ink lands fully wet, and only a heater dries it. Each heater gives a layer its degrees above the ink's `dries_above`, times its seconds. The layer is dry just when those add up to `heat_to_dry`.
 - A layer that's dry never loses ink, however hot its board is, and never becomes wet again.
@@ -112,7 +113,7 @@ These rely on the formula for how a film of ink looks over a color, which is onl
 **Crashes.** No index, sum, division or conversion in the library can fail. The library has two panics of its own, which end the process as a number out of range does. One is for a clock that passes 2^63 ms, which is 292 million years. The other is for a board that would never cool, as it's hotter than any heater can be. `Press_cool` checks for that on every call, and that it never happens is only tested.
 
 ## What's only tested
-The prover can't follow the formula for heat, which uses `exp`. So the boards' temperatures are compared, to a millionth of a degree, with a separate, plain model in tests/model.tests. The model also checks the amounts of ink on each shirt, the colors in the picture, the order of one screen's smudges, the order of notices, that no notice is repeated, and the length that each notice gives for its stop. Generated presses test that blank rows above the art, or columns beside it, change no notice and no rate (rows below it can), that hot tack changes no answer while every order stops to cool, and that with no hot tack, skipping those stops changes no shirt. Which reason a bad setup is given has example tests, and test/hosts.sh runs the C callers, and checks the studio's report and the marks in its picture.
+The prover can't follow the formula for heat, which uses `exp`. So the boards' temperatures are compared, to a millionth of a degree, with a separate, plain model in tests/model.tests. The model also checks the amounts of ink on each shirt, the colors in the picture, the order of one screen's smudges, the order of notices, that no notice is repeated, and the length that each notice gives for its stop. Generated presses test that making each pixel n by n, with the drag and the flaws allowed to match, changes no reject, blame, notice or rate, that blank rows above the art, or columns beside it, change no notice and no rate (rows below it can), that hot tack changes no answer while every order stops to cool, and that with no hot tack, skipping those stops changes no shirt. Which reason a bad setup is given has example tests, and test/hosts.sh runs the C callers, and checks the studio's report and the marks in its picture.
 
 The rule on heaps is tested with drawn callers, who make every call in the header, on two heaps and on none.
 

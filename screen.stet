@@ -99,6 +99,16 @@ pub spec fn Screen.is_stroke(
     }
   }
 
+  // Ink with fewer rows than the drag beneath it stays where it is, unless it's left on the shirt.
+  lowest_traces_stay = every source: Int {
+    every pixel in 0..@stencil.size {
+      if pixel + drag_distance >= @stencil.size {
+        underside_after.carried_at(source, pixel) + ink_from_at(smudges, source, pixel)
+          >= gathered(underside_before, before, remains, source, pixel)
+      }
+    }
+  }
+
   @is_print(top, station)
     and only_wet_is_lifted
     and smudges_are_its_own
@@ -107,6 +117,7 @@ pub spec fn Screen.is_stroke(
     and new_ink_is_wet
     and only_closed_mesh_lifts
     and traces_stay_in_place
+    and lowest_traces_stay
 }
 
 // What a screen had of one ink at one pixel, plus what the shirt has lost of it there.

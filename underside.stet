@@ -237,6 +237,15 @@ pub fn Underside.smear(edit self, distance: Size, share: Percent) {
     }
   }
 
+  // Ink that would be dragged out of the picture stays where it is.
+  claim every source: Int {
+    every at: Size {
+      if @traces.get(source) is some(some(trace)) and at + distance >= trace.film.size {
+        @carried_at(source, at) >= (old self).carried_at(source, at)
+      }
+    }
+  }
+
   for source, edit slot in @traces {
     invariant every i in source..@traces.size { @traces[i] == (old self).traces[i] }
 
@@ -249,6 +258,10 @@ fn drag(edit trace: [Film], distance: Size, share: Percent) {
   claim every at in 0..trace.size {
     trace[at]
       <= (old trace)[at] + if share > 0 and at >= distance { (old trace)[at - distance] } else { 0 }
+  }
+
+  claim every at in 0..trace.size {
+    if at + distance >= trace.size { trace[at] >= (old trace)[at] }
   }
 
   // It starts at the bottom, so that no ink moves twice in one stroke.
