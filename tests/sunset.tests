@@ -1,4 +1,5 @@
-// The studio's sunset, in more detail than its report gives. The art is that of hosts/c/studio.c.
+// The studio's screens and order, in more detail than its report gives. The sunset is that of
+// hosts/c/studio.c.
 
 import ../heat { Heater }
 import ../ink { Color, Ink }
@@ -70,15 +71,20 @@ fn setup_for(letters: Str) -> Setup {
   Setup { ..setup, standard: Standard { tolerance: 64, flaws_allowed: 200 } }
 }
 
+const order = Order {
+  shirts: 120,
+  fabric: Color { red: 24, green: 28, blue: 48 },
+  stops_to_clean: true,
+  stops_to_cool: true,
+  spares: 60,
+}
+
 fn sunset(letters: Str) -> Text { forecast(letters, setup_for(letters)) }
 
 // Returns the good shirts, the blanks, the clock, the good shirts an hour, the first reject and its
 // flaws, the rejects that blame each screen, and each screen's cleanings.
 fn forecast(letters: Str, setup: Setup) -> Text {
   var press = Press(setup)
-  fabric = Color { red: 24, green: 28, blue: 48 }
-  order = Order { shirts: 120, fabric, stops_to_clean: true, stops_to_cool: true, spares: 60 }
-
   var first_reject = "", blamed = List<u8>(), cleaned = List<u8>()
   notices = run(edit press, order, shirt => {
     if shirt.verdict.is_reject and first_reject.is_empty() {
@@ -113,4 +119,29 @@ test "finer art streaks just as much" {
 test "finer art that's still dragged by one row hides its streaks" {
   setup = Setup { ..finer(setup_for("WYRB..."), 2), drag: 0 }
   expect forecast("WYRB...", setup) == "120 120 762000 567 | | | |"
+}
+
+// The studio's screen, fully open on the top 16 rows of a picture's left or right 16 columns.
+fn block(letter: u8, half: Int, height: u32) -> Station {
+  :screen(screen) = station_for(letter) else panic("that letter has no screen")
+  stencil = List.filled_by(32 * Int(height), at => {
+    if at / 32 < 16 and at % 32 / 16 == half { u8(255) } else { u8(0) }
+  })
+
+  :screen(Screen { ..screen, stencil })
+}
+
+// Returns the blanks and the clock for two blocks, with this many blank rows below them.
+fn blocks(blank_rows: u32) -> (Int, Int) {
+  height = 16 + blank_rows
+  setup = studio_setup(32, height, [block('R', 0, height), block('B', 1, height)])
+  var press = Press(Setup { ..setup, standard: Standard { tolerance: 40, flaws_allowed: 10 } })
+  _ = run(edit press, order, _ => {})
+  (press.output().shirts, press.output().elapsed_ms)
+}
+
+test "too few blank rows below the art can make the forecast better or worse" {
+  expect blocks(0) == (120, 732_000)
+  expect blocks(1) == (158, 1_815_000)
+  expect blocks(each(u32(3), u32(4), u32(200))) == (140, 1_302_000)
 }
