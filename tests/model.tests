@@ -572,6 +572,30 @@ test "blank rows above the art, or columns beside it, change no notice and no ra
   }
 }
 
+fn with_rows_below(take setup: Setup, rows: Size) -> Setup {
+  setup.height += u32(rows)
+  for edit station in setup.stations {
+    if edit station is :screen(screen) { screen.stencil.grow_by(rows * width, 0) }
+  }
+
+  setup
+}
+
+test "below the art, a drag's worth of blank rows for each shirt is as good as more" (seed: u64) {
+  var rng = random.new(seed)
+  setup = busy_setup(edit rng)
+  orders = [any_order(edit rng), any_order(edit rng)]
+  enough = max(setup.drag, 1) * orders.sum(order => order.shirts + order.spares)
+  var cropped = Press(with_rows_below(setup, enough))
+  var roomy = Press(with_rows_below(setup, enough + 1 + rng.below(20)))
+  for order in orders {
+    (shirts, notices) = shirts_and_notices(edit cropped, order)
+    (roomy_shirts, roomy_notices) = shirts_and_notices(edit roomy, order)
+    expect roomy_shirts.map(shirt => shirt.verdict) == shirts.map(shirt => shirt.verdict)
+    expect roomy_notices == notices and roomy.output() == cropped.output()
+  }
+}
+
 fn without_hot_tack(take setup: Setup) -> Setup {
   for edit station in setup.stations {
     if edit station is :screen(screen) { screen.ink.hot_tack = 0 }
