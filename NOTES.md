@@ -12,7 +12,7 @@
 6. **I'm told in time.** I hear of a dirty screen or a hot board as soon as it reaches my limit, and not before. A screen's limits are its `clean_at` and, through blame, my standard.
 7. **The rate is honest.** It counts every turn and every stop.
 8. **Cooling is for the shirts.** An order that stops to cool never turns a hot press while a shirt has yet to reach a screen or a heater, and makes no cooling stop once none has.
-9. **Cropping doesn't matter.** Blank rows above the art, or blank columns beside it, change no notice and no rate.
+9. **Margins above and beside the art don't matter.** Blank rows above the art, or blank columns beside it, change no notice and no rate.
 10. **The order is filled.** An order never makes more good shirts than it asked for, and makes fewer only when it has used all its spares.
 11. **Blame has evidence.** A blamed screen left a smudge on a flaw of that shirt.
 12. **The standard is optional.** With none, every shirt is good and has no flaws, so no screen is blamed and no spare is used.
@@ -33,7 +33,7 @@
 - A screen holds at most a full coat of each earlier screen's ink at each pixel. The rest stays on the shirt.
 - In a stroke, a screen gives up some of its old traces, picks up new ones, drags them down, and prints. So the first shirt has no smudges, and a screen's print lies over its own smudges.
 - Each stroke moves the `smear` share of a trace down by the press's `drag` in rows, as far as there's room there, and to no row in between. The ink below moves first, and no ink moves twice in a stroke.
-- Ink with fewer rows than the drag beneath it stays where it is, so it never leaves the picture.
+- Ink with fewer rows than the drag beneath it stays where it is, so it never leaves the picture. Too few blank rows below the art can then change the forecast either way. README.md and the header have to warn of that, and say how to leave enough.
 - A smudge is fully wet when it lands, so a later screen can pass it on, in that screen's name.
 - Every smudge is listed, however faint, even if it lies on its own color or under another.
 - Amounts are rounded down, so a very thin trace stays on a screen until it's cleaned.

@@ -39,6 +39,10 @@ dist/c/shirtpress.h explains every setting, and hosts/c/studio.c is a caller to 
 | `Press_needs_cooling`, `Press_cool` | Say whether a board is too hot, and wait until all have cooled |
 | `Press_view_boards`, `Press_is_empty` | Show where each board and shirt is, and how hot each board is |
 
+A `Setup` gives the picture's `width` and `height`, and each screen has a stencil of that size, with one byte for each pixel, row by row from the top left.
+
+**Leave blank rows below the art.** Streaks run down, and ink never leaves the picture, so too few rows there can make the forecast better or worse than on a real shirt. Leave as much room as the real shirt has below the art. If you don't know how much that is, it's always enough to leave `drag` rows, or one at a drag of 0, for each shirt that the press will print, counting spares and all its orders.
+
 Each stroke moves a screen's `smear` share of the ink that it carries down the picture, by the `Setup`'s `drag` in rows, and to no row in between. Ink with fewer rows than that beneath it stays where it is. Left at 0, the drag is one row. **The drag goes with your picture's fineness,** since only you know how large a pixel is. If you make each pixel n by n, drag n times as many rows and allow n squared times the flaws, and no reject, blame, notice or rate changes. Otherwise finer art hides streaks: at 256 by 256 with 800 flaws allowed, `WYRB...` gives its 243 good shirts an hour with a drag of 2, but 567 with a drag of 1.
 
 Give the `Setup` a `standard`, and every shirt is judged as it comes off, by hand too. It's compared with its intended print, which is how it would look on its own fabric if no screen lifted or smudged any ink. A pixel is a flaw if it's off by more than `tolerance` in red, green or blue, and a shirt with more flaws than `flaws_allowed` is a reject. Its `verdict` has its `flaws`, `is_reject` and the screen that it `blames`. A reject blames none if it would still be one without its smudges. A screen that carries ink needs cleaning once a shirt that it printed since its last cleaning blames it. NOTES.md has the exact rules. Leave `standard` and `spares` zeroed, and every shirt is good.
@@ -113,7 +117,7 @@ These rely on the formula for how a film of ink looks over a color, which is onl
 **Crashes.** No index, sum, division or conversion in the library can fail. The library has two panics of its own, which end the process as a number out of range does. One is for a clock that passes 2^63 ms, which is 292 million years. The other is for a board that would never cool, as it's hotter than any heater can be. `Press_cool` checks for that on every call, and that it never happens is only tested.
 
 ## What's only tested
-The prover can't follow the formula for heat, which uses `exp`. So the boards' temperatures are compared, to a millionth of a degree, with a separate, plain model in tests/model.tests. The model also checks the amounts of ink on each shirt, the colors in the picture, the order of one screen's smudges, the order of notices, that no notice is repeated, and the length that each notice gives for its stop. Generated presses test that making each pixel n by n, with the drag and the flaws allowed to match, changes no reject, blame, notice or rate, that blank rows above the art, or columns beside it, change no notice and no rate (rows below it can), that hot tack changes no answer while every order stops to cool, and that with no hot tack, skipping those stops changes no shirt. Which reason a bad setup is given has example tests, and test/hosts.sh runs the C callers, and checks the studio's report and the marks in its picture.
+The prover can't follow the formula for heat, which uses `exp`. So the boards' temperatures are compared, to a millionth of a degree, with a separate, plain model in tests/model.tests. The model also checks the amounts of ink on each shirt, the colors in the picture, the order of one screen's smudges, the order of notices, that no notice is repeated, and the length that each notice gives for its stop. Generated presses test that making each pixel n by n, with the drag and the flaws allowed to match, changes no reject, blame, notice or rate, that blank rows above the art, or columns beside it, change no notice and no rate, that rows below it change none once there's a drag's worth for each shirt, that hot tack changes no answer while every order stops to cool, and that with no hot tack, skipping those stops changes no shirt. Which reason a bad setup is given has example tests, and test/hosts.sh runs the C callers, and checks the studio's report and the marks in its picture.
 
 The rule on heaps is tested with drawn callers, who make every call in the header, on two heaps and on none.
 

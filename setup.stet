@@ -18,6 +18,12 @@ pub data Standard {
 
 pub data Setup {
   // The size of every stencil and of every finished picture, in pixels.
+  //
+  // **Leave blank rows below the art.** Streaks run down, and ink never leaves the picture, so too
+  // few rows there can make the forecast better or worse than on a real shirt. Leave as much room
+  // as the real shirt has below the art. If you don't know how much that is, it's always enough to
+  // leave `drag` rows, or one at a drag of 0, for each shirt that the press will print, counting
+  // spares and all its orders.
   width: u32,
   height: u32,
   // In the order that a shirt visits them. The press also has a loading place between the last and
