@@ -53,6 +53,7 @@ said_alike() {
 said_alike "Whatever a call returns keeps to that call's heap."
 said_alike "What's lost stays lost."
 said_alike 'Leave blank rows below the art.'
+said_alike 'Closed mesh must be exactly 0.'
 
 compile heaps
 tmp/hosts/heaps

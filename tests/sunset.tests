@@ -145,3 +145,26 @@ test "too few blank rows below the art can make the forecast better or worse" {
   expect blocks(1) == (158, 1_815_000)
   expect blocks(each(u32(3), u32(4), u32(200))) == (140, 1_302_000)
 }
+
+// Returns the stops to clean and the clock, if the red stencil has this in place of every 0.
+fn cleanings_with(background: u8) -> (Int, Int) {
+  var setup = Setup { ..setup_for("RYBW..."), standard: none }
+  for at, edit station in setup.stations {
+    if edit station is :screen(screen) {
+      screen.clean_at = 5000
+      if at == 0 {
+        screen.stencil = screen.stencil.map(opening => max(opening, background))
+      }
+    }
+  }
+
+  var press = Press(setup)
+  notices = run(edit press, order, _ => {})
+  stops = notices.count(notice => notice.need is :cleaning(_) and notice.stop_ms is not none)
+  (stops, press.output().elapsed_ms)
+}
+
+test "a faint background puts the whole picture in the design, and so puts off cleaning" {
+  expect cleanings_with(0) == (33, 2_247_000)
+  expect cleanings_with(1) == (0, 762_000)
+}
