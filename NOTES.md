@@ -42,7 +42,7 @@
 - A wet shirt may come off the press, since curing comes afterward. It's marked as not dry.
 - Every turn takes the same time, which is the move plus the slowest station or the loading.
 - A station does nothing to a bare board, except that a fan cools it.
-- The design is the pixels at which at least one of the press's stencils is above 0. Each counts once. A press whose stencils are all closed is accepted.
+- The design is the pixels at which at least one of the press's stencils is above 0. Each counts once. A press whose stencils are all closed is accepted. README.md and the header have to warn that closed mesh must be exactly 0, and say what happens otherwise.
 - A screen needs cleaning once all the ink that it carries, even outside the design, would be `clean_at` thick if it were spread over the design. A screen that carries nothing is never dirty, and at a `clean_at` of 0 any ink is too much.
 - A screen that carries any ink also needs cleaning once it's been blamed by a shirt that it printed since it was last cleaned. A shirt that's standing at the screen when it's cleaned was printed before that.
 - Only cleaning clears blame, so it lasts into the next order. A blamed screen that has given up all its ink needs no cleaning until it picks up more.

@@ -39,7 +39,9 @@ dist/c/shirtpress.h explains every setting, and hosts/c/studio.c is a caller to 
 | `Press_needs_cooling`, `Press_cool` | Say whether a board is too hot, and wait until all have cooled |
 | `Press_view_boards`, `Press_is_empty` | Show where each board and shirt is, and how hot each board is |
 
-A `Setup` gives the picture's `width` and `height`, and each screen has a stencil of that size, with one byte for each pixel, row by row from the top left.
+A `Setup` gives the picture's `width` and `height`, and each screen has a stencil of that size, with one byte for each pixel, row by row from the top left. 0 is closed mesh, and 255 is fully open.
+
+**Closed mesh must be exactly 0.** Any other value, even 1, is open, so it prints a faint film and puts its pixel in the design. A faint background in just one stencil makes the whole picture the design. Every screen's `clean_at` is then measured over all of it, so the screens reach that limit late or never, and the forecast can be far too good.
 
 **Leave blank rows below the art.** Streaks run down, and ink never leaves the picture, so too few rows there can make the forecast better or worse than on a real shirt. Leave as much room as the real shirt has below the art. If you don't know how much that is, it's always enough to leave `drag` rows, or one at a drag of 0, for each shirt that the press will print, counting spares and all its orders.
 

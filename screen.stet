@@ -6,6 +6,11 @@ import ./underside { Underside }
 pub data Screen {
   ink: Ink,
   // One byte for each pixel, row by row from the top left. 0 is closed mesh, and 255 is fully open.
+  //
+  // **Closed mesh must be exactly 0.** Any other value, even 1, is open, so it prints a faint film
+  // and puts its pixel in the design. A faint background in just one stencil makes the whole
+  // picture the design. Every screen's `clean_at` is then measured over all of it, so the screens
+  // reach that limit late or never, and the forecast can be far too good.
   stencil: List<u8>,
   // How much of a full coat goes through open mesh.
   coat: Percent,
