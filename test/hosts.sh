@@ -8,6 +8,12 @@ compile() {
   cc -O2 -Wall -Wextra -Werror -Itmp/hosts/c "hosts/c/$1.c" tmp/hosts/c/shirtpress_rt.c tmp/hosts/c/libshirtpress.a -pthread -lm -o "tmp/hosts/$1"
 }
 
+failures=0
+fail() {
+  echo "$1" >&2
+  failures=$((failures + 1))
+}
+
 compile studio
 tmp/hosts/studio tmp/hosts/shirts.ppm RYBW... WYRB... RhYhBhW BYRhW.. > tmp/hosts/report.txt
 diff hosts/c/studio.expected tmp/hosts/report.txt
@@ -26,17 +32,28 @@ status=0
 tmp/hosts/studio tmp/hosts/shirts.ppm RYX 2> /dev/null || status=$?
 test "$status" -eq 2
 
+# Runs the studio on some orders, with its output wherever the caller has sent it. It has to say
+# that the report can't be written, exit with 1, and still draw the same picture.
+loses_report() {
+  how=$1
+  shift
+  tmp/hosts/studio tmp/hosts/whole.ppm "$@" > /dev/null
+  rm -f tmp/hosts/lost.ppm
+  status=0
+  tmp/hosts/studio tmp/hosts/lost.ppm "$@" 2> tmp/hosts/errors.txt || status=$?
+  test "$status" -eq 1 || fail "$how: the studio exits with $status"
+  test "$(cat tmp/hosts/errors.txt)" = "studio: the report: can't be written" || fail "$how: the studio doesn't say so"
+  cmp -s tmp/hosts/whole.ppm tmp/hosts/lost.ppm || fail "$how: the picture is lost or changed"
+}
+
+loses_report 'a full device' RYBW > /dev/full
+loses_report 'a closed output' RYBW >&-
+
 compile checks
 tmp/hosts/checks
 
 # The rule on heaps covers every function in the header. So heaps.c has to call each one, and the
 # studio, whose presses have heaps, may only call one inside shirtpress_TRY.
-failures=0
-fail() {
-  echo "$1" >&2
-  failures=$((failures + 1))
-}
-
 names=$(sed -n 's/^static inline [^(]* \(shirtpress_[A-Za-z0-9_]*\)(.*/\1/p' tmp/hosts/c/shirtpress.h)
 test -n "$names"
 for name in $names; do
