@@ -8,11 +8,9 @@ compile() {
   cc -O2 -Wall -Wextra -Werror -Itmp/hosts/c "hosts/c/$1.c" tmp/hosts/c/shirtpress_rt.c tmp/hosts/c/libshirtpress.a -pthread -lm -o "tmp/hosts/$1"
 }
 
-failures=0
-fail() {
-  echo "$1" >&2
-  failures=$((failures + 1))
-}
+# The script carries on after this, and fails at its end.
+rm -f tmp/hosts/failures.txt
+fail() { echo "$1" | tee -a tmp/hosts/failures.txt >&2; }
 
 compile studio
 tmp/hosts/studio tmp/hosts/shirts.ppm RYBW... WYRB... RhYhBhW BYRhW.. > tmp/hosts/report.txt
@@ -46,8 +44,28 @@ loses_report() {
   cmp -s tmp/hosts/whole.ppm tmp/hosts/lost.ppm || fail "$how: the picture is lost or changed"
 }
 
-loses_report 'a full device' RYBW > /dev/full
-loses_report 'a closed output' RYBW >&-
+# A short report is written as the studio ends, and one of 50 orders fills its buffer before that.
+rm -f tmp/hosts/pipe
+mkfifo tmp/hosts/pipe
+for orders in RYBW "$(yes . | head -n 50)"; do
+  size=$(tmp/hosts/studio tmp/hosts/whole.ppm $orders | wc -c)
+  loses_report "$size bytes to a full device" $orders > /dev/full
+  loses_report "$size bytes to a closed output" $orders >&-
+  loses_report "$size bytes to a pipe that nobody reads" $orders 3<> tmp/hosts/pipe > tmp/hosts/pipe 3<&-
+
+  # No file may pass 16 MiB, so there's room for none of the report, or for all but its last byte.
+  for room in 0 $((size - 1)); do
+    truncate -s $((16 * 1024 * 1024 - room)) tmp/hosts/cut.txt
+    (ulimit -f 32768 && loses_report "$size bytes to a file with room for $room" $orders >> tmp/hosts/cut.txt)
+  done
+done
+
+# A picture that can't be opened or written doesn't hide a lost report, or the other way round.
+for picture in tmp/hosts/missing/shirts.ppm /dev/full; do
+  status=0
+  tmp/hosts/studio $picture RYBW > /dev/full 2> tmp/hosts/errors.txt || status=$?
+  test "$status $(cut -d : -f 2 tmp/hosts/errors.txt | tr -d '\n')" = "1  $picture the report" || fail "$picture: the studio doesn't tell of both"
+done
 
 compile checks
 tmp/hosts/checks
@@ -75,4 +93,4 @@ said_alike 'Closed mesh must be exactly 0.'
 compile heaps
 tmp/hosts/heaps
 
-test "$failures" -eq 0
+test ! -e tmp/hosts/failures.txt
