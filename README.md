@@ -24,7 +24,7 @@ Each order has a letter for each station: a color's screen, `h` for a heater, `f
       no screen is blamed
       stops: 0 to clean, 0 to cool
 
-If two screens are blamed equally often, it names the later one. The picture has a row of five shirts for each order, from the first shirt to the last, with a red frame round any reject. Beneath them is a tick for every blank that was used, which is red for a reject.
+If two screens are blamed equally often, it names the later one. The picture has a row of five shirts for each order, from the first shirt to the last, with a red frame round any reject. Beneath them is a tick for every blank that was used, which is red for a reject. If any of the report can't be written, the studio says so on standard error and exits with 1. It still writes the picture if it can.
 
 ## Call it
 dist/c/shirtpress.h explains every setting, and hosts/c/studio.c is a caller to start from. Each name begins with `shirtpress_`.
@@ -119,7 +119,7 @@ These rely on the formula for how a film of ink looks over a color, which is onl
 **Crashes.** No index, sum, division or conversion in the library can fail. The library has two panics of its own, which end the process as a number out of range does. One is for a clock that passes 2^63 ms, which is 292 million years. The other is for a board that would never cool, as it's hotter than any heater can be. `Press_cool` checks for that on every call, and that it never happens is only tested.
 
 ## What's only tested
-The prover can't follow the formula for heat, which uses `exp`. So the boards' temperatures are compared, to a millionth of a degree, with a separate, plain model in tests/model.tests. The model also checks the amounts of ink on each shirt, the colors in the picture, the order of one screen's smudges, the order of notices, that no notice is repeated, and the length that each notice gives for its stop. Generated presses test that making each pixel n by n, with the drag and the flaws allowed to match, changes no reject, blame, notice or rate, that blank rows above the art, or columns beside it, change no notice and no rate, that rows below it change none once there's a drag's worth for each shirt, that hot tack changes no answer while every order stops to cool, and that with no hot tack, skipping those stops changes no shirt. Which reason a bad setup is given has example tests, and test/hosts.sh runs the C callers, and checks the studio's report and the marks in its picture.
+The prover can't follow the formula for heat, which uses `exp`. So the boards' temperatures are compared, to a millionth of a degree, with a separate, plain model in tests/model.tests. The model also checks the amounts of ink on each shirt, the colors in the picture, the order of one screen's smudges, the order of notices, that no notice is repeated, and the length that each notice gives for its stop. Generated presses test that making each pixel n by n, with the drag and the flaws allowed to match, changes no reject, blame, notice or rate, that blank rows above the art, or columns beside it, change no notice and no rate, that rows below it change none once there's a drag's worth for each shirt, that hot tack changes no answer while every order stops to cool, and that with no hot tack, skipping those stops changes no shirt. Which reason a bad setup is given has example tests, and test/hosts.sh runs the C callers, and checks the studio's report, the marks in its picture, and what it does when the report can't be written.
 
 The rule on heaps is tested with drawn callers, who make every call in the header, on two heaps and on none.
 

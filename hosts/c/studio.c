@@ -1,5 +1,6 @@
 // A small studio program. It prints a sunset in each color order that it's given, says how each run
 // went, and draws some of the shirts side by side, with the rejects marked in red.
+#include <signal.h>
 #include <stdio.h>
 #include <stdlib.h>
 #include <string.h>
@@ -131,9 +132,16 @@ static void report(const char *letters, shirtpress_Output output, const Tally *t
   printf("  stops: %d to clean, %d to cool\n", cleanings, coolings);
 }
 
+// Every run that may have begun its report ends here. A write that failed earlier has left its mark in ferror.
+_Noreturn static void finish(int status) {
+  bool is_lost = ferror(stdout) || fclose(stdout) != 0;
+  if (is_lost) fputs("studio: the report: can't be written\n", stderr);
+  exit(is_lost ? 1 : status);
+}
+
 _Noreturn static void die(const char *what, const char *why) {
   fprintf(stderr, "studio: %s: %s\n", what, why);
-  exit(1);
+  finish(1);
 }
 
 // Without shirtpress_TRY, a number that's out of its range would end the process. A press that's made inside it needs
@@ -166,7 +174,7 @@ static void try_order(const char *letters, shirtpress_Color *row) {
     shirtpress_Text why;
     TRY(&heap, letters, why = shirtpress_explain(&made.failed));
     fprintf(stderr, "studio: %s: %.*s\n", letters, (int)why.size, why.data);
-    exit(1);
+    finish(1);
   }
 
   shirtpress_Order order = {
@@ -196,6 +204,10 @@ int main(int argc, char **argv) {
     return 2;
   }
 
+  // These would end the studio in the middle of a write, with no message and no picture. Now the write just fails.
+  signal(SIGPIPE, SIG_IGN);
+  signal(SIGXFSZ, SIG_IGN);
+
   for (int pixel = 0; pixel < PIXELS; pixel++) {
     int ink = find_ink(artwork(pixel % SIDE, pixel / SIDE));
     if (ink >= 0) stencils[ink][pixel] = 255;
@@ -207,9 +219,12 @@ int main(int argc, char **argv) {
   memset(sheet, 255, rows * row_size * sizeof *sheet);
   for (size_t row = 0; row < rows; row++) try_order(argv[row + 2], sheet + row * row_size);
 
+  // If the output is closed, this file takes its place. So it's closed again before any more of the report is written.
   FILE *file = fopen(argv[1], "wb");
   if (!file) die(argv[1], "can't be opened");
   fprintf(file, "P6\n%d %zu\n255\n", SHEET_WIDTH, rows * ROW_HEIGHT);
-  if (fwrite(sheet, row_size * sizeof *sheet, rows, file) != rows || fclose(file) != 0) die(argv[1], "can't be written");
+  bool is_whole = fwrite(sheet, row_size * sizeof *sheet, rows, file) == rows;
+  if (fclose(file) != 0 || !is_whole) die(argv[1], "can't be written");
   free(sheet);
+  finish(0);
 }
