@@ -1,7 +1,7 @@
 # Notes
 
 ## Open questions about the spec
-- **Should a hot board soften ink that's already dry?** The ticket on hot tack adds it to "each layer" that a hot stroke touches, but SPEC.md and rule 2 say that dry ink never transfers. Rule 2 is kept, so a dry layer loses nothing, while one that's all but dry gets its whole hot tack.
+There are none.
 
 ## Rules that must always hold
 1. **No ink from nowhere.** Ink reaches a shirt only through a stencil, or from a screen that picked it up earlier.
@@ -29,7 +29,7 @@
 - A closed part of a screen touches only the top full coat of ink on the shirt, wet or dry. A partly open part reaches less deep, and open mesh picks nothing up.
 - A screen lifts the ink's `tack` share of what it touches. That share falls to nothing as the ink dries, in whole percents that are rounded up.
 - A stroke is hot if the shirt's own board was at or above `too_hot` as that turn began, after any stops and before the boards moved. That goes by hand too, and whichever shirt the board got hot under.
-- A hot stroke adds each wet layer's `hot_tack` to that layer's share, up to 100 percent. The hot tack is that of the ink being lifted, in a smudge too, and never that of the lifting screen's own ink. It doesn't fall as the ink dries.
+- A hot stroke adds each wet layer's `hot_tack` to that layer's share, up to 100 percent. The hot tack is that of the ink being lifted, in a smudge too, and never that of the lifting screen's own ink. It doesn't fall as the ink dries, so a layer that's all but dry gets the whole of it, and a dry one gets none.
 - A screen holds at most a full coat of each earlier screen's ink at each pixel. The rest stays on the shirt.
 - In a stroke, a screen gives up some of its old traces, picks up new ones, drags them down, and prints. So the first shirt has no smudges, and a screen's print lies over its own smudges.
 - Each stroke moves the `smear` share of a trace down by the press's `drag` in rows, as far as there's room there, and to no row in between. The ink below moves first, and no ink moves twice in a stroke.
@@ -60,3 +60,4 @@
 - A replacement is still to be loaded from the moment that its reject comes off, so that turn's stops are made for it. Until then it counts for nothing.
 - `run` loads a shirt on every turn while any is still to be loaded, and ends when none is and the press is empty. It hands over rejects too.
 - A number out of range may lose the press, and breaking the rule on heaps may crash. README.md has to warn of both.
+- The studio's report lists only the stops that were made.
