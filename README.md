@@ -73,8 +73,7 @@ How fast a board warms and cools is only tested. So the rules on hot boards say 
 
 **Ink**
 - A shirt only gains ink at a screen. That's either the stencil's print, or no more, at any pixel, than the screen was already carrying.
-- A screen carries only the inks of earlier screens. It lifts nothing where its mesh is fully open. What it carries at a pixel was there before the stroke, was lifted there, or was dragged from exactly `drag` rows above, where 0 counts as 1. So no ink is dragged to a row in between, or twice in a stroke.
-- Ink with fewer rows than that beneath it isn't dragged.
+- A screen carries only the inks of earlier screens. It lifts nothing where its mesh is fully open. What it carries at a pixel was there before the stroke, was lifted there, or was dragged from exactly `drag` rows above, where 0 counts as 1. Ink with fewer rows than that beneath it isn't dragged.
 - Each color adds up: the ink that a screen carries changes by exactly what it took from the shirt, less what it left there.
 - All ink lands fully wet, and only a heater dries it. Each heater gives a layer its degrees above the ink's `dries_above`, times its seconds. The layer is dry just when those add up to `heat_to_dry`.
 - A layer that's dry never loses ink, however hot its board is, and never becomes wet again.
@@ -86,7 +85,7 @@ How fast a board warms and cools is only tested. So the rules on hot boards say 
 - When a screen lifts from a wet layer, it takes a share of the ink that it touches, rounded down, as far as it has room. The share is that ink's `tack`, which falls as it dries. A hot stroke adds that same ink's `hot_tack`, up to 100 percent in all.
 - No hot tack is added in any stroke of an order that stops to cool.
 
-A screen that picked nothing up would keep all the rules on ink and hot tack. It's only tested that a screen lifts once from each wet layer, how deep it touches, and how much it drags and releases.
+A screen that picked nothing up would keep all the rules on ink and hot tack. It's only tested that a screen lifts once from each wet layer, how deep it touches, how much it drags and releases, and that no ink moves twice in a stroke.
 
 **The standard**
 - A shirt's `flaws` counts exactly the pixels that are off its intended print by more than `tolerance`. It's a reject just if that's more than `flaws_allowed`.
