@@ -42,7 +42,7 @@ pub type Press {
   // A turn takes time, so the counts can't overflow before the clock does.
   claim 0 <= @loaded <= @elapsed_ms and 0 <= @good <= @finished <= @elapsed_ms
   claim every number in @rejects { number < @finished }
-  // **The standard is optional.**
+  // With no standard, no shirt is a reject and no screen is blamed.
   claim if @setup.standard is none {
     @good == @finished and @rejects.size == 0 and every spell in @spells { not spell.is_blamed }
   }

@@ -55,7 +55,7 @@ export fn run(edit press: Press, order: Order, deliver: fn(Shirt)) -> List<Notic
     press.loaded - before.loaded == order.shirts + order.spares
   }
 
-  // **The standard is optional.** With none, no spare is used.
+  // With no standard, no spare is used.
   claim if before.setup.standard is none { press.loaded == before.loaded + order.shirts }
 
   // It loads just the order's shirts and their replacements, on every turn while one is to be
@@ -74,7 +74,8 @@ export fn run(edit press: Press, order: Order, deliver: fn(Shirt)) -> List<Notic
       and identical(off, shirt)
   }
 
-  // It never turns while a screen that it should have cleaned is dirty.
+  // **Stops are for the shirts.** It never turns while a screen that it should have cleaned is
+  // dirty.
   claim before Press.advance(now, _) {
     every station: Size {
       not (now.is_dirty(station)
@@ -82,7 +83,7 @@ export fn run(edit press: Press, order: Order, deliver: fn(Shirt)) -> List<Notic
     }
   }
 
-  // **Cooling is for the shirts.** It never turns a hot press that it should have cooled.
+  // Nor does it turn a hot press that it should have cooled.
   claim before Press.advance(now, _) {
     not (now.is_hot() and is_due(now, :cooling, order, end_of(order, before, now)))
   }
