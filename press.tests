@@ -2,7 +2,9 @@ import ./screen { Screen }
 import ./setup { Station, explain }
 import ./shirt { Smudge }
 import ./heat { BoardHeat, Fan, Heater }
-import ./samples { blue, blue_dot, board_heat, flash, red, red_dot, screen_of, setup_of, white }
+import ./tests/helpers/samples {
+  blue, blue_dot, board_heat, flash, red, red_dot, screen_of, setup_of, white,
+}
 
 test "a press needs a station, and time to turn" {
   expect Press(setup_of([])) fails :no_stations

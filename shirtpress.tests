@@ -1,31 +1,30 @@
 import ./heat { BoardHeat, Fan, Heater }
 import ./ink { Percent }
-import ./samples { blue, blue_dot, flash, red_dot, screen_of, setup_of, studio_setup, white }
+import ./tests/helpers/jobs { cleaning, cooling, nonstop, order_of }
+import ./tests/helpers/samples {
+  blue, blue_dot, flash, red_dot, screen_of, setup_of, studio_setup, white,
+}
 import ./screen { Screen }
 import ./setup { Setup, Station }
-
-fn order_of(shirts: Size, stops: Bool) -> Order {
-  Order { shirts, fabric: white, stops_to_clean: stops, stops_to_cool: stops }
-}
 
 test "an order delivers each shirt once, in order, and leaves the press empty" {
   var press = Press(setup_of([red_dot, :heater(flash), blue_dot])), numbers = List<Int>()
   _ = press.advance(white)
   count = each(0, 1, 3, 40)
-  _ = run(edit press, order_of(count, each(true, false)), shirt => numbers.push(shirt.number))
+  _ = run(edit press, each(order_of(count), nonstop(count)), shirt => numbers.push(shirt.number))
   expect numbers == List.filled_by(count + 1, number => number)
   expect press.is_empty() and press.output().shirts == count + 1
 }
 
 test "an order of no shirts takes no time" {
   var press = Press(setup_of([red_dot]))
-  expect run(edit press, order_of(0, true), _ => {}) == []
+  expect run(edit press, order_of(0), _ => {}) == []
   expect press.output().elapsed_ms == 0
 }
 
 test "a dirty screen is cleaned before the next shirt, but not after the last one" {
   var press = Press(setup_of([red_dot, blue_dot])), smudged = List<Int>()
-  notices = run(edit press, order_of(4, true), shirt => {
+  notices = run(edit press, order_of(4), shirt => {
     if not shirt.smudges.is_empty() { smudged.push(shirt.number) }
   })
 
@@ -39,7 +38,7 @@ test "a dirty screen is cleaned before the next shirt, but not after the last on
 
 test "a need that's ignored is listed once, and costs no time" {
   var press = Press(setup_of([:heater(flash), red_dot, blue_dot]))
-  notices = run(edit press, order_of(100, false), _ => {})
+  notices = run(edit press, nonstop(100), _ => {})
   expect notices.map(notice => notice.need) == [:cleaning(2), :cooling]
   expect notices.all(notice => notice.stop_ms is none)
   expect press.output().elapsed_ms == 103 * 6000
@@ -47,7 +46,7 @@ test "a need that's ignored is listed once, and costs no time" {
 
 test "the rate counts every stop" {
   var press = Press(setup_of([:heater(flash), red_dot, blue_dot]))
-  order = Order { ..order_of(100, true), stops_to_clean: each(true, false) }
+  order = Order { ..order_of(100), stops_to_clean: each(true, false) }
   notices = run(edit press, order, _ => {})
   expect notices.any(notice => notice.stop_ms is not none)
 
@@ -60,7 +59,7 @@ test "a hot board is still reported when a screen is cleaned in the same turn" {
   var setup = setup_of([red_dot, blue_dot, :heater(flash)])
   (setup.board_heat.resume_at, setup.board_heat.too_hot) = (21, 29)
   var press = Press(setup)
-  notices = run(edit press, order_of(3, true), _ => {})
+  notices = run(edit press, order_of(3), _ => {})
   expect notices[..2].map(notice => (notice.need, notice.at_ms))
     == [(:cleaning(1), 18_000), (:cooling, 18_000)]
 }
@@ -86,13 +85,13 @@ fn hot_press(stations: [Station]) -> Press {
 
 test "every shirt of an order has its fabric" (fabric: Color) {
   var press = Press(setup_of([:idle])), seen = List<Color>()
-  _ = run(edit press, Order { ..order_of(3, true), fabric }, shirt => seen.extend(shirt.pixels))
+  _ = run(edit press, Order { ..order_of(3), fabric }, shirt => seen.extend(shirt.pixels))
   expect seen == List.filled(3 * 4, fabric)
 }
 
 test "two screens that reach their limits in one turn are both cleaned" {
   var press = Press(setup_of([red_dot, fussy, fussy]))
-  notices = run(edit press, order_of(3, true), shirt => { expect shirt.smudges == [] })
+  notices = run(edit press, order_of(3), shirt => { expect shirt.smudges == [] })
   expect timeline(notices) == [
     (:cleaning(1), 2, true),
     (:cleaning(1), 3, true),
@@ -106,32 +105,32 @@ test "two screens that reach their limits in one turn are both cleaned" {
 test "each kind of stop has its own setting" {
   var press = hot_press([red_dot, fussy, :heater(flash)])
   (stops_to_clean, stops_to_cool) = (each(true, false), each(true, false))
-  notices = run(edit press, Order { ..order_of(5, true), stops_to_clean, stops_to_cool }, _ => {})
+  notices = run(edit press, Order { ..order_of(5), stops_to_clean, stops_to_cool }, _ => {})
   expect timeline(notices)[0] == (:cleaning(1), 2, stops_to_clean)
   expect timeline(notices).has((:cooling, 3, stops_to_cool))
 }
 
 test "a screen is cleaned after the last shirt is loaded, if a shirt has yet to reach it" {
   var press = Press(setup_of([red_dot, :idle, :idle, fussy]))
-  notices = run(edit press, order_of(2, true), shirt => { expect shirt.smudges == [] })
+  notices = run(edit press, order_of(2), shirt => { expect shirt.smudges == [] })
   expect timeline(notices) == [(:cleaning(3), 4, true), (:cleaning(3), 5, false)]
 }
 
 test "boards are cooled after the last shirt is loaded, but not once the press is empty" {
   var press = hot_press([:heater(flash), red_dot])
-  expect timeline(run(edit press, order_of(1, true), _ => {})) == [(:cooling, 1, true)]
+  expect timeline(run(edit press, order_of(1), _ => {})) == [(:cooling, 1, true)]
 
-  _ = run(edit press, order_of(1, false), _ => {})
+  _ = run(edit press, nonstop(1), _ => {})
   before = press.output()
-  expect run(edit press, order_of(0, true), _ => {})
+  expect run(edit press, order_of(0), _ => {})
     == [Notice { need: :cooling, after_shirts: 2, at_ms: before.elapsed_ms, stop_ms: none }]
   expect press.output() == before
 }
 
 test "what the last order left undone is done before the next one's first shirt" {
   var press = hot_press([red_dot, fussy, :heater(flash)])
-  _ = run(edit press, order_of(1, false), _ => {})
-  notices = run(edit press, order_of(1, true), shirt => { expect shirt.smudges == [] })
+  _ = run(edit press, nonstop(1), _ => {})
+  notices = run(edit press, order_of(1), shirt => { expect shirt.smudges == [] })
   expect timeline(notices)[..2] == [(:cleaning(1), 4, true), (:cooling, 4, true)]
 }
 
@@ -143,42 +142,38 @@ const open_screen = Station.screen(Screen { ..screen_of(blue, [255]), stroke_ms:
 const heater = Station.heater(Heater { celsius: 180, on_ms: 4000, lag_ms: 150_000 })
 const quick_heater = Station.heater(Heater { celsius: 180, on_ms: 4000, lag_ms: 10_000 })
 
-fn cooling(after_shirts: Int, at_ms: Int, stop_ms: Int?) -> Notice {
-  Notice { need: :cooling, after_shirts, at_ms, stop_ms }
-}
-
 test "there's no stop to cool once the last shirt is under the last heater" {
   var press = studio_press(1, 1, [open_screen, heater, open_screen, heater, :idle, :idle, heater])
-  expect run(edit press, order_of(33, true), _ => {}) == [cooling(32, 234_000, none)]
+  expect run(edit press, order_of(33), _ => {}) == [cooling(32, 234_000, none)]
   expect press.output().elapsed_ms == 240_000 and press.output().shirts_per_hour == 495.0
 }
 
 test "a fan or an idle station is no reason to cool, so that's left to the next order" {
   var press = studio_press(1, 1, [open_screen, quick_heater, :fan(Fan { lag_ms: 40_000 }), :idle])
-  expect run(edit press, order_of(1, true), _ => {}) == [cooling(0, 12_000, none)]
+  expect run(edit press, order_of(1), _ => {}) == [cooling(0, 12_000, none)]
   expect press.output().elapsed_ms == 30_000 and press.needs_cooling()
 
-  expect run(edit press, order_of(1, true), _ => {})
+  expect run(edit press, order_of(1), _ => {})
     == [cooling(1, 30_000, 189_804), cooling(1, 231_804, none)]
   expect press.output().elapsed_ms == 249_804
 }
 
 test "boards are cooled for a shirt that has yet to reach a screen" {
   var press = studio_press(1, 1, [quick_heater, :idle, open_screen])
-  expect run(edit press, order_of(1, true), _ => {}) == [cooling(0, 6000, 248_304)]
+  expect run(edit press, order_of(1), _ => {}) == [cooling(0, 6000, 248_304)]
   expect press.output().elapsed_ms == 272_304
 }
 
 test "boards are cooled for a shirt that has yet to reach a heater" {
   var press = studio_press(1, 1, [open_screen, quick_heater, quick_heater])
-  expect run(edit press, order_of(1, true), _ => {})
+  expect run(edit press, order_of(1), _ => {})
     == [cooling(0, 12_000, 248_304), cooling(0, 266_304, none)]
   expect press.output().elapsed_ms == 272_304
 }
 
 test "boards are cooled for a shirt that's still to be loaded" {
   var press = hot_press([:heater(flash)])
-  expect timeline(run(edit press, order_of(2, true), _ => {}))
+  expect timeline(run(edit press, order_of(2), _ => {}))
     == [(:cooling, 1, true), (:cooling, 2, false)]
 }
 
@@ -187,7 +182,7 @@ test "a shirt that was loaded by hand is waited for like any other" {
   turns = each(1..=4)
   _ = press.advance(white)
   for _ in 1..turns { _ = press.advance(none) }
-  expect timeline(run(edit press, order_of(0, true), _ => {})) == [(:cooling, turns, turns < 3)]
+  expect timeline(run(edit press, order_of(0), _ => {})) == [(:cooling, turns, turns < 3)]
 }
 
 // It keeps all that it picks up. Its stencil has these openings from `first` on, and no others.
@@ -198,13 +193,12 @@ fn keeper(pixels: Size, first: Size, openings: [u8], smear: Percent = 0) -> Stat
   :screen(screen)
 }
 
-fn cleaning(after_shirts: Int, at_ms: Int, stop_ms: Int?) -> Notice {
-  Notice { need: :cleaning(1), after_shirts, at_ms, stop_ms }
-}
-
 fn expect_three_cleanings(take press: Press) {
-  expect run(edit press, order_of(10, true), _ => {})
-    == [cleaning(2, 24_000, 45_000), cleaning(5, 87_000, 45_000), cleaning(8, 150_000, 45_000)]
+  expect run(edit press, order_of(10), _ => {}) == [
+    cleaning(1, 2, 24_000, 45_000),
+    cleaning(1, 5, 87_000, 45_000),
+    cleaning(1, 8, 150_000, 45_000),
+  ]
   expect press.output().elapsed_ms == 207_000
 }
 
@@ -228,14 +222,14 @@ test "ink that's dragged outside the design still counts" {
 
 test "the least opening puts a pixel in the design" {
   var press = studio_press(10, 10, [keeper(100, 44, [255]), keeper(100, 45, [255, 1])])
-  expect run(edit press, order_of(10, true), _ => {})
-    == [cleaning(4, 36_000, 45_000), cleaning(9, 111_000, none)]
+  expect run(edit press, order_of(10), _ => {})
+    == [cleaning(1, 4, 36_000, 45_000), cleaning(1, 9, 111_000, none)]
   expect press.output().elapsed_ms == 117_000
 }
 
 test "a press whose stencils are all closed is accepted, and never needs cleaning" {
   closed = Station.screen(Screen { ..screen_of(blue, [0; 4]), stroke_ms: 3000, clean_at: 0 })
   var press = studio_press(2, 2, [closed, closed])
-  expect run(edit press, order_of(10, true), _ => {}) == []
+  expect run(edit press, order_of(10), _ => {}) == []
   expect press.output().elapsed_ms == 72_000
 }

@@ -2,25 +2,19 @@
 
 import ../ink { Film, Percent }
 import ../press { Press }
-import ../samples { black, screen_of, studio_setup, white }
-import ../screen { Screen }
 import ../setup { Setup, Station }
-import ../shirtpress { Order, run }
-
-fn white_screen(stencil: [u8], smear: Percent) -> Station {
-  var screen = Screen { ..screen_of(white, stencil), stroke_ms: 3000, smear }
-  screen.ink.tack = 10
-  :screen(screen)
-}
+import ./helpers/jobs { nonstop, print_on }
+import ./helpers/samples { studio_setup, white_screen }
 
 // Returns the smudges of four shirts, on a picture that's one pixel wide and has ink at its top.
 fn smudges(drag: u32, smear: Percent) -> List<List<List<Film>>> {
-  stations = [white_screen([255, 0, 0, 0, 0], smear), white_screen([0; 5], smear)]
-  var press = Press(Setup { ..studio_setup(1, 5, stations), drag })
-  var films = List<List<List<Film>>>()
-  order = Order { shirts: 4, fabric: black, stops_to_clean: false, stops_to_cool: false }
-  _ = run(edit press, order, shirt => films.push(shirt.smudges.map(smudge => smudge.film)))
-  films
+  stations: List<Station> = [
+    :screen(white_screen([255, 0, 0, 0, 0], smear: smear)),
+    :screen(white_screen([0; 5], smear: smear)),
+  ]
+
+  job = print_on(Setup { ..studio_setup(1, 5, stations), drag }, nonstop(4))
+  job.shirts.map(shirt => shirt.smudges.map(smudge => smudge.film))
 }
 
 test "a drag of 0 is one row" {

@@ -6,7 +6,8 @@ import ../heat { BoardHeat, Fan, Heater }
 import ../ink { Color, Film, Ink }
 import ../inspection { Verdict }
 import ../press { Press }
-import ../samples { finer }
+import ./helpers/jobs { print }
+import ./helpers/samples { finer }
 import ../screen { Screen }
 import ../setup { Setup, Standard, Station }
 import ../shirt { Shirt, Smudge }
@@ -385,8 +386,8 @@ fn Pair.compare(self) {
 
 // Gives the order to `run` on a copy of the press, and then prints it by hand as NOTES.md says.
 fn Pair.run(edit self, order: Order) {
-  var automatic = copy @press, delivered = List<Shirt>()
-  listed = run(edit automatic, order, shirt => delivered.push(shirt))
+  var automatic = copy @press
+  job = print(edit automatic, order)
 
   var shirts = List<Shirt>(), notices = List<Notice>()
   first = @model.loaded
@@ -400,12 +401,12 @@ fn Pair.run(edit self, order: Order) {
     @see_to_needs(order, last, edit notices)
   }
 
-  good = delivered.count(shirt => shirt.number >= first and not shirt.verdict.is_reject)
+  good = job.shirts.count(shirt => shirt.number >= first and not shirt.verdict.is_reject)
   blanks = automatic.loaded - first
   expect good == order.shirts or (good < order.shirts and blanks == order.shirts + order.spares)
 
-  expect listed == notices
-  expect delivered == shirts
+  expect job.notices == notices
+  expect job.shirts == shirts
   expect automatic.view_boards() == @press.view_boards()
 
   // What its screens carry shows on the shirts that follow.
@@ -589,10 +590,9 @@ test "below the art, a drag's worth of blank rows for each shirt is as good as m
   var cropped = Press(with_rows_below(setup, enough))
   var roomy = Press(with_rows_below(setup, enough + 1 + rng.below(20)))
   for order in orders {
-    (shirts, notices) = shirts_and_notices(edit cropped, order)
-    (roomy_shirts, roomy_notices) = shirts_and_notices(edit roomy, order)
-    expect roomy_shirts.map(shirt => shirt.verdict) == shirts.map(shirt => shirt.verdict)
-    expect roomy_notices == notices and roomy.output() == cropped.output()
+    (job, roomy_job) = (print(edit cropped, order), print(edit roomy, order))
+    expect roomy_job.shirts.map(shirt => shirt.verdict) == job.shirts.map(shirt => shirt.verdict)
+    expect roomy_job.notices == job.notices and roomy_job.output == job.output
   }
 }
 
@@ -604,23 +604,16 @@ fn without_hot_tack(take setup: Setup) -> Setup {
   setup
 }
 
-fn shirts_and_notices(edit press: Press, order: Order) -> (List<Shirt>, List<Notice>) {
-  var shirts = List<Shirt>()
-  notices = run(edit press, order, shirt => shirts.push(shirt))
-  (shirts, notices)
-}
-
 test "making each pixel n by n changes no reject, blame, notice or rate" (seed: u64) {
   var rng = random.new(seed)
   (setup, n) = (busy_setup(edit rng), u32(2 + rng.below(4)))
   var coarse = Press(setup), fine = Press(finer(setup, n))
   for _ in 0..3 {
     order = any_order(edit rng)
-    (shirts, notices) = shirts_and_notices(edit coarse, order)
-    (fine_shirts, fine_notices) = shirts_and_notices(edit fine, order)
-    expect fine_shirts.map(shirt => shirt.verdict)
-      == shirts.map(shirt => Verdict { ..shirt.verdict, flaws: shirt.verdict.flaws * n * n })
-    expect fine_notices == notices and fine.output() == coarse.output()
+    (job, fine_job) = (print(edit coarse, order), print(edit fine, order))
+    expect fine_job.shirts.map(shirt => shirt.verdict)
+      == job.shirts.map(shirt => Verdict { ..shirt.verdict, flaws: shirt.verdict.flaws * n * n })
+    expect fine_job.notices == job.notices and fine_job.output == job.output
   }
 }
 
@@ -630,8 +623,7 @@ test "hot tack changes nothing in orders that stop to cool" (seed: u64) {
   var soft = Press(setup), firm = Press(without_hot_tack(setup))
   for _ in 0..4 {
     order = Order { ..any_order(edit rng), stops_to_cool: true }
-    expect shirts_and_notices(edit soft, order) == shirts_and_notices(edit firm, order)
-    expect soft.output() == firm.output()
+    expect print(edit soft, order) == print(edit firm, order)
   }
 }
 
@@ -641,8 +633,8 @@ test "with no hot tack, skipping the cooling stops changes no shirt" (seed: u64)
   var hot = copy cooled
   for _ in 0..4 {
     order = any_order(edit rng)
-    expect shirts_and_notices(edit hot, Order { ..order, stops_to_cool: false }).0
-      == shirts_and_notices(edit cooled, Order { ..order, stops_to_cool: true }).0
+    expect print(edit hot, Order { ..order, stops_to_cool: false }).shirts
+      == print(edit cooled, Order { ..order, stops_to_cool: true }).shirts
   }
 }
 

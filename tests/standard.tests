@@ -3,63 +3,20 @@
 import ../heat { Heater }
 import ../ink { Color, Percent }
 import ../press { Press }
-import ../samples { black, blue, red, screen_of, studio_setup, white }
 import ../screen { Screen }
 import ../setup { Setup, Standard, Station }
-import ../shirt { Shirt }
-import ../shirtpress { Notice, Order, run }
-
-fn white_screen(stencil: [u8]) -> Screen {
-  var screen = Screen { ..screen_of(white, stencil), stroke_ms: 3000, smear: 100, clean_at: 10_000 }
-  screen.ink.tack = 10
-  screen
-}
+import ../shirtpress { Order }
+import ./helpers/jobs { cleaning, nonstop, order_of, print, print_on, totals }
+import ./helpers/samples { black, blue, gray, red, studio_setup, white, white_screen }
 
 // `closed` lifts ink from the top pixel, and leaves it on the bottom one of later shirts.
-const top = white_screen([255, 0])
-const closed = white_screen([0, 0])
+const top = white_screen([255, 0], smear: 100)
+const closed = white_screen([0, 0], smear: 100)
 const smudging: List<Station> = [:screen(top), :screen(closed)]
 
 fn judged_setup(stations: [Station], tolerance: u8 = 53, flaws_allowed: Size = 0) -> Setup {
   Setup { ..studio_setup(1, 2, stations), standard: Standard { tolerance, flaws_allowed } }
 }
-
-fn order_of(shirts: Size, spares: Size = 0) -> Order {
-  Order { shirts, fabric: black, stops_to_clean: true, stops_to_cool: true, spares }
-}
-
-fn nonstop(shirts: Size) -> Order {
-  Order { ..order_of(shirts), stops_to_clean: false, stops_to_cool: false }
-}
-
-data Job { shirts: List<Shirt>, notices: List<Notice> }
-
-fn print(edit press: Press, order: Order) -> Job {
-  var shirts = List<Shirt>()
-  notices = run(edit press, order, shirt => shirts.push(shirt))
-  Job { shirts, notices }
-}
-
-fn print_on(setup: Setup, order: Order) -> Job {
-  var press = Press(setup)
-  print(edit press, order)
-}
-
-fn Job.flaws(self) -> List<Int> { @shirts.map(shirt => Int(shirt.verdict.flaws)) }
-
-fn Job.rejects(self) -> List<Int> {
-  @shirts.filter(shirt => shirt.verdict.is_reject).map(shirt => shirt.number)
-}
-
-fn Job.blames(self) -> List<Size?> { @shirts.map(shirt => shirt.verdict.blames) }
-
-// The good shirts, all the shirts and the clock.
-fn totals(press: Press) -> (Int, Int, Int) {
-  output = press.output()
-  (output.good_shirts, output.shirts, output.elapsed_ms)
-}
-
-fn gray(level: u8) -> Color { Color { red: level, green: level, blue: level } }
 
 test "a pixel is a flaw once its error is above the tolerance" {
   var press = Press(judged_setup(smudging))
@@ -67,7 +24,7 @@ test "a pixel is a flaw once its error is above the tolerance" {
   expect job.shirts.map(shirt => shirt.pixels[1]) == [u8(0), 36, 53, 61, 65, 67].map(gray)
   expect job.flaws() == [0, 0, 0, 1, 1, 1] and job.rejects() == [3, 4, 5]
   expect job.blames() == [none, none, none, 1, 1, 1]
-  expect totals(press) == (3, 6, 48_000)
+  expect totals(press.output()) == (3, 6, 48_000)
   expect press.output().shirts_per_hour == 450.0 and press.output().good_shirts_per_hour == 225.0
 }
 
@@ -85,7 +42,7 @@ test "a shirt is judged on its own fabric, by hand too" {
   fabrics = [black, black, black, white, black, white, black, black]
   off = fabrics.filter_map(fabric => press.advance(fabric))
   expect off.map(shirt => shirt.verdict.is_reject) == [false, false, false, false, true, false]
-  expect totals(press) == (5, 6, 48_000)
+  expect totals(press.output()) == (5, 6, 48_000)
 }
 
 test "a pixel's error is that of its worst channel" {
@@ -97,9 +54,9 @@ test "a pixel's error is that of its worst channel" {
 
 test "with no standard, every shirt is good, and no spare is used" {
   var press = Press(studio_setup(1, 2, smudging))
-  job = print(edit press, Order { ..nonstop(6), spares: each(0, 5) })
+  job = print(edit press, nonstop(6, spares: each(0, 5)))
   expect job.flaws() == [0; 6] and job.rejects() == [] and job.notices == []
-  expect totals(press) == (6, 6, 48_000) and press.output().good_shirts_per_hour == 450.0
+  expect totals(press.output()) == (6, 6, 48_000) and press.output().good_shirts_per_hour == 450.0
 }
 
 test "ink that's lifted too thin is a flaw too, and no screen is blamed for it" {
@@ -113,7 +70,7 @@ test "ink that's lifted too thin is a flaw too, and no screen is blamed for it" 
 }
 
 test "the smudge that shows is blamed, and not a thicker one that's hidden" {
-  var cover = Screen { ..white_screen([0, 255]), release: 0 }
+  var cover = Screen { ..white_screen([0, 255], smear: 100), release: 0 }
   (cover.ink.color, cover.ink.tack) = (black, 0)
   stations: List<Station> = [
     :screen(top),
@@ -130,9 +87,13 @@ test "the smudge that shows is blamed, and not a thicker one that's hidden" {
 // Two screens that print nothing, and each smudge the bottom of the column that they're closed on.
 fn two_smudgers(first_release: Percent, flaws_allowed: Size) -> Setup {
   stations: List<Station> = [
-    :screen(white_screen([255, 255, 0, 0])),
-    :screen(Screen { ..white_screen([255, 0, 255, 0]), coat: 0, release: first_release }),
-    :screen(Screen { ..white_screen([0, 255, 0, 255]), coat: 0 }),
+    :screen(white_screen([255, 255, 0, 0], smear: 100)),
+    :screen(Screen {
+      ..white_screen([255, 0, 255, 0], smear: 100),
+      coat: 0,
+      release: first_release,
+    }),
+    :screen(Screen { ..white_screen([0, 255, 0, 255], smear: 100), coat: 0 }),
   ]
 
   Setup { ..judged_setup(stations, 20, flaws_allowed), width: 2 }
@@ -159,30 +120,26 @@ test "no screen is blamed if a smudge is only hiding another flaw" {
   expect job.flaws() == [1, 1] and job.blames() == [none, none]
 }
 
-fn cleaning(after_shirts: Int, at_ms: Int, stop_ms: Int?) -> Notice {
-  Notice { need: :cleaning(1), after_shirts, at_ms, stop_ms }
-}
-
 test "a blamed screen needs cleaning, even into the next order" {
   var press = Press(judged_setup(smudging))
-  expect print(edit press, nonstop(6)).notices == [cleaning(4, 36_000, none)]
+  expect print(edit press, nonstop(6)).notices == [cleaning(1, 4, 36_000, none)]
   expect press.dirty_screens() == [1]
 
   job = print(edit press, order_of(1))
-  expect job.notices == [cleaning(6, 48_000, 45_000)] and job.rejects() == []
+  expect job.notices == [cleaning(1, 6, 48_000, 45_000)] and job.rejects() == []
   expect press.dirty_screens() == []
 }
 
 test "a screen that's blamed once every shirt is past it isn't stopped for" {
   var press = Press(judged_setup(smudging + [Station.idle]))
-  expect print(edit press, order_of(6)).notices == [cleaning(4, 42_000, none)]
-  expect totals(press) == (3, 6, 54_000)
+  expect print(edit press, order_of(6)).notices == [cleaning(1, 4, 42_000, none)]
+  expect totals(press.output()) == (3, 6, 54_000)
 }
 
 test "rejects that were past a screen at its cleaning don't call for another" {
   job = print_on(judged_setup(smudging + [Station.idle]), order_of(9))
   expect job.rejects() == [3, 4, 5] and job.blames()[3..6] == [1, 1, 1]
-  expect job.notices == [cleaning(4, 42_000, 45_000)]
+  expect job.notices == [cleaning(1, 4, 42_000, 45_000)]
 }
 
 test "a blamed screen needs no cleaning while it carries nothing, but is still blamed" {
@@ -219,17 +176,17 @@ test "each reject is replaced while a spare remains, and the screen is cleaned f
   var press = Press(judged_setup(smudging + [Station.idle]))
   job = print(edit press, order_of(6, spares))
   expect job.rejects() == [3, 4, 5] and job.blames()[3..6] == [1, 1, 1]
-  expect job.notices == [cleaning(4, 42_000, 45_000)]
-  expect totals(press) == expected and job.shirts.size == expected.1
+  expect job.notices == [cleaning(1, 4, 42_000, 45_000)]
+  expect totals(press.output()) == expected and job.shirts.size == expected.1
 }
 
 test "a rejected spare is replaced too, until the spares run out" {
   var press = Press(judged_setup(smudging))
-  job = print(edit press, Order { ..nonstop(4), spares: 3 })
+  job = print(edit press, nonstop(4, spares: 3))
   expect job.rejects() == [3, 4, 5, 6]
 
   // Each spare goes round alone, in three turns.
-  expect totals(press) == (3, 7, (6 + 3 * 3) * 6000)
+  expect totals(press.output()) == (3, 7, (6 + 3 * 3) * 6000)
 }
 
 test "shirts that were loaded by hand may blame a screen, but aren't replaced or counted" {
@@ -237,8 +194,8 @@ test "shirts that were loaded by hand may blame a screen, but aren't replaced or
   for _ in 0..5 { _ = press.advance(black) }
   job = print(edit press, order_of(1, spares: 5))
   expect job.shirts.map(shirt => shirt.number) == [3, 4, 5] and job.rejects() == [3, 4]
-  expect job.notices == [cleaning(4, 36_000, 45_000)]
-  expect totals(press) == (4, 6, 93_000)
+  expect job.notices == [cleaning(1, 4, 36_000, 45_000)]
+  expect totals(press.output()) == (4, 6, 93_000)
 }
 
 test "a replacement counts for nothing until its reject is off, and then is stopped for" {
@@ -252,5 +209,5 @@ test "a replacement counts for nothing until its reject is off, and then is stop
     (:cleaning(1), 278_304, 45_000),
     (:cooling, 278_304, 197_304),
   ]
-  expect totals(press) == (2, 3, 544_608)
+  expect totals(press.output()) == (2, 3, 544_608)
 }

@@ -4,7 +4,7 @@
 import ../heat { Heater }
 import ../ink { Color, Ink }
 import ../press { Press }
-import ../samples { finer, studio_setup }
+import ./helpers/samples { finer, studio_setup }
 import ../screen { Screen }
 import ../setup { Setup, Standard, Station }
 import ../shirtpress { Order, run }

@@ -1,14 +1,16 @@
 // Settings that the tests share.
 
-import ./heat { BoardHeat, Heater }
-import ./ink { Color, Ink }
-import ./screen { Screen }
-import ./setup { Setup, Station }
+import ../../heat { BoardHeat, Celsius, Heater }
+import ../../ink { Color, Ink, Percent }
+import ../../screen { Screen }
+import ../../setup { Setup, Station }
 
 pub const white = Color { red: 255, green: 255, blue: 255 }
 pub const black = Color { red: 0, green: 0, blue: 0 }
 pub const red = Color { red: 255, green: 0, blue: 0 }
 pub const blue = Color { red: 0, green: 0, blue: 255 }
+
+pub fn gray(level: u8) -> Color { Color { red: level, green: level, blue: level } }
 
 // This is just enough to dry the inks below.
 pub const flash = Heater { celsius: 160, on_ms: 4000, lag_ms: 60_000 }
@@ -60,7 +62,30 @@ pub fn studio_setup(width: u32, height: u32, stations: [Station]) -> Setup {
   }
 }
 
-// The same press, with each pixel made n by n, and the settings that go with that.
+// A screen for that press, which is slow to reach its cleaning limit.
+pub fn white_screen(
+  stencil: [u8],
+  tack: Percent = 10,
+  hot_tack: Percent = 0,
+  smear: Percent = 0,
+) -> Screen {
+  Screen {
+    ink: Ink { color: white, opacity: 100, tack, dries_above: 110, heat_to_dry: 260, hot_tack },
+    stencil,
+    coat: 100,
+    stroke_ms: 3000,
+    release: 50,
+    smear,
+    clean_at: 10_000,
+  }
+}
+
+// It leaves a board at exactly this temperature. On that press, 65 is too hot.
+pub fn heater_at(celsius: Celsius) -> Station {
+  :heater(Heater { celsius, on_ms: 4000, lag_ms: 1 })
+}
+
+// Makes each pixel of a press n by n, and changes the settings that go with that.
 pub fn finer(take setup: Setup, n: u32) -> Setup {
   width = Int(setup.width)
   setup.width *= n
