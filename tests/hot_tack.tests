@@ -1,9 +1,11 @@
 // Ink on a board that's too hot, tried through the calls that a studio makes.
 
+import random
 import ../ink { Color, Percent }
 import ../press { Press }
 import ../setup { Setup, Standard, Station }
 import ../shirtpress { Order }
+import ./helpers/generated { any_order, busy_setup }
 import ./helpers/jobs { Job, nonstop, order_of, print, print_on, totals }
 import ./helpers/samples { black, gray, heater_at, studio_setup, white, white_screen }
 
@@ -121,4 +123,33 @@ test "skipping the cooling stops saves time, and costs rejects and cleanings" {
   cooled = print_on(setup, order)
   expect cooled.stops().all(stop => stop.need == :cooling)
   expect cooled.shirts.size == 8 and totals(cooled.output) == (8, 8, 2_934_614)
+}
+
+fn without_hot_tack(take setup: Setup) -> Setup {
+  for edit station in setup.stations {
+    if edit station is :screen(screen) { screen.ink.hot_tack = 0 }
+  }
+
+  setup
+}
+
+test "hot tack changes nothing in orders that stop to cool" (seed: u64) {
+  var rng = random.new(seed)
+  setup = busy_setup(edit rng)
+  var soft = Press(setup), firm = Press(without_hot_tack(setup))
+  for _ in 0..4 {
+    order = Order { ..any_order(edit rng), stops_to_cool: true }
+    expect print(edit soft, order) == print(edit firm, order)
+  }
+}
+
+test "with no hot tack, skipping the cooling stops changes no shirt" (seed: u64) {
+  var rng = random.new(seed)
+  var cooled = Press(without_hot_tack(busy_setup(edit rng)))
+  var hot = copy cooled
+  for _ in 0..4 {
+    order = any_order(edit rng)
+    expect print(edit hot, Order { ..order, stops_to_cool: false }).shirts
+      == print(edit cooled, Order { ..order, stops_to_cool: true }).shirts
+  }
 }

@@ -2,19 +2,16 @@
 // board's place is worked out from the count of turns, and each pixel has its own pile of ink.
 
 import random
-import ../heat { BoardHeat, Fan, Heater }
+import ../heat { BoardHeat }
 import ../ink { Color, Film, Ink }
 import ../inspection { Verdict }
 import ../press { Press }
-import ./helpers/jobs { print }
-import ./helpers/samples { finer }
 import ../screen { Screen }
 import ../setup { Setup, Standard, Station }
 import ../shirt { Shirt, Smudge }
-import ../shirtpress { Need, Notice, Order, run }
-
-const width = 2
-const pixels = 6
+import ../shirtpress { Need, Notice, Order }
+import ./helpers/generated { any_color, any_order, busy_setup, mended_setup, pixels, width }
+import ./helpers/jobs { print }
 
 data Dab { source: Int, left_by: Int, amount: Int, heat: Int = 0 }
 data ModelShirt { number: Int, fabric: Color, piles: List<List<Dab>> }
@@ -451,79 +448,6 @@ fn Pair.take_steps(edit self, steps: [Step]) {
   }
 }
 
-fn setup_with(
-  stations: [Station],
-  board_heat: BoardHeat,
-  times: [u32; 3],
-  standard: Standard?,
-  drag: u32,
-) -> Setup {
-  Setup {
-    width,
-    height: pixels / width,
-    stations,
-    move_ms: times[0],
-    load_ms: times[1],
-    clean_ms: times[2],
-    board_heat,
-    standard,
-    drag,
-  }
-}
-
-fn any_color(edit rng: random.Rng) -> Color {
-  Color { red: u8(rng.below(256)), green: u8(rng.below(256)), blue: u8(rng.below(256)) }
-}
-
-fn any_screen(edit rng: random.Rng) -> Screen {
-  Screen {
-    ink: Ink {
-      color: any_color(edit rng),
-      opacity: u8(rng.below(101)),
-      tack: u8(rng.below(101)),
-      dries_above: i16(80 + rng.below(60)),
-      heat_to_dry: u32(1 + rng.below(400)),
-      hot_tack: u8([0, rng.below(101)][rng.below(2)]),
-    },
-    stencil: List.filled_by(pixels, _ => u8([0, 255, rng.below(256)][rng.below(3)])),
-    coat: u8(rng.below(101)),
-    stroke_ms: u32(rng.below(6000)),
-    release: u8(rng.below(101)),
-    smear: u8(rng.below(101)),
-    clean_at: u16(rng.below(3000)),
-  }
-}
-
-fn any_standard(edit rng: random.Rng) -> Standard? {
-  if rng.below(4) == 0 { return none }
-  Standard { tolerance: u8(rng.below(40)), flaws_allowed: rng.below(4) }
-}
-
-fn busy_setup(edit rng: random.Rng) -> Setup {
-  var stations = List<Station>()
-  for _ in 0..=rng.below(7) {
-    stations.push(match rng.below(8) {
-      0 => :idle
-      1 => :fan(Fan { lag_ms: u32(1 + rng.below(60_000)) })
-      2 | 3 => :heater(Heater { celsius: 160, on_ms: u32(rng.below(6000)), lag_ms: 20_000 })
-      else => :screen(any_screen(edit rng))
-    })
-  }
-
-  board_heat = BoardHeat { room: 20, resume_at: 35, too_hot: 50, lag_ms: 200_000 }
-  setup_with(stations, board_heat, [1000, 3000, 20_000], any_standard(edit rng), u32(rng.below(4)))
-}
-
-fn any_order(edit rng: random.Rng) -> Order {
-  Order {
-    shirts: rng.below(10),
-    fabric: any_color(edit rng),
-    stops_to_clean: rng.below(3) > 0,
-    stops_to_cool: rng.below(3) > 0,
-    spares: rng.below(6),
-  }
-}
-
 test "a busy press agrees with the model" (seed: u64) {
   var rng = random.new(seed), steps = List<Step>()
   var pair = Pair(busy_setup(edit rng))
@@ -540,126 +464,6 @@ test "a busy press agrees with the model" (seed: u64) {
 
   // The first order finds shirts on the press, and the others find what the last one left undone.
   for _ in 0..3 { pair.run(any_order(edit rng)) }
-}
-
-fn with_margins(take setup: Setup, above: Size, left: Size, right: Size) -> Setup {
-  setup.width = u32(left + width + right)
-  setup.height = u32(above + pixels / width)
-  for edit station in setup.stations {
-    if edit station is :screen(screen) {
-      var stencil = List.filled(above * (left + width + right), u8(0))
-      for row in screen.stencil.chunks(width) {
-        stencil.grow_by(left, 0)
-        stencil.extend(row)
-        stencil.grow_by(right, 0)
-      }
-
-      screen.stencil = stencil
-    }
-  }
-
-  setup
-}
-
-test "blank rows above the art, or columns beside it, change no notice and no rate" (seed: u64) {
-  var rng = random.new(seed)
-  setup = busy_setup(edit rng)
-  var cropped = Press(setup)
-  var padded = Press(with_margins(setup, rng.below(4), rng.below(4), rng.below(4)))
-  for _ in 0..3 {
-    order = any_order(edit rng)
-    expect run(edit padded, order, _ => {}) == run(edit cropped, order, _ => {})
-    expect padded.output() == cropped.output()
-  }
-}
-
-fn with_rows_below(take setup: Setup, rows: Size) -> Setup {
-  setup.height += u32(rows)
-  for edit station in setup.stations {
-    if edit station is :screen(screen) { screen.stencil.grow_by(rows * width, 0) }
-  }
-
-  setup
-}
-
-test "below the art, a drag's worth of blank rows for each shirt is as good as more" (seed: u64) {
-  var rng = random.new(seed)
-  setup = busy_setup(edit rng)
-  orders = [any_order(edit rng), any_order(edit rng)]
-  enough = max(setup.drag, 1) * orders.sum(order => order.shirts + order.spares)
-  var cropped = Press(with_rows_below(setup, enough))
-  var roomy = Press(with_rows_below(setup, enough + 1 + rng.below(20)))
-  for order in orders {
-    (job, roomy_job) = (print(edit cropped, order), print(edit roomy, order))
-    expect roomy_job.shirts.map(shirt => shirt.verdict) == job.shirts.map(shirt => shirt.verdict)
-    expect roomy_job.notices == job.notices and roomy_job.output == job.output
-  }
-}
-
-fn without_hot_tack(take setup: Setup) -> Setup {
-  for edit station in setup.stations {
-    if edit station is :screen(screen) { screen.ink.hot_tack = 0 }
-  }
-
-  setup
-}
-
-test "making each pixel n by n changes no reject, blame, notice or rate" (seed: u64) {
-  var rng = random.new(seed)
-  (setup, n) = (busy_setup(edit rng), u32(2 + rng.below(4)))
-  var coarse = Press(setup), fine = Press(finer(setup, n))
-  for _ in 0..3 {
-    order = any_order(edit rng)
-    (job, fine_job) = (print(edit coarse, order), print(edit fine, order))
-    expect fine_job.shirts.map(shirt => shirt.verdict)
-      == job.shirts.map(shirt => Verdict { ..shirt.verdict, flaws: shirt.verdict.flaws * n * n })
-    expect fine_job.notices == job.notices and fine_job.output == job.output
-  }
-}
-
-test "hot tack changes nothing in orders that stop to cool" (seed: u64) {
-  var rng = random.new(seed)
-  setup = busy_setup(edit rng)
-  var soft = Press(setup), firm = Press(without_hot_tack(setup))
-  for _ in 0..4 {
-    order = Order { ..any_order(edit rng), stops_to_cool: true }
-    expect print(edit soft, order) == print(edit firm, order)
-  }
-}
-
-test "with no hot tack, skipping the cooling stops changes no shirt" (seed: u64) {
-  var rng = random.new(seed)
-  var cooled = Press(without_hot_tack(busy_setup(edit rng)))
-  var hot = copy cooled
-  for _ in 0..4 {
-    order = any_order(edit rng)
-    expect print(edit hot, Order { ..order, stops_to_cool: false }).shirts
-      == print(edit cooled, Order { ..order, stops_to_cool: true }).shirts
-  }
-}
-
-// A press refuses a stencil of another size, unordered temperatures and a move that takes no time.
-fn mended_setup(
-  take stations: List<Station>,
-  stencil: [u8; pixels],
-  heat: BoardHeat,
-  times: [u32; 3],
-  standard: Standard?,
-  drag: u32,
-) -> Setup {
-  for at in 0..stations.size {
-    if edit stations[at] is :screen(screen) {
-      screen.stencil = List.filled_by(pixels, pixel => stencil[(pixel + at) % pixels])
-    }
-  }
-
-  marks = [heat.room, heat.resume_at, heat.too_hot].sorted()
-  var board_heat = BoardHeat { ..heat, room: marks[0], resume_at: marks[1], too_hot: marks[2] }
-  if not marks[0] < marks[1] < marks[2] {
-    board_heat = BoardHeat { ..heat, room: -273, resume_at: -272, too_hot: 32_767 }
-  }
-
-  setup_with(stations, board_heat, [max(times[0], 1), times[1], times[2]], standard, drag)
 }
 
 // More than a real press has. The model's time grows with the fourth power of this.

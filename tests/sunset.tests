@@ -4,7 +4,8 @@
 import ../heat { Heater }
 import ../ink { Color, Ink }
 import ../press { Press }
-import ./helpers/samples { finer, studio_setup }
+import ./helpers/pictures { finer }
+import ./helpers/samples { studio_setup }
 import ../screen { Screen }
 import ../setup { Setup, Standard, Station }
 import ../shirtpress { Order, run }

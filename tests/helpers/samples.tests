@@ -84,21 +84,3 @@ pub fn white_screen(
 pub fn heater_at(celsius: Celsius) -> Station {
   :heater(Heater { celsius, on_ms: 4000, lag_ms: 1 })
 }
-
-// Makes each pixel of a press n by n, and changes the settings that go with that.
-pub fn finer(take setup: Setup, n: u32) -> Setup {
-  width = Int(setup.width)
-  setup.width *= n
-  setup.height *= n
-  setup.drag = max(setup.drag, 1) * n
-  if edit setup.standard is some(standard) { standard.flaws_allowed *= n * n }
-  for edit station in setup.stations {
-    if edit station is :screen(screen) {
-      screen.stencil = List.filled_by(screen.stencil.size * n * n, at => {
-        screen.stencil[at / (width * n) / n * width + at % (width * n) / n]
-      })
-    }
-  }
-
-  setup
-}
