@@ -1,22 +1,18 @@
-// Compares the press with a slow, plain one that shares none of its code. Here nothing moves: a
-// board's place is worked out from the count of turns, and each pixel has its own pile of ink.
+// A slow, plain press that shares none of the library's code, for comparison.tests. Here nothing
+// moves: a board's place is worked out from the count of turns, and each pixel has its own pile of
+// ink.
 
-import random
-import ../heat { BoardHeat }
 import ../ink { Color, Film, Ink }
 import ../inspection { Verdict }
-import ../press { Press }
 import ../screen { Screen }
-import ../setup { Setup, Standard, Station }
+import ../setup { Setup, Station }
 import ../shirt { Shirt, Smudge }
-import ../shirtpress { Need, Notice, Order }
-import ./helpers/generated { any_color, any_order, busy_setup, mended_setup, pixels, width }
-import ./helpers/jobs { print }
+import ./helpers/generated { pixels, width }
 
-data Dab { source: Int, left_by: Int, amount: Int, heat: Int = 0 }
-data ModelShirt { number: Int, fabric: Color, piles: List<List<Dab>> }
+pub data Dab { source: Int, left_by: Int, amount: Int, heat: Int = 0 }
+pub data ModelShirt { number: Int, fabric: Color, piles: List<List<Dab>> }
 
-data Model {
+pub data Model {
   setup: Setup,
   temperatures: List<F64>,                     // By board.
   shirts: List<ModelShirt?>,                   // By board.
@@ -30,14 +26,23 @@ data Model {
   elapsed_ms: Int = 0,
 }
 
-fn Model.place_of(self, board: Int) -> Int { (board + @turns) % @shirts.size }
+pub fn Model.new(setup: Setup) -> Model {
+  boards = setup.stations.size + 1
+  Model {
+    setup,
+    temperatures: List.filled(boards, F64(setup.board_heat.room)),
+    shirts: List.filled(boards, none),
+  }
+}
+
+pub fn Model.place_of(self, board: Int) -> Int { (board + @turns) % @shirts.size }
 
 fn Model.station_of(self, board: Int) -> Station {
   @setup.stations.get(@place_of(board)) else :idle
 }
 
 // How many shirts this station has worked on.
-fn Model.count_past(self, at: Int) -> Int {
+pub fn Model.count_past(self, at: Int) -> Int {
   var count = @finished
   for board, shirt in @shirts {
     if shirt is not none and @place_of(board) >= at { count += 1 }
@@ -47,7 +52,7 @@ fn Model.count_past(self, at: Int) -> Int {
 }
 
 // Whether every screen and heater has worked on this many shirts.
-fn Model.has_worked_on(self, shirts: Int) -> Bool {
+pub fn Model.has_worked_on(self, shirts: Int) -> Bool {
   for at, station in @setup.stations {
     if station is :idle | :fan(_) { continue }
     if @count_past(at) < shirts { return false }
@@ -66,7 +71,7 @@ fn Model.ink_from(self, source: Int) -> Ink {
 }
 
 // `hot_boards` are those that are at or above the mark as the turn begins.
-fn Model.advance(edit self, fabric: Color?, hot_boards: [Int]) -> Shirt? {
+pub fn Model.advance(edit self, fabric: Color?, hot_boards: [Int]) -> Shirt? {
   loading_place = @setup.stations.size
   var dwell = Int(@setup.load_ms), finished: Shirt? = none
   for station in @setup.stations {
@@ -131,7 +136,7 @@ fn Model.air(edit self, board: Int, ms: Int) {
   @expose(board, @setup.board_heat.room, lag, ms)
 }
 
-fn Model.wait(edit self, ms: Int) {
+pub fn Model.wait(edit self, ms: Int) {
   for board in 0..@shirts.size { @air(board, ms) }
   @elapsed_ms += ms
 }
@@ -276,7 +281,17 @@ fn blend(under: u8, over: u8, millionths: Int) -> u8 {
   u8(under + ((Int(over) - under) * millionths + 500_000).floor_div(1_000_000))
 }
 
-fn Model.dirty_screens(self) -> List<Int> {
+// Returns whether there's a screen there.
+pub fn Model.clean(edit self, at: Int) -> Bool {
+  is_screen = @setup.stations.get(at) is some(:screen(_))
+  @carried.retain((key, _) => key.0 != at)
+  @printed.retain(((screen, _)) => screen != at)
+  @blamed.retain(screen => screen != at)
+  if is_screen { @wait(@setup.clean_ms) }
+  is_screen
+}
+
+pub fn Model.dirty_screens(self) -> List<Int> {
   var design = Set<Int>()
   for station in @setup.stations {
     :screen(screen) = station else continue
@@ -301,206 +316,4 @@ fn Model.dirty_screens(self) -> List<Int> {
   }
 
   dirty
-}
-
-const tolerance = 0.000_001
-
-// A press and its model, which are turned by hand together, and compared after every call.
-data Pair { press: Press, model: Model }
-
-fn Pair.new(setup: Setup) -> Pair {
-  boards = setup.stations.size + 1
-  model = Model {
-    setup,
-    temperatures: List.filled(boards, F64(setup.board_heat.room)),
-    shirts: List.filled(boards, none),
-  }
-
-  Pair { press: Press(setup), model }
-}
-
-fn Pair.advance(edit self, fabric: Color?) -> Shirt? {
-  shirt = @model.advance(fabric, @hot_boards())
-  expect @press.advance(fabric) == shirt
-  @compare()
-  shirt
-}
-
-fn Pair.clean(edit self, at: Int) {
-  is_screen = @model.setup.stations.get(at) is some(:screen(_))
-  expect @press.clean(at) == is_screen
-  @model.carried.retain((key, _) => key.0 != at)
-  @model.printed.retain(((screen, _)) => screen != at)
-  @model.blamed.retain(screen => screen != at)
-  if is_screen { @model.wait(@model.setup.clean_ms) }
-  @compare()
-}
-
-fn Pair.cool(edit self) {
-  // The stop is long enough, and a millisecond less wouldn't be.
-  mark = F64(@model.setup.board_heat.resume_at)
-  ms = @press.cool()
-  if ms > 0 {
-    @model.wait(ms - 1)
-    expect @model.temperatures.any(celsius => celsius > mark - tolerance)
-    @model.wait(1)
-  }
-
-  expect @model.temperatures.all(celsius => celsius < mark + tolerance)
-  expect @press.view_boards().all(view => view.celsius <= mark)
-  @compare()
-}
-
-// This goes by the press's temperatures, since the model's may round to the other side of the
-// limit.
-fn Pair.hot_boards(self) -> List<Int> {
-  mark = F64(@model.setup.board_heat.too_hot)
-  @press.view_boards().filter(view => view.celsius >= mark).map(view => Int(view.number))
-}
-
-fn Pair.is_hot(self) -> Bool { not @hot_boards().is_empty() }
-
-fn Pair.compare(self) {
-  views = @press.view_boards()
-  expect views.size == @model.shirts.size
-  for place, view in views {
-    expect @model.place_of(view.number) == place
-      and view.shirt == @model.shirts[view.number]?.number
-    expect (view.celsius - @model.temperatures[view.number]).abs() < tolerance
-  }
-
-  expect @press.needs_cooling() == @is_hot()
-  expect @press.dirty_screens().map(at => Int(at)) == @model.dirty_screens()
-  expect @press.is_empty() == (@model.finished == @model.loaded)
-
-  output = @press.output()
-  expect output.shirts == @model.finished and output.elapsed_ms == @model.elapsed_ms
-  hours = F64(@model.elapsed_ms) / 1000.0 / 60.0 / 60.0
-  expect (output.shirts_per_hour * hours - F64(@model.finished)).abs() < tolerance
-  expect output.good_shirts == @model.finished - @model.rejects
-  expect (output.good_shirts_per_hour * hours - F64(output.good_shirts)).abs() < tolerance
-}
-
-// Gives the order to `run` on a copy of the press, and then prints it by hand as NOTES.md says.
-fn Pair.run(edit self, order: Order) {
-  var automatic = copy @press
-  job = print(edit automatic, order)
-
-  var shirts = List<Shirt>(), notices = List<Notice>()
-  first = @model.loaded
-  var last = first + order.shirts
-  @see_to_needs(order, last, edit notices)
-  while @model.finished < last {
-    fabric: Color? = if @model.loaded < last { order.fabric } else { none }
-    if @advance(fabric) is some(shirt) { shirts.push(shirt) }
-    rejects = shirts.count(shirt => shirt.number >= first and shirt.verdict.is_reject)
-    last = first + order.shirts + min(rejects, order.spares)
-    @see_to_needs(order, last, edit notices)
-  }
-
-  good = job.shirts.count(shirt => shirt.number >= first and not shirt.verdict.is_reject)
-  blanks = automatic.loaded - first
-  expect good == order.shirts or (good < order.shirts and blanks == order.shirts + order.spares)
-
-  expect job.notices == notices
-  expect job.shirts == shirts
-  expect automatic.view_boards() == @press.view_boards()
-
-  // What its screens carry shows on the shirts that follow.
-  @press = automatic
-  @compare()
-}
-
-fn Pair.see_to_needs(edit self, order: Order, last: Int, edit notices: List<Notice>) {
-  after_shirts = @model.finished
-  at_ms = @model.elapsed_ms
-  var needs = @model.dirty_screens().map(at => Need.cleaning(at))
-  if @is_hot() { needs.push(:cooling) }
-
-  for need in needs {
-    started_ms = @model.elapsed_ms
-    match need {
-      :cleaning(at) if order.stops_to_clean and @model.count_past(at) < last => @clean(at)
-      :cooling if order.stops_to_cool and not @model.has_worked_on(last) => @cool()
-      else => {
-        if not notices.any(notice => notice.need == need and notice.stop_ms is none) {
-          notices.push(Notice { need, after_shirts, at_ms, stop_ms: none })
-        }
-
-        continue
-      }
-    }
-
-    notices.push(Notice { need, after_shirts, at_ms, stop_ms: @model.elapsed_ms - started_ms })
-  }
-}
-
-type Step = load(Color) | skip | clean(u8) | cool
-
-fn Pair.take_steps(edit self, steps: [Step]) {
-  for step in steps {
-    match step {
-      :load(fabric) => { _ = @advance(fabric) }
-      :skip => { _ = @advance(none) }
-      :clean(at) => @clean(at)
-      :cool => @cool()
-    }
-  }
-}
-
-test "a busy press agrees with the model" (seed: u64) {
-  var rng = random.new(seed), steps = List<Step>()
-  var pair = Pair(busy_setup(edit rng))
-  for _ in 0..30 {
-    steps.push(match rng.below(12) {
-      0 => :skip
-      1 => :clean(u8(rng.below(8)))
-      2 => :cool
-      else => :load(any_color(edit rng))
-    })
-  }
-
-  pair.take_steps(steps)
-
-  // The first order finds shirts on the press, and the others find what the last one left undone.
-  for _ in 0..3 { pair.run(any_order(edit rng)) }
-}
-
-// More than a real press has. The model's time grows with the fourth power of this.
-type ManyStations = List<Station> where it.size <= 24
-
-test "so does one with settings at the ends of their ranges" (
-  first: Screen,
-  others: ManyStations,
-  stencil: [u8; pixels],
-  heat: BoardHeat,
-  times: [u32; 3],
-  standard: Standard?,
-  drag: u32,
-  steps: List<Step>,
-) {
-  var pair =
-    Pair(mended_setup([Station.screen(first)] + others, stencil, heat, times, standard, drag))
-  pair.take_steps(steps + List.filled(1 + others.size, Step.skip))
-}
-
-// An order takes many turns, and the model is slow.
-type FewStations = List<Station> where it.size <= 8
-type SmallOrder = Order where it.shirts <= 12 and it.spares <= 6
-
-test "so does a whole order, with such settings" (
-  first: Screen,
-  others: FewStations,
-  stencil: [u8; pixels],
-  heat: BoardHeat,
-  times: [u32; 3],
-  standard: Standard?,
-  drag: u32,
-  steps: [Step; 4],
-  orders: [SmallOrder; 2],
-) {
-  var pair =
-    Pair(mended_setup([Station.screen(first)] + others, stencil, heat, times, standard, drag))
-  pair.take_steps(steps)
-  for order in orders { pair.run(order) }
 }
