@@ -2,6 +2,7 @@ import ./screen { Screen }
 import ./setup { Station, explain }
 import ./shirt { Smudge }
 import ./heat { BoardHeat, Fan, Heater }
+import ./tests/helpers/jobs { print_one }
 import ./tests/helpers/samples {
   blue, blue_dot, board_heat, flash, red, red_dot, screen_of, setup_of, white,
 }
@@ -55,16 +56,9 @@ test "the rate counts the turns that fill the press" {
   }
 }
 
-// Sends one white shirt round by itself.
-fn Press.print_one(edit self) -> Shirt {
-  var shirt = @advance(white)
-  for _ in @setup.stations { shirt = @advance(none) }
-  shirt else panic("the shirt is still on the press")
-}
-
 fn first_shirt(stations: [Station]) -> Shirt {
   var press = Press(setup_of(stations))
-  press.print_one()
+  print_one(edit press)
 }
 
 test "a stencil has to fit the picture" {
@@ -119,8 +113,8 @@ test "heat adds up, and a heater that's too cool neither gives nor takes any" {
 
 fn second_shirt(stations: [Station]) -> Shirt {
   var press = Press(setup_of(stations))
-  _ = press.print_one()
-  press.print_one()
+  _ = print_one(edit press)
+  print_one(edit press)
 }
 
 test "a screen lifts wet ink from one shirt, and leaves it on the next" {
@@ -147,8 +141,8 @@ test "open mesh picks nothing up, and a full coat shields what's beneath it" {
 
 test "a smudge is wet, so a later screen passes it on in its own name" {
   var press = Press(setup_of([red_dot, blue_dot, blue_dot]))
-  _ = press.print_one()
-  smudges = press.print_one().smudges
+  _ = print_one(edit press)
+  smudges = print_one(edit press).smudges
   expect smudges.map(smudge => (smudge.left_by, smudge.printed_by)) == [(1, 0), (2, 0)]
   expect smudges.map(smudge => smudge.film[0]) == [800, 800]
 }
@@ -161,41 +155,19 @@ test "a screen holds at most a full coat of an ink, and the rest stays on the sh
   expect second_shirt([:screen(sticky), :screen(keeper)]).pixels[0] == red
 }
 
-test "a smudge creeps down by one row for each stroke, and stops at the edge" {
-  dot = screen_of(red, [0, 255, 0, 0, 0, 0, 0, 0])
-  dragger = Screen { ..screen_of(blue, [0; 8]), smear: 100 }
-  var press = Press(Setup { ..setup_of([:screen(dot), :screen(dragger)]), height: 4 })
-  _ = press.print_one()
-  expect press.print_one().smudges[0].film == [0, 0, 0, 1000, 0, 0, 0, 0]
-  expect press.print_one().smudges[0].film == [0, 0, 0, 1000, 0, 500, 0, 0]
-  expect press.print_one().smudges[0].film == [0, 0, 0, 1000, 0, 500, 0, 250]
-  expect press.print_one().smudges[0].film == [0, 0, 0, 1000, 0, 500, 0, 375]
-}
-
-test "a smudge creeps straight down, however wide the picture is" {
-  width = each(u32(1), u32(3), u32(5))
-  pixels = 2 * Int(width)
-  dot = screen_of(red, List.filled_by(pixels, at => if at == 0 { u8(255) } else { u8(0) }))
-  dragger = Screen { ..screen_of(blue, List.filled(pixels, u8(0))), smear: 100 }
-  var press = Press(Setup { ..setup_of([:screen(dot), :screen(dragger)]), width })
-  _ = press.print_one()
-  film = press.print_one().smudges[0].film
-  expect film[width] == 1000 and film.count(amount => amount > 0) == 1
-}
-
 test "a screen needs cleaning as soon as it reaches its limit" {
   // It carries 2,000 after one shirt and 3,000 after two, over a design of two pixels.
   var press = Press(setup_of([red_dot, blue_dot]))
-  _ = press.print_one()
+  _ = print_one(edit press)
   expect press.dirty_screens() == []
-  _ = press.print_one()
+  _ = print_one(edit press)
   expect press.dirty_screens() == [1]
 }
 
 test "a screen that carries nothing never needs cleaning" {
   fussy = Station.screen(Screen { ..screen_of(blue, [0, 255, 0, 0]), clean_at: 0 })
   var press = Press(setup_of([fussy, fussy, red_dot, fussy]))
-  _ = press.print_one()
+  _ = print_one(edit press)
   expect press.dirty_screens() == [3]
 }
 
@@ -206,10 +178,10 @@ test "a press with no screens is made at once, however large its picture is" {
 
 test "cleaning wipes one screen, and takes time" {
   var press = Press(setup_of([red_dot, blue_dot, blue_dot]))
-  _ = press.print_one()
+  _ = print_one(edit press)
   expect press.clean(1)
   expect press.output().elapsed_ms == 4 * 6000 + 30_000
-  expect press.print_one().smudges.map(smudge => smudge.left_by) == [2]
+  expect print_one(edit press).smudges.map(smudge => smudge.left_by) == [2]
 }
 
 test "only a screen can be cleaned" {

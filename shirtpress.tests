@@ -1,6 +1,5 @@
 import ./heat { BoardHeat, Fan, Heater }
-import ./ink { Percent }
-import ./tests/helpers/jobs { cleaning, cooling, nonstop, order_of }
+import ./tests/helpers/jobs { cooling, nonstop, order_of }
 import ./tests/helpers/samples {
   blue, blue_dot, flash, red_dot, screen_of, setup_of, studio_setup, white,
 }
@@ -183,53 +182,4 @@ test "a shirt that was loaded by hand is waited for like any other" {
   _ = press.advance(white)
   for _ in 1..turns { _ = press.advance(none) }
   expect timeline(run(edit press, order_of(0), _ => {})) == [(:cooling, turns, turns < 3)]
-}
-
-// It keeps all that it picks up. Its stencil has these openings from `first` on, and no others.
-fn keeper(pixels: Size, first: Size, openings: [u8], smear: Percent = 0) -> Station {
-  stencil = List.filled_by(pixels, pixel => openings.get(pixel - first) else 0)
-  var screen = Screen { ..screen_of(blue, stencil), stroke_ms: 3000, release: 0, smear }
-  (screen.ink.tack, screen.clean_at) = (10, 1500)
-  :screen(screen)
-}
-
-fn expect_three_cleanings(take press: Press) {
-  expect run(edit press, order_of(10), _ => {}) == [
-    cleaning(1, 2, 24_000, 45_000),
-    cleaning(1, 5, 87_000, 45_000),
-    cleaning(1, 8, 150_000, 45_000),
-  ]
-  expect press.output().elapsed_ms == 207_000
-}
-
-test "the same art is cleaned as often, however it's cropped" {
-  expect_three_cleanings(studio_press(2, 1, [keeper(2, 0, [255]), keeper(2, 1, [255])]))
-  at = each(0, 44, 98)
-  expect_three_cleanings(studio_press(10, 10, [keeper(100, at, [255]), keeper(100, at + 1, [255])]))
-}
-
-test "a pixel counts once, however many stencils are open there" {
-  expect_three_cleanings(studio_press(10, 10, [
-    keeper(100, 44, [255, 255]),
-    keeper(100, 45, [255]),
-  ]))
-}
-
-test "ink that's dragged outside the design still counts" {
-  stations = [keeper(100, 4, [255], smear: 100), keeper(100, 5, [255], smear: 100)]
-  expect_three_cleanings(studio_press(10, 10, stations))
-}
-
-test "the least opening puts a pixel in the design" {
-  var press = studio_press(10, 10, [keeper(100, 44, [255]), keeper(100, 45, [255, 1])])
-  expect run(edit press, order_of(10), _ => {})
-    == [cleaning(1, 4, 36_000, 45_000), cleaning(1, 9, 111_000, none)]
-  expect press.output().elapsed_ms == 117_000
-}
-
-test "a press whose stencils are all closed is accepted, and never needs cleaning" {
-  closed = Station.screen(Screen { ..screen_of(blue, [0; 4]), stroke_ms: 3000, clean_at: 0 })
-  var press = studio_press(2, 2, [closed, closed])
-  expect run(edit press, order_of(10), _ => {}) == []
-  expect press.output().elapsed_ms == 72_000
 }

@@ -2,9 +2,32 @@
 
 import ../ink { Film, Percent }
 import ../press { Press }
+import ../screen { Screen }
 import ../setup { Setup, Station }
-import ./helpers/jobs { nonstop, print_on }
-import ./helpers/samples { studio_setup, white_screen }
+import ./helpers/jobs { nonstop, print_on, print_one }
+import ./helpers/samples { blue, red, screen_of, setup_of, studio_setup, white_screen }
+
+test "a smudge creeps down by one row for each stroke, and stops at the edge" {
+  dot = screen_of(red, [0, 255, 0, 0, 0, 0, 0, 0])
+  dragger = Screen { ..screen_of(blue, [0; 8]), smear: 100 }
+  var press = Press(Setup { ..setup_of([:screen(dot), :screen(dragger)]), height: 4 })
+  _ = print_one(edit press)
+  expect print_one(edit press).smudges[0].film == [0, 0, 0, 1000, 0, 0, 0, 0]
+  expect print_one(edit press).smudges[0].film == [0, 0, 0, 1000, 0, 500, 0, 0]
+  expect print_one(edit press).smudges[0].film == [0, 0, 0, 1000, 0, 500, 0, 250]
+  expect print_one(edit press).smudges[0].film == [0, 0, 0, 1000, 0, 500, 0, 375]
+}
+
+test "a smudge creeps straight down, however wide the picture is" {
+  width = each(u32(1), u32(3), u32(5))
+  pixels = 2 * Int(width)
+  dot = screen_of(red, List.filled_by(pixels, at => if at == 0 { u8(255) } else { u8(0) }))
+  dragger = Screen { ..screen_of(blue, List.filled(pixels, u8(0))), smear: 100 }
+  var press = Press(Setup { ..setup_of([:screen(dot), :screen(dragger)]), width })
+  _ = print_one(edit press)
+  film = print_one(edit press).smudges[0].film
+  expect film[width] == 1000 and film.count(amount => amount > 0) == 1
+}
 
 // Returns the smudges of four shirts, on a picture that's one pixel wide and has ink at its top.
 fn smudges(drag: u32, smear: Percent) -> List<List<List<Film>>> {

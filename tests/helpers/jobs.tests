@@ -4,7 +4,7 @@ import ../../press { Output, Press }
 import ../../setup { Setup }
 import ../../shirt { Shirt }
 import ../../shirtpress { Notice, Order, run }
-import ./samples { black }
+import ./samples { black, white }
 
 // An order of black shirts that stops to clean and to cool.
 pub fn order_of(shirts: Size, spares: Size = 0) -> Order {
@@ -29,6 +29,13 @@ pub fn print(edit press: Press, order: Order) -> Job {
 pub fn print_on(setup: Setup, order: Order) -> Job {
   var press = Press(setup)
   print(edit press, order)
+}
+
+// Sends one white shirt round by itself, by hand.
+pub fn print_one(edit press: Press) -> Shirt {
+  var shirt = press.advance(white)
+  for _ in press.setup.stations { shirt = press.advance(none) }
+  shirt else panic("the shirt is still on the press")
 }
 
 pub fn Job.flaws(self) -> List<Int> { @shirts.map(shirt => Int(shirt.verdict.flaws)) }
