@@ -5,6 +5,7 @@ import ../screen { Screen }
 import ../setup { Setup, Station }
 import ./helpers/jobs { cleaning, order_of, print_on }
 import ./helpers/samples { blue, screen_of, studio_setup }
+import ./helpers/studio { studio_order, sunset }
 
 // It keeps all that it picks up. Its stencil has these openings from `first` on, and no others.
 fn keeper(pixels: Size, first: Size, openings: [u8], smear: Percent = 0) -> Station {
@@ -56,4 +57,25 @@ test "a press whose stencils are all closed is accepted, and never needs cleanin
   job = print_on(studio_setup(2, 2, [closed, closed]), order_of(10))
   expect job.notices == []
   expect job.output.elapsed_ms == 72_000
+}
+
+// Returns the sunset's stops to clean and its clock, if the red stencil has this in place of 0.
+fn cleanings_with(background: u8) -> (Int, Int) {
+  var setup = Setup { ..sunset("RYBW..."), standard: none }
+  for at, edit station in setup.stations {
+    if edit station is :screen(screen) {
+      screen.clean_at = 5000
+      if at == 0 {
+        screen.stencil = screen.stencil.map(opening => max(opening, background))
+      }
+    }
+  }
+
+  job = print_on(setup, studio_order)
+  (job.stops().count(stop => stop.need is :cleaning(_)), job.output.elapsed_ms)
+}
+
+test "a faint background puts the whole picture in the design, and so puts off cleaning" {
+  expect cleanings_with(0) == (33, 2_247_000)
+  expect cleanings_with(1) == (0, 762_000)
 }

@@ -1,4 +1,4 @@
-// The same art in smaller pixels.
+// The same art in smaller pixels. sunset.tests has examples.
 
 import random
 import ../inspection { Verdict }

@@ -2,9 +2,12 @@
 
 import random
 import ../press { Press }
+import ../setup { Setup, Standard, Station }
 import ./helpers/generated { any_order, busy_setup }
 import ./helpers/jobs { print }
 import ./helpers/pictures { with_margins }
+import ./helpers/samples { studio_setup }
+import ./helpers/studio { forecast, studio_screen }
 
 test "blank rows above the art, or columns beside it, change no notice and no rate" (seed: u64) {
   var rng = random.new(seed)
@@ -31,4 +34,24 @@ test "below the art, a drag's worth of blank rows for each shirt is as good as m
     expect roomy_job.shirts.map(shirt => shirt.verdict) == job.shirts.map(shirt => shirt.verdict)
     expect roomy_job.notices == job.notices and roomy_job.output == job.output
   }
+}
+
+// The studio's screen, fully open on the left or right half of a picture that's 32 by 16.
+fn block(letter: u8, half: Int) -> Station {
+  stencil = List.filled_by(32 * 16, at => if at % 32 / 16 == half { u8(255) } else { u8(0) })
+  studio_screen(letter, stencil)
+}
+
+// Returns the blanks and the clock for two blocks, with this many blank rows below them.
+fn blocks(blank_rows: Size) -> (Int, Int) {
+  standard = Standard { tolerance: 40, flaws_allowed: 10 }
+  cropped = Setup { ..studio_setup(32, 16, [block('R', 0), block('B', 1)]), standard }
+  outcome = forecast(with_margins(cropped, below: blank_rows))
+  (outcome.blanks, outcome.elapsed_ms)
+}
+
+test "too few blank rows below the art can make the forecast better or worse" {
+  expect blocks(0) == (120, 732_000)
+  expect blocks(1) == (158, 1_815_000)
+  expect blocks(each(3, 4, 200)) == (140, 1_302_000)
 }
