@@ -2,9 +2,10 @@ import ./screen { Screen }
 import ./setup { Station, explain }
 import ./shirt { Smudge }
 import ./heat { BoardHeat, Fan, Heater }
-import ./tests/helpers/jobs { print_one }
+import ./tests/helpers/jobs { nonstop, print, print_on, print_one }
 import ./tests/helpers/samples {
-  blue, blue_dot, board_heat, flash, red, red_dot, screen_of, setup_of, white,
+  black, blue, blue_dot, board_heat, flash, heater_at, red, red_dot, screen_of, setup_of,
+  studio_setup, white, white_screen,
 }
 
 test "a press needs a station, and time to turn" {
@@ -139,6 +140,27 @@ test "open mesh picks nothing up, and a full coat shields what's beneath it" {
     == [Smudge { left_by: 2, printed_by: 1, film: [1000, 0, 0, 0] }]
 }
 
+test "partly open mesh reaches less deep" {
+  stations: List<Station> = [
+    :screen(white_screen([255; 3])),
+    :screen(Screen { ..white_screen([0, 102, 255]), coat: 0 }),
+  ]
+
+  job = print_on(studio_setup(3, 1, stations), nonstop(2))
+  expect job.shirts[1].smudges.map(smudge => smudge.film) == [[500, 300, 0]]
+}
+
+test "a very thin trace stays on the screen" {
+  stations: List<Station> = [
+    :screen(Screen { ..white_screen([255], tack: 1), coat: 1 }),
+    :screen(Screen { ..white_screen([0]), clean_at: 0 }),
+  ]
+
+  var press = Press(studio_setup(1, 1, stations))
+  expect print(edit press, nonstop(2)).shirts.map(shirt => shirt.smudges.size) == [0, 0]
+  expect press.dirty_screens() == [1]
+}
+
 test "a smudge is wet, so a later screen passes it on in its own name" {
   var press = Press(setup_of([red_dot, blue_dot, blue_dot]))
   _ = print_one(edit press)
@@ -244,6 +266,14 @@ test "a fan keeps the same press from overheating" {
     _ = press.advance(white)
     expect not press.needs_cooling()
   }
+}
+
+test "a fan works while the press stands still" {
+  (station, stop_ms) = each((Station.fan(Fan { lag_ms: 40_000 }), 36_331), (Station.idle, 403_802))
+  var press = Press(studio_setup(1, 1, [heater_at(100), station]))
+  _ = press.advance(black)
+  _ = press.advance(none)
+  expect press.cool() == stop_ms
 }
 
 test "boards cool while a screen is cleaned" {

@@ -1,7 +1,7 @@
 import ./heat { BoardHeat, Fan, Heater }
-import ./tests/helpers/jobs { cooling, nonstop, order_of }
+import ./tests/helpers/jobs { cooling, nonstop, order_of, print_on }
 import ./tests/helpers/samples {
-  blue, blue_dot, flash, red_dot, screen_of, setup_of, studio_setup, white,
+  blue, blue_dot, flash, heater_at, red_dot, screen_of, setup_of, studio_setup, white, white_screen,
 }
 import ./screen { Screen }
 import ./setup { Setup, Station }
@@ -182,4 +182,23 @@ test "a shirt that was loaded by hand is waited for like any other" {
   _ = press.advance(white)
   for _ in 1..turns { _ = press.advance(none) }
   expect timeline(run(edit press, order_of(0), _ => {})) == [(:cooling, turns, turns < 3)]
+}
+
+test "a cooling stop is listed even if the cleaning left it nothing to do" {
+  stations: List<Station> = [
+    :screen(white_screen([255])),
+    :screen(Screen { ..white_screen([0]), clean_at: 0 }),
+    heater_at(70),
+  ]
+
+  job = print_on(Setup { ..studio_setup(1, 1, stations), clean_ms: 300_000 }, order_of(3))
+  expect job.notices.map(notice => (notice.need, notice.at_ms, notice.stop_ms)) == [
+    (:cleaning(1), 12_000, 300_000),
+    (:cleaning(1), 318_000, 300_000),
+    (:cooling, 318_000, 0),
+    (:cleaning(1), 624_000, none),
+    (:cooling, 624_000, 215_599),
+    (:cooling, 845_599, none),
+  ]
+  expect job.output.elapsed_ms == 851_599
 }

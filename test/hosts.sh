@@ -26,6 +26,10 @@ reds() {
 test "$(reds 0) $(reds 144) $(reds 288) $(reds 432)" = "264 0 0 0"
 test "$(reds 132) $(reds 276) $(reds 420) $(reds 564)" = "250 106 0 0"
 
+# In the first order, white and blue are blamed equally often. The second has a fan.
+tmp/hosts/studio tmp/hosts/tie.ppm YRWYB RhYhBhWf > tmp/hosts/report.txt
+diff hosts/c/tie_and_fan.expected tmp/hosts/report.txt
+
 status=0
 tmp/hosts/studio tmp/hosts/shirts.ppm RYX 2> /dev/null || status=$?
 test "$status" -eq 2

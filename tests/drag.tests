@@ -59,6 +59,16 @@ test "only the smear's share is dragged" {
     == [[], [[250, 0, 250, 0, 0]], [[312, 0, 375, 0, 62]], [[328, 0, 422, 0, 125]]]
 }
 
+test "ink is dragged only as far as there's room" {
+  stations: List<Station> = [
+    :screen(white_screen([255, 0, 255], tack: 60)),
+    :screen(white_screen([0; 3], smear: 100)),
+  ]
+
+  job = print_on(Setup { ..studio_setup(1, 3, stations), drag: 2 }, nonstop(2))
+  expect job.shirts[1].smudges.map(smudge => smudge.film) == [[1000, 0, 5000]]
+}
+
 test "the largest drag is accepted on the widest picture" {
   setup = Setup { ..studio_setup(u32.max_value(), 1 << 24, [:idle]), drag: u32.max_value() }
   expect Press(setup).setup.drag_distance() == setup.pixel_count()

@@ -125,6 +125,19 @@ test "skipping the cooling stops saves time, and costs rejects and cleanings" {
   expect cooled.shirts.size == 8 and totals(cooled.output) == (8, 8, 2_934_614)
 }
 
+test "hot tack, the drag and blame work together" {
+  stations: List<Station> = [
+    :screen(white_screen([255, 0, 0], hot_tack: 30)),
+    heater_at(65),
+    :screen(white_screen([0; 3], smear: 100)),
+  ]
+
+  standard = Standard { tolerance: 53, flaws_allowed: 0 }
+  job = print_on(Setup { ..studio_setup(1, 3, stations), drag: 2, standard }, nonstop(2))
+  expect job.shirts[1].smudges.map(smudge => smudge.film) == [[0, 0, 2000]]
+  expect job.rejects() == [1] and job.flaws() == [0, 1] and job.blames() == [none, 2]
+}
+
 fn without_hot_tack(take setup: Setup) -> Setup {
   for edit station in setup.stations {
     if edit station is :screen(screen) { screen.ink.hot_tack = 0 }
