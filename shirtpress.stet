@@ -1,5 +1,5 @@
 // Turns a rotating shirt press through its ink and drying stations. `run` prints a whole order, and
-// press.stet has the calls for turning the press by hand.
+// press/ has the calls for turning the press by hand.
 
 // A failed guard would end the studio's process. This covers every module of the library.
 must only panic explicitly
