@@ -11,14 +11,6 @@ import ./setup { BadSetup, Setup }
 import ./shirt { Shirt, Workpiece }
 import ./underside { Underside }
 
-// What a screen has done since it was last cleaned.
-data Spell {
-  // The number of the first shirt that it printed, or will print.
-  first_shirt: Int = 0,
-  // Whether that shirt or a later one has blamed it.
-  is_blamed: Bool = false,
-}
-
 pub type Press {
   pub readonly setup: Setup,
   first_setup: ProofOnly<Setup>,
@@ -26,18 +18,14 @@ pub type Press {
   // boards[i] is at station i, and the last board is at the loading place.
   boards: List<Board>,
   // One for each station. It stays clean if there's no screen there.
-  undersides: List<Underside>,
-  spells: List<Spell>,
+  buildups: List<Buildup>,
   pub readonly loaded: Int = 0,
   pub readonly finished: Int = 0,
   pub readonly good: Int = 0,
   // The number of each reject that has come off.
   rejects: ProofOnly<List<Int>> = proof_only([]),
   pub readonly elapsed_ms: Int = 0,
-}
-  where boards.size == setup.stations.size + 1
-    and undersides.size == setup.stations.size
-    and spells.size == setup.stations.size
+} where boards.size == setup.stations.size + 1 and buildups.size == setup.stations.size
   claim @setup.is_valid()
   // The setup never changes.
   claim identical(@setup, @first_setup)
@@ -47,7 +35,9 @@ pub type Press {
   claim every number in @rejects { number < @finished }
   // With no standard, no shirt is a reject and no screen is blamed.
   claim if @setup.standard is none {
-    @good == @finished and @rejects.size == 0 and every spell in @spells { not spell.is_blamed }
+    @good == @finished
+      and @rejects.size == 0
+      and every buildup in @buildups { not buildup.is_blamed }
   }
   // A new shirt is never put on top of another.
   claim @boards[@setup.stations.size].shirt is none
@@ -55,7 +45,7 @@ pub type Press {
   claim is_queue(@boards, @finished, @loaded)
   // All the ink on the shirts and the screens is filed under the screen that printed it.
   claim every at in 0..@boards.size { is_sound_shirt(@boards[at].shirt, @setup, at + 1) }
-  claim every at in 0..@undersides.size { is_sound_underside(@undersides[at], @setup, at) }
+  claim every at in 0..@buildups.size { is_sound_underside(@buildups[at].underside, @setup, at) }
 
 // Makes an empty press, with a copy of the setup. Board i begins at station i.
 //
@@ -73,8 +63,8 @@ export fn Press.new(setup: Setup) -> Press fails BadSetup {
   claim succeeds == setup.is_valid()
   claim if succeeds { identical(result.setup, setup) }
   claim if succeeds {
-    result.is_empty() and every underside in result.undersides {
-      every source: Int { underside.carried(source) == 0 }
+    result.is_empty() and every buildup in result.buildups {
+      every source: Int { buildup.underside.carried(source) == 0 }
     }
   }
 
@@ -85,7 +75,7 @@ export fn Press.new(setup: Setup) -> Press fails BadSetup {
   }
 
   claim if succeeds {
-    every spell in result.spells { spell.first_shirt == 0 and not spell.is_blamed }
+    every buildup in result.buildups { buildup.first_shirt == 0 and not buildup.is_blamed }
   }
 
   setup.check()
@@ -94,7 +84,6 @@ export fn Press.new(setup: Setup) -> Press fails BadSetup {
     first_setup: proof_only(setup),
     design_size: setup.design_size(),
     boards: List.filled_by(setup.stations.size + 1, number => Board(number, setup)),
-    undersides: List.filled(setup.stations.size, Underside()),
-    spells: List.filled(setup.stations.size, Spell {}),
+    buildups: List.filled(setup.stations.size, Buildup {}),
   }
 }

@@ -2,6 +2,15 @@
 
 part of press
 
+// The ink and the blame that a screen has gathered since it was last cleaned.
+data Buildup {
+  underside: Underside = Underside(),
+  // The number of the first shirt that it has printed since then, or will print.
+  first_shirt: Int = 0,
+  // Whether that shirt or a later one has blamed it.
+  is_blamed: Bool = false,
+}
+
 // Returns the stations whose screens need cleaning, in order. Those are the ones that carry some
 // ink, and have either reached `clean_at`, or been blamed by a shirt that they printed since they
 // were last cleaned.
@@ -18,9 +27,8 @@ export fn Press.dirty_screens(self) -> List<Size> {
   var dirty = List<Size>()
   for at, station in @setup.stations {
     :screen(screen) = station else continue
-    if screen.needs_cleaning(@undersides[at], @design_size, @spells[at].is_blamed) {
-      dirty.push(at)
-    }
+    buildup = @buildups[at]
+    if screen.needs_cleaning(buildup.underside, @design_size, buildup.is_blamed) { dirty.push(at) }
   }
 
   dirty
@@ -35,27 +43,24 @@ export fn Press.clean(edit self, station: Int) -> Bool {
   claim @elapsed_ms == old @elapsed_ms + if result { @setup.clean_ms } else { 0 }
   claim if result {
     @has_rested(old self, @setup.clean_ms)
-      and every source: Int { @undersides[station].carried(source) == 0 }
+      and every source: Int { @buildups[station].underside.carried(source) == 0 }
   } else {
     identical(self, old self)
   }
 
   claim not @is_dirty(station)
   claim if @is_hot() { (old self).is_hot() }
-  claim every at in 0..@undersides.size {
-    if at != station {
-      identical(@undersides[at], (old @undersides)[at]) and @spells[at] == (old @spells)[at]
-    }
+  claim every at in 0..@buildups.size {
+    if at != station { identical(@buildups[at], (old @buildups)[at]) }
   }
 
   // It's no longer blamed, and only the shirts that have yet to reach it can blame it again.
   claim if result {
-    not @spells[station].is_blamed and @is_next_shirt_for(station, @spells[station].first_shirt)
+    not @buildups[station].is_blamed and @is_next_shirt_for(station, @buildups[station].first_shirt)
   }
 
   if @setup.stations.get(station) is not some(:screen(_)) { return false }
-  @spells[station] = Spell { first_shirt: @next_shirt_for(station) }
-  @undersides[station] = Underside()
+  @buildups[station] = Buildup { first_shirt: @next_shirt_for(station) }
   @stand_still(@setup.clean_ms)
   true
 }
@@ -64,6 +69,6 @@ export fn Press.clean(edit self, station: Int) -> Bool {
 
 pub spec fn Press.is_dirty(self, at: Int) -> Bool {
   some(:screen(screen)) = @setup.stations.get(at) else return false
-  limit = if @spells[at].is_blamed { 0 } else { screen.clean_at * @setup.pixels_in_design() }
-  @undersides[at].all_carried() >= max(1, limit)
+  limit = if @buildups[at].is_blamed { 0 } else { screen.clean_at * @setup.pixels_in_design() }
+  @buildups[at].underside.all_carried() >= max(1, limit)
 }

@@ -21,8 +21,8 @@ export fn Press.advance(edit self, fabric: Color?) -> Shirt? {
       at,
       before.arriving_at(at, fabric),
       @boards[at].shirt,
-      before.undersides[at],
-      @undersides[at],
+      before.buildups[at].underside,
+      @buildups[at].underside,
     )
   }
 
@@ -43,10 +43,11 @@ export fn Press.advance(edit self, fabric: Color?) -> Shirt? {
   }
 
   // A screen is blamed just by the shirts that it printed since it was cleaned, and stays so.
-  claim every at, spell in before.spells {
+  claim every at, earlier in before.buildups {
     is_blamed_now =
-      result is some(shirt) and shirt.verdict.blames == at and shirt.number >= spell.first_shirt
-    @spells[at] == Spell { ..spell, is_blamed: spell.is_blamed or is_blamed_now }
+      result is some(shirt) and shirt.verdict.blames == at and shirt.number >= earlier.first_shirt
+    @buildups[at].first_shirt == earlier.first_shirt
+      and @buildups[at].is_blamed == (earlier.is_blamed or is_blamed_now)
   }
 
   claim if result is some(shirt) { shirt.number == before.finished }
@@ -76,7 +77,7 @@ export fn Press.advance(edit self, fabric: Color?) -> Shirt? {
   spec moved = @boards
   prove every number in @finished..@loaded { holds(moved, number) }
   prove is_queue(moved, @finished, @loaded)
-  for at in 0..@setup.stations.size { @boards[at].work(@setup, at, edit @undersides[at]) }
+  for at in 0..@setup.stations.size { @boards[at].work(@setup, at, edit @buildups[at].underside) }
   for at in 0..@boards.size { @boards[at].spend_turn(@setup, at) }
   prove every at in 0..@boards.size { @boards[at].shirt?.number == moved[at].shirt?.number }
   prove is_queue(@boards, @finished, @loaded)
@@ -91,8 +92,8 @@ export fn Press.advance(edit self, fabric: Color?) -> Shirt? {
     @good += 1
   }
 
-  if shirt.verdict.blames is some(at) and shirt.number >= @spells[at].first_shirt {
-    @spells[at].is_blamed = true
+  if shirt.verdict.blames is some(at) and shirt.number >= @buildups[at].first_shirt {
+    @buildups[at].is_blamed = true
   }
 
   shirt
