@@ -21,9 +21,7 @@ pub type Press {
   buildups: List<Buildup>,
   pub readonly loaded: Int = 0,
   pub readonly finished: Int = 0,
-  pub readonly good: Int = 0,
-  // The number of each reject that has come off.
-  rejects: ProofOnly<List<Int>> = proof_only([]),
+  tally: Tally = Tally {},
   pub readonly elapsed_ms: Int = 0,
 } where boards.size == setup.stations.size + 1 and buildups.size == setup.stations.size
   claim @setup.is_valid()
@@ -31,12 +29,12 @@ pub type Press {
   claim identical(@setup, @first_setup)
   claim @design_size == @setup.pixels_in_design()
   // A turn takes time, so the counts can't overflow before the clock does.
-  claim 0 <= @loaded <= @elapsed_ms and 0 <= @good <= @finished <= @elapsed_ms
-  claim every number in @rejects { number < @finished }
+  claim 0 <= @loaded <= @elapsed_ms and 0 <= @tally.good <= @finished <= @elapsed_ms
+  claim every number in @tally.rejects { number < @finished }
   // With no standard, no shirt is a reject and no screen is blamed.
   claim if @setup.standard is none {
-    @good == @finished
-      and @rejects.size == 0
+    @tally.good == @finished
+      and @tally.rejects.size == 0
       and every buildup in @buildups { not buildup.is_blamed }
   }
   // A new shirt is never put on top of another.

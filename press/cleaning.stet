@@ -11,6 +11,12 @@ data Buildup {
   is_blamed: Bool = false,
 }
 
+// A shirt that a screen printed before its last cleaning says nothing about it now.
+inline fn note_blame(edit buildups: [Buildup], shirt: Shirt) {
+  at = shirt.verdict.blames else return
+  if shirt.number >= buildups[at].first_shirt { buildups[at].is_blamed = true }
+}
+
 // Returns the stations whose screens need cleaning, in order. Those are the ones that carry some
 // ink, and have either reached `clean_at`, or been blamed by a shirt that they printed since they
 // were last cleaned.

@@ -1,6 +1,21 @@
-// The clock, and the rates that are measured by it.
+// The count of good shirts, the clock, and the rates that come of them.
 
 part of press
+
+// How the shirts that have come off were judged.
+data Tally {
+  good: Int = 0,
+  // The number of each reject.
+  rejects: ProofOnly<List<Int>> = proof_only([]),
+}
+
+inline fn Tally.add(edit self, shirt: Shirt) {
+  if shirt.verdict.is_reject {
+    @rejects = proof_only(@rejects + [shirt.number])
+  } else {
+    @good += 1
+  }
+}
 
 pub data Output {
   // This and its rate include rejects.
@@ -19,7 +34,7 @@ const hour_ms = 3_600_000.0
 // Returns how many shirts have come off the press, and how fast.
 export fn Press.output(self) -> Output {
   claim result.shirts == @finished
-    and result.good_shirts == @good
+    and result.good_shirts == @tally.good
     and result.elapsed_ms == @elapsed_ms
 
   // **The rate is honest.** It's the shirts over the time, apart from rounding.
@@ -29,10 +44,10 @@ export fn Press.output(self) -> Output {
     is_rate(result.shirts_per_hour, @finished, @elapsed_ms)
   }
 
-  claim if @good == 0 {
+  claim if @tally.good == 0 {
     result.good_shirts_per_hour == 0.0
   } else {
-    is_rate(result.good_shirts_per_hour, @good, @elapsed_ms)
+    is_rate(result.good_shirts_per_hour, @tally.good, @elapsed_ms)
   }
 
   claim is_rate(result.peak_shirts_per_hour, 1, @setup.turn_ms())
@@ -42,8 +57,8 @@ export fn Press.output(self) -> Output {
     elapsed_ms: @elapsed_ms,
     shirts_per_hour: hourly_rate(@finished, @elapsed_ms),
     peak_shirts_per_hour: hour_ms / F64(@setup.turn_ms()),
-    good_shirts: @good,
-    good_shirts_per_hour: hourly_rate(@good, @elapsed_ms),
+    good_shirts: @tally.good,
+    good_shirts_per_hour: hourly_rate(@tally.good, @elapsed_ms),
   }
 }
 
@@ -60,4 +75,9 @@ pub fn clock_is_full() -> never { panic("the press has run for 292 million years
 // At this rate, that time gives that many shirts, to one part in a trillion.
 spec fn is_rate(per_hour: F64, shirts: Int, ms: Int) -> Bool {
   (per_hour * F64(ms) / 1000.0 / 3600.0 - F64(shirts)).abs() <= F64(shirts) * 1e-12
+}
+
+// How many rejects have come off, among the shirts from this number on.
+pub spec fn Press.rejects_from(self, first: Int) -> Int {
+  @tally.rejects.count(number => number >= first)
 }

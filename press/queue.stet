@@ -67,6 +67,22 @@ spec fn holds(boards: [Board], number: Int) -> Bool {
   any board in boards { board.shirt?.number == number }
 }
 
+// If each shirt moves on by one board, and any new one goes on the first, it's still a queue. So a
+// shirt that has come round to the loading place is the oldest.
+proof fn turn_keeps_queue(before: [Board], after: [Board], first: Int, end: Int, new_end: Int) {
+  require before.size > 0, after.size == before.size
+  require is_queue(before, first, end), before[before.size - 1].shirt is none
+  require if new_end == end + 1 {
+    after[0].shirt?.number == end
+  } else {
+    new_end == end and after[0].shirt is none
+  }
+
+  require every at in 1..after.size { after[at].shirt?.number == before[at - 1].shirt?.number }
+  claim is_queue(after, first, new_end)
+  claim if after[after.size - 1].shirt is some(oldest) { oldest.number == first }
+}
+
 // A shirt on the press has yet to reach this station.
 pub spec fn Press.is_awaiting_shirt(self, station: Int) -> Bool {
   any at, board in @boards { at < station and board.shirt is not none }
@@ -84,8 +100,8 @@ pub spec fn Press.has_shirts_of(self, before: Press) -> Bool {
   identical(@setup, before.setup)
     and @loaded == before.loaded
     and @finished == before.finished
-    and @good == before.good
-    and @rejects == before.rejects
+    and @tally.good == before.tally.good
+    and @tally.rejects == before.tally.rejects
     and @boards.size == before.boards.size
     and every at in 0..@boards.size {
       @boards[at].number == before.boards[at].number

@@ -54,8 +54,8 @@ export fn Press.advance(edit self, fabric: Color?) -> Shirt? {
   claim identical(@setup, before.setup)
   claim @loaded == before.loaded + if fabric is none { 0 } else { 1 }
   claim @finished == before.finished + if result is none { 0 } else { 1 }
-  claim @good
-    == before.good + if result is some(shirt) and not shirt.verdict.is_reject { 1 } else { 0 }
+  claim @tally.good
+    == before.tally.good + if result is some(shirt) and not shirt.verdict.is_reject { 1 } else { 0 }
   claim every first: Int {
     is_counted = result is some(shirt) and shirt.verdict.is_reject and shirt.number >= first
     @rejects_from(first) == before.rejects_from(first) + if is_counted { 1 } else { 0 }
@@ -64,39 +64,22 @@ export fn Press.advance(edit self, fabric: Color?) -> Shirt? {
   claim @elapsed_ms == before.elapsed_ms + @setup.turn_ms()
 
   @elapsed_ms = later_by(@elapsed_ms, @setup.turn_ms())
-  loading_place = @setup.stations.size
-  if fabric is some(color) {
-    @boards[loading_place].shirt = Workpiece { number: @loaded, fabric: color }
-    @loaded += 1
-  }
-
-  // The queue is followed through the turn in steps, since the whole is too much for one search.
-  prove is_queue(@boards[..loading_place], @finished, before.loaded)
+  if fabric is some(color) { load(edit @boards, edit @loaded, color) }
   rotate(edit @boards)
-  prove every at in 1..@boards.size { identical(@boards[at], before.boards[at - 1]) }
-  spec moved = @boards
-  prove every number in @finished..@loaded { holds(moved, number) }
-  prove is_queue(moved, @finished, @loaded)
-  for at in 0..@setup.stations.size { @boards[at].work(@setup, at, edit @buildups[at].underside) }
-  for at in 0..@boards.size { @boards[at].spend_turn(@setup, at) }
-  prove every at in 0..@boards.size { @boards[at].shirt?.number == moved[at].shirt?.number }
-  prove is_queue(@boards, @finished, @loaded)
-  prove if @boards[loading_place].shirt is some(last) { last.number == @finished }
-
-  piece = try @boards[loading_place].shirt.take()
-  shirt = piece.finish(@setup)
-  @finished += 1
-  if shirt.verdict.is_reject {
-    @rejects = proof_only(@rejects + [shirt.number])
-  } else {
-    @good += 1
-  }
-
-  if shirt.verdict.blames is some(at) and shirt.number >= @buildups[at].first_shirt {
-    @buildups[at].is_blamed = true
-  }
-
+  work_stations(edit @boards, edit @buildups, @setup)
+  proof turn_keeps_queue(before.boards, @boards, @finished, before.loaded, @loaded)
+  shirt = try unload(edit @boards, edit @finished, @setup)
+  @tally.add(shirt)
+  note_blame(edit @buildups, shirt)
   shirt
+}
+
+// The steps of a turn take just the fields that they need, since a Press's claims don't hold in the
+// middle of one. They're inline, so that they're proved with all that `advance` knows.
+
+inline fn load(edit boards: [Board], edit loaded: Int, fabric: Color) {
+  boards[boards.size - 1].shirt = Workpiece { number: loaded, fabric }
+  loaded += 1
 }
 
 fn rotate(edit boards: [Board]) {
@@ -115,15 +98,23 @@ fn rotate(edit boards: [Board]) {
   }
 }
 
+// Lets each station work on the shirt that it has, and each board warm or cool for the turn.
+inline fn work_stations(edit boards: [Board], edit buildups: [Buildup], setup: Setup) {
+  for at in 0..setup.stations.size { boards[at].work(setup, at, edit buildups[at].underside) }
+  for at in 0..boards.size { boards[at].spend_turn(setup, at) }
+}
+
+// Takes off the shirt that's at the loading place, if there is one, and judges it.
+inline fn unload(edit boards: [Board], edit finished: Int, setup: Setup) -> Shirt? {
+  piece = try boards[boards.size - 1].shirt.take()
+  finished += 1
+  piece.finish(setup)
+}
+
 // The rest of this file is the terms that the claims use.
 
 // The shirt that the next turn brings to this place.
 pub spec fn Press.arriving_at(self, at: Int, fabric: Color?) -> Workpiece? {
   if 0 < at <= @boards.size { return @boards[at - 1].shirt }
   Workpiece { number: @loaded, fabric: try fabric }
-}
-
-// How many rejects have come off, among the shirts from this number on.
-pub spec fn Press.rejects_from(self, first: Int) -> Int {
-  @rejects.count(number => number >= first)
 }
