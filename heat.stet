@@ -24,6 +24,9 @@ pub data BoardHeat {
   lag_ms: Lag,
 }
 
+// Returns whether printing may resume on a board at this temperature.
+pub fn BoardHeat.is_cool(self, celsius: F64) -> Bool { celsius <= F64(@resume_at) }
+
 // Returns a board's temperature after it has spent some time in air at `around`.
 pub fn drift(celsius: F64, around: Celsius, lag_ms: Lag, ms: Size) -> F64 {
   // Only hotter air warms a board.

@@ -26,7 +26,7 @@ export fn Press.cool(edit self) -> Size {
   claim (result == 0) == (old self).is_cool()
   claim if result > 1 { not (old self).would_be_cool(result - 1) }
 
-  if @boards.all(board => board.celsius <= F64(@setup.board_heat.resume_at)) { return 0 }
+  if @boards.all(board => @setup.board_heat.is_cool(board.celsius)) { return 0 }
   ms = @cooling_ms()
   @stand_still(ms)
   ms
@@ -52,8 +52,7 @@ fn Press.cools_within(self, ms: Size) -> Bool {
   claim result == @would_be_cool(ms)
 
   for at, board in @boards {
-    is_cool = board.celsius_after_rest(@setup, at, ms) <= F64(@setup.board_heat.resume_at)
-    if not is_cool { return false }
+    if not @setup.board_heat.is_cool(board.celsius_after_rest(@setup, at, ms)) { return false }
   }
 
   true
