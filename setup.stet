@@ -118,7 +118,9 @@ pub fn Setup.design_size(self) -> Size {
   proved require @is_valid()
   claim result == @pixels_in_design()
 
-  // Blank space never puts cleaning off, and no stencil's art is left out.
+  // These two guard the spec function above, since they count each stencil's openings without it.
+  // Blank space never puts cleaning off, and no stencil's art is left out, even if it and this code
+  // share a slip.
   claim result <= @stations.sum(station => station.openings_before(@width * @height))
   claim every station in @stations { result >= station.openings_before(@width * @height) }
 
@@ -148,7 +150,8 @@ spec fn Setup.is_in_design(self, pixel: Int) -> Bool {
   }
 }
 
-// At how many of the pixels before this one its stencil is open, if it has one.
+// At how many of the pixels before this one its stencil is open, if it has one. The bounds on
+// `design_size` are stated in these, and not in `is_in_design`, which they check.
 spec fn Station.openings_before(self, pixel: Int) -> Int {
   if self is :screen(screen) {
     screen.stencil.first_items(pixel).count(opening => opening > 0)
@@ -157,7 +160,8 @@ spec fn Station.openings_before(self, pixel: Int) -> Int {
   }
 }
 
-// A pixel of the design adds an opening to at least one stencil.
+// A pixel of the design adds an opening to at least one stencil. This carries the proof of the
+// upper bound on `design_size`.
 proof fn openings_grow(stations: [Station], pixel: Size) {
   spec is_open = any station in stations {
     station is :screen(screen) and screen.stencil.get(pixel) is some(opening) and opening > 0

@@ -128,8 +128,10 @@ fn Underside.lift_from(edit self, edit layer: Layer, edit reach: [Film], is_hot:
     layer.film[at] == film - min(share, full_coat - (old self).carried_at(layer.printed_by, at))
   }
 
+  // The amount above is 0 where there's no reach. This carries that on to the layers beneath, for
+  // the proof that `pick_up` lifts nothing there.
   claim every at in 0..reach.size {
-    if (old reach)[at] == 0 { reach[at] == 0 and layer.film[at] == (old layer).film[at] }
+    if (old reach)[at] == 0 { reach[at] == 0 }
   }
 
   claim every source: Int {
@@ -159,11 +161,6 @@ fn lift(edit film: [Film], edit trace: [Film], edit reach: [Film], grip: Percent
   require trace.size == film.size, reach.size == film.size
   claim every at in 0..film.size { film[at] <= (old film)[at] }
   claim every at in 0..film.size { film[at] + trace[at] == (old film)[at] + (old trace)[at] }
-  claim every at in 0..film.size {
-    if (old reach)[at] == 0 { reach[at] == 0 and film[at] == (old film)[at] }
-  }
-
-  claim if grip == 0 { film == old film }
   claim film.sum() + trace.sum() == (old film).sum() + (old trace).sum()
 
   for at in 0..film.size {

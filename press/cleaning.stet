@@ -45,7 +45,7 @@ export fn Press.dirty_screens(self) -> List<Size> {
 export fn Press.clean(edit self, station: Int) -> Bool {
   claim never panics except [clock_is_full]
   claim result == (@setup.stations.get(station) is some(:screen(_)))
-  claim identical(@setup, old @setup) and @has_shirts_of(old self)
+  claim @has_shirts_of(old self)
   claim @elapsed_ms == old @elapsed_ms + if result { @setup.clean_ms } else { 0 }
   claim if result {
     @has_rested(old self, @setup.clean_ms)

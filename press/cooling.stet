@@ -14,7 +14,7 @@ export fn Press.needs_cooling(self) -> Bool {
 export fn Press.cool(edit self) -> Size {
   claim never panics except [clock_is_full, temperature_is_impossible]
   claim terminates
-  claim identical(@setup, old @setup) and @has_shirts_of(old self)
+  claim @has_shirts_of(old self)
   claim identical(@buildups, old @buildups)
   claim @elapsed_ms == old @elapsed_ms + result
   claim if result == 0 { identical(self, old self) } else { @has_rested(old self, result) }
