@@ -136,14 +136,23 @@ export fn run(edit press: Press, order: Order, deliver: fn(Shirt)) -> List<Notic
     decreases (spares, to_load, press.setup.stations.size - bare_stations)
     invariant 0 <= bare_stations <= press.setup.stations.size
       and not press.is_awaiting_shirt(bare_stations)
+
+    // `to_load` and `spares` are what's left of the order, given its rejects so far.
     invariant press.loaded + to_load == end_of(order, before, press)
       and identical(press.setup, before.setup)
     invariant spares == max(0, order.spares - press.rejects_from(first_shirt))
-    invariant press.loaded >= first_shirt
-    invariant press.rejects_from(first_shirt) <= max(0, press.finished - first_shirt)
+
+    // Each shirt that has come off has been handed over.
     invariant hand_over.calls.size == press.finished - before.finished
+
+    // Nothing has cooled the press since its latest turn.
     invariant was_left_hot(before) == press.is_hot()
+
+    // Every notice so far is true.
     invariant tells_only(notices, before, order)
+
+    // Before the first turn, the press is as it came. After that, its needs at the start have been
+    // told, and it's as a turn left it.
     invariant if Press.advance called {
       tells_needs(notices, before, order, end_of(order, before, before))
         and any Press.advance(turned, _) returned _ { identical(turned, press) }
@@ -151,10 +160,12 @@ export fn run(edit press: Press, order: Order, deliver: fn(Shirt)) -> List<Notic
       identical(press, before)
     }
 
+    // The needs after each turn have been told, apart from the latest turn's, which come next.
     invariant every Press.advance(turned, _) returned _ {
       identical(turned, press) or tells_needs(notices, turned, order, end_of(order, before, turned))
     }
 
+    // The clock has moved on by just the turns and the listed stops.
     invariant press.elapsed_ms
       == before.elapsed_ms + Press.advance.calls.size * before.setup.turn_ms() + stopped_ms(notices)
 
