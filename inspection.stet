@@ -1,7 +1,7 @@
 // Judges a shirt against the press's standard.
 
 import ./ink { Color, Film, Layer }
-import ./picture { Smudges, color_at, color_without, overlaid, paint }
+import ./picture { LeftOut, color_at, color_without, overlaid, paint }
 import ./setup { Setup, Standard, Station }
 
 // With no standard, every shirt is good, and has no flaws.
@@ -52,9 +52,10 @@ fn passes_without_smudges(
 ) -> Bool {
   proved require every layer in layers { layer.film.size == intended.size }
   claim result
-    == (flaws_without(:all, fabric, layers, intended, standard).size <= standard.flaws_allowed)
+    == (flaws_without(:all_smudges, fabric, layers, intended, standard).size
+      <= standard.flaws_allowed)
 
-  pixels = List.filled_by(intended.size, at => color_without(:all, fabric, layers, at))
+  pixels = List.filled_by(intended.size, at => color_without(:all_smudges, fabric, layers, at))
   flaws_in(pixels, intended, standard).size <= standard.flaws_allowed
 }
 
@@ -112,7 +113,7 @@ fn error_without(
 
   var total: i128 = 0
   for at in flaws {
-    total += error_of(color_without(:left_by(station), fabric, layers, at), intended[at])
+    total += error_of(color_without(:smudges_by(station), fabric, layers, at), intended[at])
   }
 
   total
@@ -165,7 +166,7 @@ pub spec fn Verdict.is_fair(self, setup: Setup, fabric: Color, layers: [Layer]) 
   intended = intended_picture(setup, fabric)
   flaws = flaws_without(none, fabric, layers, intended, standard)
   is_too_thin =
-    flaws_without(:all, fabric, layers, intended, standard).size > standard.flaws_allowed
+    flaws_without(:all_smudges, fabric, layers, intended, standard).size > standard.flaws_allowed
   @flaws == flaws.size
     and @is_reject == (flaws.size > standard.flaws_allowed)
     and (@blames is not none) == (@is_reject and not is_too_thin)
@@ -210,7 +211,7 @@ pub spec fn gap(a: Color, b: Color) -> Int {
 }
 
 spec fn flaws_without(
-  left_out: Smudges?,
+  left_out: LeftOut?,
   fabric: Color,
   layers: [Layer],
   intended: [Color],
@@ -236,7 +237,7 @@ spec fn error_left(
   flaws: [Int],
 ) -> Int {
   flaws.sum(
-    at => gap(color_at(fabric, layers, at, :left_by(station)), intended.get(at) else fabric)
+    at => gap(color_at(fabric, layers, at, :smudges_by(station)), intended.get(at) else fabric)
   )
 }
 
@@ -251,8 +252,9 @@ proof fn some_flaw_is_smudged(
   require pixels <= intended.size
   claim range_list(0, pixels)
         .count(at => gap(color_at(fabric, layers, at, none), intended[at]) > standard.tolerance)
-      <= range_list(0, pixels)
-        .count(at => gap(color_at(fabric, layers, at, :all), intended[at]) > standard.tolerance)
+      <= range_list(0, pixels).count(
+        at => gap(color_at(fabric, layers, at, :all_smudges), intended[at]) > standard.tolerance
+      )
     or any layer in layers {
       has_smudge_on(layers, layer.left_by, flaws_without(none, fabric, layers, intended, standard))
     }
@@ -264,7 +266,7 @@ proof fn some_flaw_is_smudged(
 }
 
 proof fn only_smudges_differ(fabric: Color, layers: [Layer], at: Int) {
-  claim color_at(fabric, layers, at, none) == color_at(fabric, layers, at, :all)
+  claim color_at(fabric, layers, at, none) == color_at(fabric, layers, at, :all_smudges)
     or any layer in layers {
       layer.left_by != layer.printed_by and (layer.film.get(at) else 0) > 0
     }

@@ -13,18 +13,18 @@ pub fn paint(edit pixels: [Color], layer: Layer) {
   }
 }
 
-// The smudges to leave out of a picture. `left_by` holds a screen's station.
-pub type Smudges = all | left_by(Size)
+// What to leave out of a picture. `smudges_by` holds a screen's station.
+pub type LeftOut = all_smudges | smudges_by(Size)
 
-fn Smudges.include(self, layer: Layer) -> Bool {
+fn LeftOut.includes(self, layer: Layer) -> Bool {
   match self {
-    :all => layer.is_smudge()
-    :left_by(station) => layer.is_smudge() and layer.left_by == station
+    :all_smudges => layer.is_smudge()
+    :smudges_by(station) => layer.is_smudge() and layer.left_by == station
   }
 }
 
 // Returns how one pixel would look without those smudges.
-pub fn color_without(left_out: Smudges, fabric: Color, layers: [Layer], at: Size) -> Color {
+pub fn color_without(left_out: LeftOut, fabric: Color, layers: [Layer], at: Size) -> Color {
   proved require every layer in layers { at < layer.film.size }
   claim result == color_at(fabric, layers, at, left_out)
 
@@ -33,20 +33,20 @@ pub fn color_without(left_out: Smudges, fabric: Color, layers: [Layer], at: Size
     invariant color == color_at(fabric, layers[..done], at, left_out)
 
     film = layer.film[at]
-    if film > 0 and not left_out.include(layer) { color = seen_through(layer.ink, film, color) }
+    if film > 0 and not left_out.includes(layer) { color = seen_through(layer.ink, film, color) }
   }
 
   color
 }
 
 // How one pixel of these layers looks, without any smudges that are left out.
-pub spec fn color_at(fabric: Color, layers: [Layer], at: Int, left_out: Smudges?) -> Color {
+pub spec fn color_at(fabric: Color, layers: [Layer], at: Int, left_out: LeftOut?) -> Color {
   claim if every layer in layers { (layer.film.get(at) else 0) == 0 } { result == fabric }
 
   top = layers.last() else return fabric
   beneath = color_at(fabric, layers[..layers.size - 1], at, left_out)
-  is_left_out =
-    top.left_by != top.printed_by and (left_out == :all or left_out == :left_by(top.left_by))
+  is_left_out = top.left_by != top.printed_by
+    and (left_out == :all_smudges or left_out == :smudges_by(top.left_by))
   if is_left_out { beneath } else { overlaid(top.ink, top.film.get(at) else 0, beneath) }
 }
 

@@ -95,7 +95,7 @@ pub spec fn Screen.is_stroke(
   // What it carries at a pixel was there already, was lifted there, or was dragged from the pixel
   // that's the whole drag above it.
   remains = after[..before.size]
-  traces_stay_in_place = every source: Int {
+  traces_move_only_by_the_drag = every source: Int {
     every pixel in 0..@stencil.size {
       here = gathered(underside_before, before, remains, source, pixel)
       above = gathered(underside_before, before, remains, source, pixel - drag_distance)
@@ -121,7 +121,7 @@ pub spec fn Screen.is_stroke(
     and ink_adds_up
     and new_ink_is_wet
     and only_closed_mesh_lifts
-    and traces_stay_in_place
+    and traces_move_only_by_the_drag
     and lowest_traces_stay
 }
 
@@ -148,7 +148,7 @@ pub fn Screen.stroke(
   // This comes first, so that a shirt only gets ink that was picked up from earlier shirts.
   smudges = underside.release(station, @release)
   underside.pick_up(edit layers, @reach(), is_hot)
-  underside.smear(drag_distance, @smear)
+  underside.drag_traces(drag_distance, @smear)
   layers.append(smudges)
   layers.push(@print(station))
 }

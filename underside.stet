@@ -222,8 +222,9 @@ fn split_off(edit trace: [Film], share: Percent) -> List<Film> {
 }
 
 // Drags a share of each trace down the picture, as the squeegee does. So a smudge grows into a
-// streak as the run goes on. `distance` is in pixels, counted row by row.
-pub fn Underside.smear(edit self, distance: Size, share: Percent) {
+// streak as the run goes on. The share is the screen's `smear`. The distance is the setup's `drag`,
+// in pixels counted row by row.
+pub fn Underside.drag_traces(edit self, distance: Size, share: Percent) {
   claim @has_files_of(old self)
   claim every source: Int { @carried(source) == (old self).carried(source) }
   claim every source: Int {
@@ -246,11 +247,11 @@ pub fn Underside.smear(edit self, distance: Size, share: Percent) {
   for source, edit slot in @traces {
     invariant every i in source..@traces.size { @traces[i] == (old self).traces[i] }
 
-    if edit slot is some(trace) { drag(edit trace.film, distance, share) }
+    if edit slot is some(trace) { drag_trace(edit trace.film, distance, share) }
   }
 }
 
-fn drag(edit trace: [Film], distance: Size, share: Percent) {
+fn drag_trace(edit trace: [Film], distance: Size, share: Percent) {
   claim trace.sum() == (old trace).sum()
   claim every at in 0..trace.size {
     trace[at]
