@@ -49,7 +49,7 @@ pub fn Layer.is_smudge(self) -> Bool { @left_by != @printed_by }
 // Returns how much of it sticks to a screen now. That falls steadily as it dries, and a hot stroke
 // adds to it until it's dry.
 pub fn Layer.grip(self, is_hot: Bool) -> Percent {
-  claim result == @share_lifted(is_hot)
+  claim result == @grip_spec(is_hot)
 
   if @is_dry() { return 0 }
   share = (@ink.tack * (@ink.full_heat() - @heat)).ceil_div(@ink.full_heat())
@@ -80,7 +80,7 @@ pub spec fn ink_from_at(layers: [Layer], source: Int, at: Int) -> Int {
 }
 
 // The percentage that a stroke lifts of what it touches of this layer.
-pub spec fn Layer.share_lifted(self, is_hot: Bool) -> Int {
+pub spec fn Layer.grip_spec(self, is_hot: Bool) -> Int {
   needed = 1000 * @ink.heat_to_dry
   if @heat >= needed { return 0 }
   firm = @ink.tack - @ink.tack * @heat / needed

@@ -1,7 +1,7 @@
 // Judges a shirt against the press's standard.
 
 import ./ink { Color, Film, Layer }
-import ./picture { LeftOut, color_at, color_without, overlaid, paint }
+import ./picture { LeftOut, color_at, color_at_spec, overlaid, paint }
 import ./setup { Setup, Standard, Station }
 
 // With no standard, every shirt is good, and has no flaws.
@@ -23,7 +23,10 @@ pub fn inspect(setup: Setup, fabric: Color, layers: [Layer], pixels: [Color]) ->
     layer.film.size == pixels.size and layer.left_by < setup.stations.size
   }
 
-  proved require every at in 0..pixels.size { pixels[at] == color_at(fabric, layers, at, none) }
+  proved require every at in 0..pixels.size {
+    pixels[at] == color_at_spec(fabric, layers, at, none)
+  }
+
   claim result.is_fair(setup, fabric, layers)
   claim if result.blames is some(station) { station < setup.stations.size }
 
@@ -55,7 +58,7 @@ fn passes_without_smudges(
     == (flaws_without(:all_smudges, fabric, layers, intended, standard).size
       <= standard.flaws_allowed)
 
-  pixels = List.filled_by(intended.size, at => color_without(:all_smudges, fabric, layers, at))
+  pixels = List.filled_by(intended.size, at => color_at(fabric, layers, at, :all_smudges))
   flaws_in(pixels, intended, standard).size <= standard.flaws_allowed
 }
 
@@ -75,10 +78,10 @@ fn screen_to_blame(
     // It's the one to blame among the stations so far.
     invariant is_most_to_blame(blamed, station, fabric, layers, intended, flaws)
     invariant if blamed is some(at) {
-      least_error == error_left(at, fabric, layers, intended, flaws)
+      least_error == error_without_spec(at, fabric, layers, intended, flaws)
     }
 
-    if not has_smudged(station, layers, flaws) { continue }
+    if not has_smudged(layers, station, flaws) { continue }
     error = error_without(station, fabric, layers, intended, flaws)
     if blamed is none or error <= least_error { (blamed, least_error) = (station, error) }
   }
@@ -87,12 +90,12 @@ fn screen_to_blame(
 }
 
 // Returns whether this screen left a smudge on one of the flaws, even a smudge that's hidden.
-fn has_smudged(station: Size, layers: [Layer], flaws: [Size]) -> Bool {
+fn has_smudged(layers: [Layer], station: Size, flaws: [Size]) -> Bool {
   proved require every layer in layers {
     every at in flaws { at < layer.film.size }
   }
 
-  claim result == has_smudge_on(layers, station, flaws)
+  claim result == has_smudged_spec(layers, station, flaws)
 
   layers.any(layer => {
     layer.is_smudge() and layer.left_by == station and flaws.any(at => layer.film[at] > 0)
@@ -109,11 +112,11 @@ fn error_without(
 ) -> i128 {
   proved require every layer in layers { layer.film.size == intended.size }
   proved require every at in flaws { at < intended.size }
-  claim result == error_left(station, fabric, layers, intended, flaws)
+  claim result == error_without_spec(station, fabric, layers, intended, flaws)
 
   var total: i128 = 0
   for at in flaws {
-    total += error_of(color_without(:smudges_by(station), fabric, layers, at), intended[at])
+    total += error_of(color_at(fabric, layers, at, :smudges_by(station)), intended[at])
   }
 
   total
@@ -123,7 +126,7 @@ fn error_without(
 // ink.
 fn intended_print(setup: Setup, fabric: Color) -> List<Color> {
   proved require setup.is_valid()
-  claim result == intended_picture(setup, fabric)
+  claim result == intended_print_spec(setup, fabric)
 
   var pixels = List.filled(setup.pixel_count(), fabric)
   for at, station in setup.stations {
@@ -136,8 +139,8 @@ fn intended_print(setup: Setup, fabric: Color) -> List<Color> {
 // Returns the pixels that are flaws.
 fn flaws_in(pixels: [Color], intended: [Color], standard: Standard) -> List<Size> {
   require pixels.size == intended.size
-  claim result
-    == range_list(0, pixels.size).filter(at => gap(pixels[at], intended[at]) > standard.tolerance)
+  claim result == range_list(0, pixels.size)
+    .filter(at => error_of_spec(pixels[at], intended[at]) > standard.tolerance)
 
   var flaws = List<Size>()
   for at, color in pixels {
@@ -148,7 +151,7 @@ fn flaws_in(pixels: [Color], intended: [Color], standard: Standard) -> List<Size
 }
 
 fn error_of(seen: Color, intended: Color) -> u8 {
-  claim result == gap(seen, intended)
+  claim result == error_of_spec(seen, intended)
 
   red = distance(seen.red, intended.red)
   green = distance(seen.green, intended.green)
@@ -163,7 +166,7 @@ fn distance(a: u8, b: u8) -> u8 { max(a, b) - min(a, b) }
 // The verdict is the one that the standard gives to a shirt with these layers.
 pub spec fn Verdict.is_fair(self, setup: Setup, fabric: Color, layers: [Layer]) -> Bool {
   standard = setup.standard else return @flaws == 0 and not @is_reject and @blames is none
-  intended = intended_picture(setup, fabric)
+  intended = intended_print_spec(setup, fabric)
   flaws = flaws_without(none, fabric, layers, intended, standard)
   is_too_thin =
     flaws_without(:all_smudges, fabric, layers, intended, standard).size > standard.flaws_allowed
@@ -183,15 +186,18 @@ spec fn is_most_to_blame(
   intended: [Color],
   flaws: [Int],
 ) -> Bool {
-  blamed = choice else return every other in 0..stations { not has_smudge_on(layers, other, flaws) }
-  least = error_left(blamed, fabric, layers, intended, flaws)
-  blamed < stations and has_smudge_on(layers, blamed, flaws) and every other in 0..stations {
-    error = error_left(other, fabric, layers, intended, flaws)
-    if has_smudge_on(layers, other, flaws) { error > least or (error == least and other <= blamed) }
+  blamed = choice
+    else return every other in 0..stations { not has_smudged_spec(layers, other, flaws) }
+  least = error_without_spec(blamed, fabric, layers, intended, flaws)
+  blamed < stations and has_smudged_spec(layers, blamed, flaws) and every other in 0..stations {
+    error = error_without_spec(other, fabric, layers, intended, flaws)
+    if has_smudged_spec(layers, other, flaws) {
+      error > least or (error == least and other <= blamed)
+    }
   }
 }
 
-spec fn intended_picture(setup: Setup, fabric: Color) -> [Color] {
+spec fn intended_print_spec(setup: Setup, fabric: Color) -> [Color] {
   range_list(0, setup.width * setup.height).map(at => intended_at(setup.stations, fabric, at))
 }
 
@@ -202,12 +208,23 @@ pub spec fn intended_at(stations: [Station], fabric: Color, at: Int) -> Color {
   overlaid(screen.ink, Film(100 * screen.coat * (screen.stencil.get(at) else 0) / 255), beneath)
 }
 
-pub spec fn gap(a: Color, b: Color) -> Int {
+pub spec fn error_of_spec(a: Color, b: Color) -> Int {
   opaque
 
   claim 0 <= result <= 255
 
   max((Int(a.red) - b.red).abs(), max((Int(a.green) - b.green).abs(), (Int(a.blue) - b.blue).abs()))
+}
+
+// The error of one pixel, without any smudges that are left out.
+spec fn error_at(
+  at: Int,
+  left_out: LeftOut?,
+  fabric: Color,
+  layers: [Layer],
+  intended: [Color],
+) -> Int {
+  error_of_spec(color_at_spec(fabric, layers, at, left_out), intended.get(at) else fabric)
 }
 
 spec fn flaws_without(
@@ -218,10 +235,10 @@ spec fn flaws_without(
   standard: Standard,
 ) -> [Int] {
   range_list(0, intended.size)
-    .filter(at => gap(color_at(fabric, layers, at, left_out), intended[at]) > standard.tolerance)
+    .filter(at => error_at(at, left_out, fabric, layers, intended) > standard.tolerance)
 }
 
-spec fn has_smudge_on(layers: [Layer], station: Int, flaws: [Int]) -> Bool {
+spec fn has_smudged_spec(layers: [Layer], station: Int, flaws: [Int]) -> Bool {
   any layer in layers {
     layer.left_by == station
       and layer.printed_by != station
@@ -229,16 +246,14 @@ spec fn has_smudge_on(layers: [Layer], station: Int, flaws: [Int]) -> Bool {
   }
 }
 
-spec fn error_left(
+spec fn error_without_spec(
   station: Size,
   fabric: Color,
   layers: [Layer],
   intended: [Color],
   flaws: [Int],
 ) -> Int {
-  flaws.sum(
-    at => gap(color_at(fabric, layers, at, :smudges_by(station)), intended.get(at) else fabric)
-  )
+  flaws.sum(at => error_at(at, :smudges_by(station), fabric, layers, intended))
 }
 
 // If leaving the smudges out mends any of the first `pixels`, then one of them lies on a flaw.
@@ -249,15 +264,16 @@ proof fn some_flaw_is_smudged(
   standard: Standard,
   pixels: Size,
 ) {
+  spec flaws = flaws_without(none, fabric, layers, intended, standard)
+  spec with_smudges = range_list(0, pixels)
+    .count(at => error_at(at, none, fabric, layers, intended) > standard.tolerance)
+  spec without_smudges = range_list(0, pixels)
+    .count(at => error_at(at, :all_smudges, fabric, layers, intended) > standard.tolerance)
+
   require pixels <= intended.size
-  claim range_list(0, pixels)
-        .count(at => gap(color_at(fabric, layers, at, none), intended[at]) > standard.tolerance)
-      <= range_list(0, pixels).count(
-        at => gap(color_at(fabric, layers, at, :all_smudges), intended[at]) > standard.tolerance
-      )
-    or any layer in layers {
-      has_smudge_on(layers, layer.left_by, flaws_without(none, fabric, layers, intended, standard))
-    }
+
+  claim with_smudges <= without_smudges
+    or any layer in layers { has_smudged_spec(layers, layer.left_by, flaws) }
 
   if pixels > 0 {
     some_flaw_is_smudged(fabric, layers, intended, standard, pixels - 1)
@@ -266,7 +282,7 @@ proof fn some_flaw_is_smudged(
 }
 
 proof fn only_smudges_differ(fabric: Color, layers: [Layer], at: Int) {
-  claim color_at(fabric, layers, at, none) == color_at(fabric, layers, at, :all_smudges)
+  claim color_at_spec(fabric, layers, at, none) == color_at_spec(fabric, layers, at, :all_smudges)
     or any layer in layers {
       layer.left_by != layer.printed_by and (layer.film.get(at) else 0) > 0
     }

@@ -23,14 +23,14 @@ fn LeftOut.includes(self, layer: Layer) -> Bool {
   }
 }
 
-// Returns how one pixel would look without those smudges.
-pub fn color_without(left_out: LeftOut, fabric: Color, layers: [Layer], at: Size) -> Color {
+// Returns how one pixel of these layers would look without those smudges.
+pub fn color_at(fabric: Color, layers: [Layer], at: Size, left_out: LeftOut) -> Color {
   proved require every layer in layers { at < layer.film.size }
-  claim result == color_at(fabric, layers, at, left_out)
+  claim result == color_at_spec(fabric, layers, at, left_out)
 
   var color = fabric
   for done, layer in layers {
-    invariant color == color_at(fabric, layers[..done], at, left_out)
+    invariant color == color_at_spec(fabric, layers[..done], at, left_out)
 
     film = layer.film[at]
     if film > 0 and not left_out.includes(layer) { color = seen_through(layer.ink, film, color) }
@@ -40,11 +40,11 @@ pub fn color_without(left_out: LeftOut, fabric: Color, layers: [Layer], at: Size
 }
 
 // How one pixel of these layers looks, without any smudges that are left out.
-pub spec fn color_at(fabric: Color, layers: [Layer], at: Int, left_out: LeftOut?) -> Color {
+pub spec fn color_at_spec(fabric: Color, layers: [Layer], at: Int, left_out: LeftOut?) -> Color {
   claim if every layer in layers { (layer.film.get(at) else 0) == 0 } { result == fabric }
 
   top = layers.last() else return fabric
-  beneath = color_at(fabric, layers[..layers.size - 1], at, left_out)
+  beneath = color_at_spec(fabric, layers[..layers.size - 1], at, left_out)
   is_left_out = top.left_by != top.printed_by
     and (left_out == :all_smudges or left_out == :smudges_by(top.left_by))
   if is_left_out { beneath } else { overlaid(top.ink, top.film.get(at) else 0, beneath) }

@@ -27,7 +27,7 @@ pub type Press {
   claim @setup.is_valid()
   // The setup never changes.
   claim identical(@setup, @first_setup)
-  claim @design_size == @setup.pixels_in_design()
+  claim @design_size == @setup.design_size_spec()
   // A turn takes time, so the counts can't overflow before the clock does.
   claim 0 <= @loaded <= @elapsed_ms and 0 <= @tally.good <= @finished <= @elapsed_ms
   claim every number in @tally.rejects { number < @finished }

@@ -116,7 +116,7 @@ pub fn Setup.drag_distance(self) -> Size {
 // Returns how many pixels the design has. Those are the ones at which any stencil is open at all.
 pub fn Setup.design_size(self) -> Size {
   proved require @is_valid()
-  claim result == @pixels_in_design()
+  claim result == @design_size_spec()
 
   // These two guard the spec function above, since they count each stencil's openings without it.
   // Blank space never puts cleaning off, and no stencil's art is left out, even if it and this code
@@ -140,7 +140,7 @@ pub fn Setup.design_size(self) -> Size {
   size
 }
 
-pub spec fn Setup.pixels_in_design(self) -> Int {
+pub spec fn Setup.design_size_spec(self) -> Int {
   range_list(0, @width * @height).count(pixel => @is_in_design(pixel))
 }
 
@@ -192,11 +192,11 @@ pub fn Setup.turn_ms(self) -> Int {
 // It's long enough for the loading and for every station, and no longer.
 spec fn Setup.is_dwell(self, ms: Int) -> Bool {
   ms >= @load_ms
-    and every station in @stations { ms >= station.needed_ms() }
-    and (ms == @load_ms or any station in @stations { ms == station.needed_ms() })
+    and every station in @stations { ms >= station.work_ms_spec() }
+    and (ms == @load_ms or any station in @stations { ms == station.work_ms_spec() })
 }
 
-spec fn Station.needed_ms(self) -> Int {
+spec fn Station.work_ms_spec(self) -> Int {
   if self is :screen(screen) { return screen.stroke_ms }
   if self is :heater(heater) { heater.on_ms } else { 0 }
 }

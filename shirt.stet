@@ -1,8 +1,8 @@
 // A shirt, as it is on the press and as it comes off.
 
 import ./ink { Color, Film, Layer }
-import ./inspection { Verdict, gap, inspect, intended_at }
-import ./picture { color_at, paint }
+import ./inspection { Verdict, error_of_spec, inspect, intended_at }
+import ./picture { color_at_spec, paint }
 import ./setup { Setup }
 
 // A shirt that's still on its board. Its layers are in order from the fabric up.
@@ -68,7 +68,7 @@ pub spec fn Shirt.is_judged_fairly(self, piece: Workpiece, setup: Setup) -> Bool
   opaque
 
   @verdict.is_fair(setup, piece.fabric, piece.layers) and every at in 0..@pixels.size {
-    @pixels[at] == color_at(piece.fabric, piece.layers, at, none)
+    @pixels[at] == color_at_spec(piece.fabric, piece.layers, at, none)
   }
 }
 
@@ -82,7 +82,7 @@ pub spec fn Shirt.has_evidence(self, fabric: Color, setup: Setup) -> Bool {
     smudge.left_by == blamed and any at, film in smudge.film {
       film > 0
         and at < @pixels.size
-        and gap(@pixels[at], intended_at(setup.stations, fabric, at)) > standard.tolerance
+        and error_of_spec(@pixels[at], intended_at(setup.stations, fabric, at)) > standard.tolerance
     }
   }
 }

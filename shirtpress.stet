@@ -135,7 +135,7 @@ export fn run(edit press: Press, order: Order, deliver: fn(Shirt)) -> List<Notic
     // Once the order is loaded, each turn leaves one more station bare, until a spare is used.
     decreases (spares, to_load, press.setup.stations.size - bare_stations)
     invariant 0 <= bare_stations <= press.setup.stations.size
-      and not press.is_awaiting_shirt(bare_stations)
+      and not press.has_shirt_before_spec(bare_stations)
 
     // `to_load` and `spares` are what's left of the order, given its rejects so far.
     invariant press.loaded + to_load == end_of(order, before, press)
@@ -332,9 +332,9 @@ spec fn has_need(press: Press, need: Need) -> Bool {
 spec fn is_due(press: Press, need: Need, order: Order, end: Int) -> Bool {
   match need {
     :cleaning(station) =>
-      order.stops_to_clean and (press.loaded < end or press.is_awaiting_shirt(station))
+      order.stops_to_clean and (press.loaded < end or press.has_shirt_before_spec(station))
     :cooling => order.stops_to_cool and any at, station in press.setup.stations {
-      station is :screen(_) | :heater(_) and (press.loaded < end or press.is_awaiting_shirt(at))
+      station is :screen(_) | :heater(_) and (press.loaded < end or press.has_shirt_before_spec(at))
     }
   }
 }

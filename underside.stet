@@ -67,13 +67,13 @@ pub fn Underside.new() -> Underside {
   Underside {}
 }
 
-pub spec fn Underside.all_carried(self) -> Int {
+pub spec fn Underside.total_spec(self) -> Int {
   @traces.sum(slot => if slot is some(trace) { trace.film.sum() } else { 0 })
 }
 
 // Returns the ink that it carries, added up over every pixel.
 pub fn Underside.total(self) -> i128 {
-  claim result == @all_carried()
+  claim result == @total_spec()
 
   var total: i128 = 0
   for slot in @traces {
@@ -124,7 +124,7 @@ fn Underside.lift_from(edit self, edit layer: Layer, edit reach: [Film], is_hot:
 
   // It lifts the layer's share of what it touches, as far as it has room.
   claim every at, film in (old layer).film {
-    share = min(film, (old reach)[at]) * (old layer).share_lifted(is_hot) / 100
+    share = min(film, (old reach)[at]) * (old layer).grip_spec(is_hot) / 100
     layer.film[at] == film - min(share, full_coat - (old self).carried_at(layer.printed_by, at))
   }
 

@@ -75,6 +75,6 @@ export fn Press.clean(edit self, station: Int) -> Bool {
 
 pub spec fn Press.is_dirty(self, at: Int) -> Bool {
   some(:screen(screen)) = @setup.stations.get(at) else return false
-  limit = if @buildups[at].is_blamed { 0 } else { screen.clean_at * @setup.pixels_in_design() }
-  @buildups[at].underside.all_carried() >= max(1, limit)
+  limit = if @buildups[at].is_blamed { 0 } else { screen.clean_at * @setup.design_size_spec() }
+  @buildups[at].underside.total_spec() >= max(1, limit)
 }

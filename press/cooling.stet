@@ -24,7 +24,7 @@ export fn Press.cool(edit self) -> Size {
 
   // It stops just if a board is above the mark, and a millisecond less wouldn't do.
   claim (result == 0) == (old self).is_cool()
-  claim if result > 1 { not (old self).would_be_cool(result - 1) }
+  claim if result > 1 { not (old self).cools_within_spec(result - 1) }
 
   if @boards.all(board => @setup.board_heat.is_cool(board.celsius)) { return 0 }
   ms = @cooling_ms()
@@ -35,8 +35,8 @@ export fn Press.cool(edit self) -> Size {
 // Searches by halves. Solving for the time with `ln` would round differently from the cooling
 // itself, and could stop short.
 fn Press.cooling_ms(self) -> Size {
-  claim result > 0 and @would_be_cool(result)
-  claim if result > 1 { not @would_be_cool(result - 1) }
+  claim result > 0 and @cools_within_spec(result)
+  claim if result > 1 { not @cools_within_spec(result - 1) }
 
   if not @cools_within(longest_cooling_ms) { temperature_is_impossible() }
   var too_short: Size = 0, enough: Size = longest_cooling_ms
@@ -49,7 +49,7 @@ fn Press.cooling_ms(self) -> Size {
 }
 
 fn Press.cools_within(self, ms: Size) -> Bool {
-  claim result == @would_be_cool(ms)
+  claim result == @cools_within_spec(ms)
 
   for at, board in @boards {
     if not @setup.board_heat.is_cool(board.celsius_after_rest(@setup, at, ms)) { return false }
@@ -74,7 +74,7 @@ pub spec fn Press.is_cool(self) -> Bool {
 }
 
 // How hot the board at `at` would be, once it had stood in that station's air for this long.
-spec fn Press.rested_celsius(self, at: Int, board: Board, ms: Size) -> F64 {
+spec fn Press.celsius_after_rest_spec(self, at: Int, board: Board, ms: Size) -> F64 {
   lag_ms = if @setup.stations.get(at) is some(:fan(fan)) {
     fan.lag_ms
   } else {
@@ -86,12 +86,12 @@ spec fn Press.rested_celsius(self, at: Int, board: Board, ms: Size) -> F64 {
 
 spec fn Press.has_rested(self, before: Press, ms: Size) -> Bool {
   @boards.size == before.boards.size and every at, board in before.boards {
-    identical(@boards[at].celsius, before.rested_celsius(at, board, ms))
+    identical(@boards[at].celsius, before.celsius_after_rest_spec(at, board, ms))
   }
 }
 
-spec fn Press.would_be_cool(self, ms: Size) -> Bool {
+spec fn Press.cools_within_spec(self, ms: Size) -> Bool {
   every at, board in @boards {
-    @rested_celsius(at, board, ms) <= F64(@setup.board_heat.resume_at)
+    @celsius_after_rest_spec(at, board, ms) <= F64(@setup.board_heat.resume_at)
   }
 }

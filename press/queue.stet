@@ -10,7 +10,7 @@ export fn Press.is_empty(self) -> Bool {
 }
 
 pub fn Press.has_shirt_before(self, station: Size) -> Bool {
-  claim result == @is_awaiting_shirt(station)
+  claim result == @has_shirt_before_spec(station)
 
   @boards.first_items(station).any(board => board.shirt is not none)
 }
@@ -84,7 +84,7 @@ proof fn turn_keeps_queue(before: [Board], after: [Board], first: Int, end: Int,
 }
 
 // A shirt on the press has yet to reach this station.
-pub spec fn Press.is_awaiting_shirt(self, station: Int) -> Bool {
+pub spec fn Press.has_shirt_before_spec(self, station: Int) -> Bool {
   any at, board in @boards { at < station and board.shirt is not none }
 }
 
