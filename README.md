@@ -118,7 +118,7 @@ These rely on the formula for how a film of ink looks over a color, which is onl
 **Crashes.** No index, sum, division or conversion in the library can fail. The library has two panics of its own, which end the process as a number out of range does. One is for a clock that passes 2^63 ms, which is 292 million years. The other is for a board that would never cool, as it's hotter than any heater can be. `Press_cool` checks for that on every call, and that it never happens is only tested.
 
 ## What's only tested
-The prover can't follow the formula for heat, which uses `exp`. So the boards' temperatures are compared, to a millionth of a degree, with a separate, plain model in tests/model.tests. The model also checks the amounts of ink on each shirt, the colors in the picture, the order of one screen's smudges, the order of notices, that no notice is repeated, and the length that each notice gives for its stop. Generated presses test that making each pixel n by n, with the drag and the flaws allowed to match, changes no reject, blame, notice or rate, that blank rows above the art, or columns beside it, change no notice and no rate, that rows below it change none once there's a drag's worth for each shirt, that hot tack changes no answer while every order stops to cool, and that with no hot tack, skipping those stops changes no shirt. Which reason a bad setup is given has example tests, and test/hosts.sh runs the C callers, and checks the studio's report, the marks in its picture, and what it does when the report can't be written.
+The prover can't follow the formula for heat, which uses `exp`. So the boards' temperatures are compared, to a millionth of a degree, with a separate, plain model in tests/model.tests. The model also checks the amounts of ink on each shirt, the colors in the picture, the order of one screen's smudges, the order of notices, that no notice is repeated, and the length that each notice gives for its stop. Generated presses test that making each pixel n by n, with the drag and the flaws allowed to match, changes no reject, blame, notice or rate, that blank rows above the art, or columns beside it, change no notice and no rate, that rows below it change none once there's a drag's worth for each shirt, that hot tack changes no answer while every order stops to cool, and that with no hot tack, skipping those stops changes no shirt. Which reason a bad setup is given has example tests, and the scripts in test/ run the C callers, and check the studio's report, the marks in its picture, and what it does when the report can't be written.
 
 The rule on heaps is tested with drawn callers, who make every call in the header, on two heaps and on none.
 
