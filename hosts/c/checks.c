@@ -1,11 +1,7 @@
 // Tests the calls that studio.c doesn't make, and a large press.
-#include <stdio.h>
-#include <stdlib.h>
 #include <string.h>
+#include "check.h"
 #include "shirtpress.h"
-
-#define CHECK(condition) \
-  ((condition) ? (void)0 : (fprintf(stderr, "checks.c:%d: failed: %s\n", __LINE__, #condition), exit(1)))
 
 static const shirtpress_Color WHITE = {255, 255, 255};
 
@@ -34,6 +30,23 @@ static shirtpress_Setup setup_of(uint32_t width, uint32_t height, shirtpress_Sta
   };
 }
 
+static shirtpress_Press new_press(shirtpress_Setup setup) {
+  shirtpress_PressOrBadSetup made = shirtpress_Press_new(&setup);
+  CHECK(made.kind == shirtpress_PressOrBadSetup_ok);
+  return made.ok;
+}
+
+// Prints an order on a new press, and returns that press's output.
+static shirtpress_Output print_on(shirtpress_Setup setup, shirtpress_Order order, shirtpress_run_deliver deliver,
+                                  void *context) {
+  shirtpress_Press press = new_press(setup);
+  shirtpress_NoticeList notices = shirtpress_run(&press, &order, deliver, context);
+  shirtpress_Output output = shirtpress_Press_output(&press);
+  shirtpress_drop_NoticeList(&notices);
+  shirtpress_drop_Press(&press);
+  return output;
+}
+
 static void turns_by_hand(void) {
   uint8_t left[] = {255, 0}, right[] = {0, 255};
   shirtpress_Station stations[] = {
@@ -41,10 +54,7 @@ static void turns_by_hand(void) {
     red_screen(right, 2),
     {.kind = shirtpress_Station_heater, .heater = {.celsius = 160, .on_ms = 4000, .lag_ms = 60000}},
   };
-  shirtpress_Setup setup = setup_of(2, 1, stations, 3);
-  shirtpress_PressOrBadSetup made = shirtpress_Press_new(&setup);
-  CHECK(made.kind == shirtpress_PressOrBadSetup_ok);
-  shirtpress_Press *press = &made.ok;
+  shirtpress_Press made = new_press(setup_of(2, 1, stations, 3)), *press = &made;
   left[0] = 0;  // The press has its own copy.
 
   for (int turn = 0; turn < 5; turn++) {
@@ -92,15 +102,10 @@ static int smudge_with(uint8_t hot_tack, bool stops_to_cool) {
     red_screen(right, 2),
   };
   stations[0].screen.ink.hot_tack = hot_tack;
-  shirtpress_Setup setup = setup_of(2, 1, stations, 3);
-  shirtpress_PressOrBadSetup made = shirtpress_Press_new(&setup);
-  CHECK(made.kind == shirtpress_PressOrBadSetup_ok);
 
   shirtpress_Order order = {.shirts = 2, .fabric = WHITE, .stops_to_cool = stops_to_cool};
   int film = 0;
-  shirtpress_NoticeList notices = shirtpress_run(&made.ok, &order, note_smudge, &film);
-  shirtpress_drop_NoticeList(&notices);
-  shirtpress_drop_Press(&made.ok);
+  print_on(setup_of(2, 1, stations, 3), order, note_smudge, &film);
   return film;
 }
 
@@ -121,14 +126,10 @@ static int lowest_row_with(uint32_t drag) {
   shirtpress_Station stations[] = {red_screen(top, 3), red_screen(closed, 3)};
   shirtpress_Setup setup = setup_of(1, 3, stations, 2);
   setup.drag = drag;
-  shirtpress_PressOrBadSetup made = shirtpress_Press_new(&setup);
-  CHECK(made.kind == shirtpress_PressOrBadSetup_ok);
 
   shirtpress_Order order = {.shirts = 2, .fabric = WHITE};
   int row = -1;
-  shirtpress_NoticeList notices = shirtpress_run(&made.ok, &order, note_lowest_row, &row);
-  shirtpress_drop_NoticeList(&notices);
-  shirtpress_drop_Press(&made.ok);
+  print_on(setup, order, note_lowest_row, &row);
   return row;
 }
 
@@ -186,41 +187,6 @@ static void checks_each_range(void) {
   CHECK_RANGE(setup.standard.value.flaws_allowed, 0, -1);
 }
 
-static void ignore_shirt(void *context, const shirtpress_Shirt *shirt) { (void)context, (void)shirt; }
-
-// A press that's made with a heap is used and freed with it, and is lost if any such call stops.
-static void keeps_to_one_heap(void) {
-  uint8_t stencil[] = {255, 0};
-  shirtpress_Station station = red_screen(stencil, 2);
-  shirtpress_Setup setup = setup_of(2, 1, &station, 1);
-  shirtpress_Order order = {.shirts = 3, .fabric = WHITE};
-  shirtpress_Heap heap = {0};
-  shirtpress_PressOrBadSetup made;
-  CHECK(shirtpress_TRY(&heap, made = shirtpress_Press_new(&setup)) == shirtpress_RETURNED);
-  CHECK(shirtpress_TRY(&heap, shirtpress_run(&made.ok, &order, ignore_shirt, NULL)) == shirtpress_RETURNED);
-  shirtpress_Output output;
-  CHECK(shirtpress_TRY(&heap, output = shirtpress_Press_output(&made.ok)) == shirtpress_RETURNED && output.shirts == 3);
-  CHECK(shirtpress_TRY(&heap, shirtpress_drop_Press(&made.ok)) == shirtpress_RETURNED);
-
-  order.shirts = -1;
-  CHECK(shirtpress_TRY(&heap, made = shirtpress_Press_new(&setup)) == shirtpress_RETURNED);
-  CHECK(shirtpress_TRY(&heap, shirtpress_run(&made.ok, &order, ignore_shirt, NULL)) != shirtpress_RETURNED);
-  CHECK(shirtpress_TRY(&heap, shirtpress_Press_cool(&made.ok)) == shirtpress_HEAP_LOST);
-  shirtpress_free_heap(&heap);
-}
-
-static void checks_the_spares(void) {
-  uint8_t stencil[] = {255, 0};
-  shirtpress_Station station = red_screen(stencil, 2);
-  shirtpress_Setup setup = setup_of(2, 1, &station, 1);
-  shirtpress_Order order = {.shirts = 3, .fabric = WHITE, .spares = -1};
-  shirtpress_Heap heap = {0};
-  shirtpress_PressOrBadSetup made;
-  CHECK(shirtpress_TRY(&heap, made = shirtpress_Press_new(&setup)) == shirtpress_RETURNED);
-  CHECK(shirtpress_TRY(&heap, shirtpress_run(&made.ok, &order, ignore_shirt, NULL)) != shirtpress_RETURNED);
-  shirtpress_free_heap(&heap);
-}
-
 enum { SIDE = 256, SCREENS = 16, SHIRTS = 100 };
 
 static void check_large_shirt(void *context, const shirtpress_Shirt *shirt) {
@@ -235,43 +201,33 @@ static void count_blames(void *context, const shirtpress_Shirt *shirt) {
 }
 
 // Nothing is dried, and every screen comes to carry every earlier ink. That's the most work for its size.
-static shirtpress_Press large_press(int row_step, shirtpress_StandardOrNone standard) {
+static shirtpress_Setup large_setup(int row_step) {
   static uint8_t stencils[SCREENS][SIDE * SIDE];
-  shirtpress_Station stations[SCREENS];
+  static shirtpress_Station stations[SCREENS];
   for (int at = 0; at < SCREENS; at++) {
     for (int pixel = at; pixel < SIDE * SIDE; pixel += SCREENS) stencils[at][pixel] = pixel / SIDE % row_step ? 0 : 255;
     stations[at] = red_screen(stencils[at], SIDE * SIDE);
   }
 
-  shirtpress_Setup setup = setup_of(SIDE, SIDE, stations, SCREENS);
-  setup.standard = standard;
-  shirtpress_PressOrBadSetup made = shirtpress_Press_new(&setup);
-  CHECK(made.kind == shirtpress_PressOrBadSetup_ok);
-  return made.ok;
+  return setup_of(SIDE, SIDE, stations, SCREENS);
 }
 
 static void runs_a_large_press(void) {
-  shirtpress_Press press = large_press(1, (shirtpress_StandardOrNone){0});
   shirtpress_Order order = {.shirts = SHIRTS, .fabric = WHITE, .stops_to_clean = false, .stops_to_cool = false};
   int64_t count = 0;
-  shirtpress_NoticeList notices = shirtpress_run(&press, &order, check_large_shirt, &count);
+  print_on(large_setup(1), order, check_large_shirt, &count);
   CHECK(count == SHIRTS);
-  shirtpress_drop_NoticeList(&notices);
-  shirtpress_drop_Press(&press);
 }
 
 // The art is on every other row, and may be as flawed as it likes. From the second shirt on, every screen smudges
 // the rows between, so nearly every pixel is a flaw, and finding the screen to blame is the most work too.
 static void inspects_a_large_press(void) {
-  shirtpress_Standard standard = {.tolerance = 0, .flaws_allowed = SIDE * SIDE / 2};
-  shirtpress_Press press = large_press(2, (shirtpress_StandardOrNone){true, standard});
+  shirtpress_Setup setup = large_setup(2);
+  setup.standard = (shirtpress_StandardOrNone){true, {.tolerance = 0, .flaws_allowed = SIDE * SIDE / 2}};
   shirtpress_Order order = {.shirts = 10, .fabric = WHITE, .spares = 5};
   int64_t blames = 0;
-  shirtpress_NoticeList notices = shirtpress_run(&press, &order, count_blames, &blames);
-  shirtpress_Output output = shirtpress_Press_output(&press);
+  shirtpress_Output output = print_on(setup, order, count_blames, &blames);
   CHECK(output.shirts == 15 && output.good_shirts == 1 && blames == 14);
-  shirtpress_drop_NoticeList(&notices);
-  shirtpress_drop_Press(&press);
 }
 
 int main(void) {
@@ -280,8 +236,6 @@ int main(void) {
   drags_by_the_setting();
   refuses_bad_setups();
   checks_each_range();
-  keeps_to_one_heap();
-  checks_the_spares();
   runs_a_large_press();
   inspects_a_large_press();
 }

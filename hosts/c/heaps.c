@@ -1,12 +1,9 @@
 // Tests that a caller who follows README.md's rule on heaps never corrupts memory.
-#include <stdio.h>
 #include <stdlib.h>
+#include "check.h"
 #include "shirtpress.h"
 
-#define CHECK(condition) \
-  ((condition) ? (void)0 : (fprintf(stderr, "heaps.c:%d: failed: %s\n", __LINE__, #condition), exit(1)))
-
-// A call that stops ends the test, so no local is read after shirtpress_TRY's longjmp.
+// No test reads a local that it changed inside a call that stopped, so shirtpress_TRY's longjmp is safe.
 #ifndef __clang__
 #pragma GCC diagnostic ignored "-Wclobbered"
 #endif
@@ -62,6 +59,32 @@ static void turns_by_hand(shirtpress_Heap *heap) {
   CHECK(shirts == 118 && cleanings == 119 && output.elapsed_ms == 6075000);
   WITH(heap, shirtpress_drop_Press(&made.ok));
   if (heap) shirtpress_free_heap(heap);
+}
+
+static void ignore_shirt(void *context, const shirtpress_Shirt *shirt) { (void)context, (void)shirt; }
+
+// A press that's made with a heap is run and freed with it. Its notices go when the heap does.
+static void runs_on_one_heap(shirtpress_Heap *heap) {
+  shirtpress_Order order = {.shirts = 3};
+  shirtpress_PressOrBadSetup made;
+  shirtpress_Output output;
+  WITH(heap, made = shirtpress_Press_new(&SETUP));
+  WITH(heap, shirtpress_run(&made.ok, &order, ignore_shirt, NULL));
+  WITH(heap, output = shirtpress_Press_output(&made.ok));
+  CHECK(output.shirts == 3);
+  WITH(heap, shirtpress_drop_Press(&made.ok));
+}
+
+// An order with a number out of range stops the call, which loses the heap, even one that was in good use.
+static void loses_the_heap(shirtpress_Order bad_order) {
+  shirtpress_Heap own = {0}, *heap = &own;
+  runs_on_one_heap(heap);
+
+  shirtpress_PressOrBadSetup made;
+  WITH(heap, made = shirtpress_Press_new(&SETUP));
+  CHECK(shirtpress_TRY(heap, shirtpress_run(&made.ok, &bad_order, ignore_shirt, NULL)) != shirtpress_RETURNED);
+  CHECK(shirtpress_TRY(heap, shirtpress_Press_cool(&made.ok)) == shirtpress_HEAP_LOST);
+  shirtpress_free_heap(heap);
 }
 
 // The rest draws callers, who keep several presses and their results on two heaps and on none.
@@ -239,4 +262,6 @@ int main(void) {
   shirtpress_Heap heap = {0};
   turns_by_hand(&heap);
   turns_by_hand(NULL);
+  loses_the_heap((shirtpress_Order){.shirts = -1});
+  loses_the_heap((shirtpress_Order){.shirts = 3, .spares = -1});
 }
