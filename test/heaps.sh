@@ -10,5 +10,5 @@ names=$(sed -n 's/^static inline [^(]* \(shirtpress_[A-Za-z0-9_]*\)(.*/\1/p' "$h
 test -n "$names" || fail "no functions were found in the header"
 for name in $names; do
   grep -q "$name(" hosts/c/heaps.c || fail "heaps.c never calls $name"
-  if grep "$name(" hosts/c/studio.c | grep -qv 'TRY(&heap, '; then fail "the studio calls $name without its heap"; fi
+  if grep "$name(" hosts/c/studio.c | grep -qvE 'TRY\(&?heap, '; then fail "the studio calls $name without its heap"; fi
 done

@@ -1,5 +1,6 @@
 // A small studio program. It prints a sunset in each color order that it's given, says how each run
 // went, and draws some of the shirts side by side, with the rejects marked in red.
+// Start at try_order, which makes the three calls that matter.
 #include <signal.h>
 #include <stdio.h>
 #include <stdlib.h>
@@ -148,13 +149,20 @@ _Noreturn static void die(const char *what, const char *why) {
 // the same heap for every call, on the press or on anything that comes of it.
 #define TRY(heap, what, ...) (shirtpress_TRY(heap, __VA_ARGS__) == shirtpress_RETURNED ? (void)0 : die(what, shirtpress_stopped()))
 
-static void try_order(const char *letters, shirtpress_Color *row) {
+// Returns zeroed memory, with an item for each station.
+static void *allocate_per_station(const char *letters, size_t item_size) {
+  void *items = calloc(strlen(letters), item_size);
+  if (!items) die(letters, "out of memory");
+  return items;
+}
+
+// The caller frees its stations.
+static shirtpress_Setup setup_for(const char *letters) {
   size_t count = strlen(letters);
-  shirtpress_Station *stations = calloc(count, sizeof *stations);
-  if (!stations) die(letters, "out of memory");
+  shirtpress_Station *stations = allocate_per_station(letters, sizeof *stations);
   for (size_t at = 0; at < count; at++) stations[at] = station_for(letters[at]);
 
-  shirtpress_Setup setup = {
+  return (shirtpress_Setup){
     .width = SIDE,
     .height = SIDE,
     .stations = {stations, count, 0},
@@ -165,35 +173,41 @@ static void try_order(const char *letters, shirtpress_Color *row) {
     .standard = {.is_some = true, .value = {.tolerance = 64, .flaws_allowed = 200}},
     .drag = 1,  // This and the flaws allowed go with SIDE, so finer art needs more of both.
   };
+}
 
+static const shirtpress_Order ORDER = {
+  .shirts = SHIRTS,
+  .fabric = {24, 28, 48},
+  .stops_to_clean = true,
+  .stops_to_cool = true,
+  .spares = SPARES,
+};
+
+_Noreturn static void die_of_bad_setup(shirtpress_Heap *heap, const char *letters, const shirtpress_BadSetup *problem) {
+  shirtpress_Text why;
+  TRY(heap, letters, why = shirtpress_explain(problem));
+  fprintf(stderr, "studio: %s: %.*s\n", letters, (int)why.size, why.data);
+  finish(1);
+}
+
+// Makes a press, prints the order on it, and reads its output.
+static void try_order(const char *letters, shirtpress_Color *row) {
+  shirtpress_Setup setup = setup_for(letters);
+  Tally tally = {.row = row, .blames = allocate_per_station(letters, sizeof *tally.blames)};
   shirtpress_Heap heap = {0};
   shirtpress_PressOrBadSetup made;
-  TRY(&heap, letters, made = shirtpress_Press_new(&setup));
-  free(stations);
-  if (made.kind == shirtpress_PressOrBadSetup_failed) {
-    shirtpress_Text why;
-    TRY(&heap, letters, why = shirtpress_explain(&made.failed));
-    fprintf(stderr, "studio: %s: %.*s\n", letters, (int)why.size, why.data);
-    finish(1);
-  }
-
-  shirtpress_Order order = {
-    .shirts = SHIRTS,
-    .fabric = {24, 28, 48},
-    .stops_to_clean = true,
-    .stops_to_cool = true,
-    .spares = SPARES,
-  };
-  Tally tally = {.row = row, .blames = calloc(count, sizeof *tally.blames)};
-  if (!tally.blames) die(letters, "out of memory");
   shirtpress_NoticeList notices;
-  TRY(&heap, letters, notices = shirtpress_run(&made.ok, &order, take_shirt, &tally));
   shirtpress_Output output;
+
+  TRY(&heap, letters, made = shirtpress_Press_new(&setup));
+  if (made.kind == shirtpress_PressOrBadSetup_failed) die_of_bad_setup(&heap, letters, &made.failed);
+  TRY(&heap, letters, notices = shirtpress_run(&made.ok, &ORDER, take_shirt, &tally));
   TRY(&heap, letters, output = shirtpress_Press_output(&made.ok));
 
   report(letters, output, &tally, notices);
-  free(tally.blames);
   shirtpress_free_heap(&heap);  // This frees the press and the notices.
+  free(tally.blames);
+  free(setup.stations.data);
 }
 
 int main(int argc, char **argv) {
