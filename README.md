@@ -1,12 +1,25 @@
 # Shirts Around the Press
-A library for C that lets a screen printer try a color order before making the screens. Give it stencils, inks and stations. It turns the press, prints, dries ink under heaters, and carries wet ink from shirt to screen to shirt. You get each shirt's picture and smudges, whether you could sell it and which screen to blame if not, the output rate, and when to clean or cool.
+This is a library for C that lets a screen printer try a color order before making the screens. You give it stencils, inks and stations. It turns the press, prints, dries ink under heaters, and carries wet ink from shirt to screen to shirt. You get each shirt's picture and smudges, whether you could sell it and which screen to blame if not, the output rate, and when to clean or cool.
+
+The formulas are simple and uncalibrated. You set their numbers, and nothing has been measured against a real press.
+
+## How a press works
+A press is a ring of *boards*, which each hold one shirt. A shirt goes on at the loading place, moves on by one *station* in each turn, and comes off when it has been round once. A station has a screen, a heater, a fan or nothing.
+
+A *screen* prints one ink through its *stencil*, which is a picture of where its mesh is open. The *design* is all the pixels at which any of the press's stencils is open.
+
+Where its mesh is closed, a screen lifts some of the wet ink that's already on the shirt. The share that sticks is that ink's *tack*. The screen drags what it has lifted down the picture, and leaves it on later shirts as *smudges*, until the press stops to clean it.
+
+A heater dries the ink, so that none is lifted. But it also warms the board, and once a board is too hot the press has to stop and cool. A fan cools the board that's beneath it.
 
 ## Try it
+The studio is a small C program that prints a sunset in each color order that you give it. These commands build the library and the studio, and try four orders.
+
     stet release shirtpress.stet --lib c -o dist/c
     cc -O2 -Idist/c hosts/c/studio.c dist/c/shirtpress_rt.c dist/c/libshirtpress.a -pthread -lm -o dist/studio
     dist/studio dist/shirts.ppm RYBW... WYRB... RhYhBhW BYRhW..
 
-Each order has a letter for each station: a color's screen, `h` for a heater, `f` for a fan or `.` for nothing. The studio wants 120 good shirts and has 60 spares, with a tolerance of 64 and 200 flaws allowed. `WYRB...` streaks the boat, while `BYRhW..` only hazes the sea:
+Each order has a letter for each station: `R`, `Y`, `B` or `W` for the red, yellow, blue or white screen, `h` for a heater, `f` for a fan or `.` for nothing. The studio wants 120 good shirts, and has 60 spare blank ones to replace rejects. It rejects a shirt if more than 200 of its pixels are off by more than 64, out of 255. `WYRB...` streaks the boat, while `BYRhW..` only hazes the sea:
 
     RYBW...: 55 good shirts from 180 blanks, and 86 good shirts an hour
       the blue screen is blamed most often, by 61 of 125 rejects
@@ -27,42 +40,128 @@ Each order has a letter for each station: a color's screen, `h` for a heater, `f
 If two screens are blamed equally often, it names the later one. The picture has a row of five shirts for each order, from the first shirt to the last, with a red frame round any reject. Beneath them is a tick for every blank that was used, which is red for a reject. If any of the report can't be written, the studio says so on standard error and exits with 1. It still writes the picture if it can.
 
 ## Call it
-dist/c/shirtpress.h explains every setting, and hosts/c/studio.c is a caller to start from. Each name begins with `shirtpress_`.
+`Press_new` makes a press from a `Setup`, `run` prints an order on it, and `Press_output` says how fast that went. In C, each name begins with `shirtpress_`. This is hosts/c/example.c:
+
+```c
+// Prints six good shirts, each with a red dot and then a blue one beside it.
+#include <stdio.h>
+#include "shirtpress.h"
+
+// The art is the top row. The rest is room for streaks: a row for each shirt that may be printed.
+enum { SHIRTS = 6, SPARES = 4, WIDTH = 2, HEIGHT = 1 + SHIRTS + SPARES };
+
+static shirtpress_Station screen(shirtpress_Color color, uint8_t *stencil) {
+  return (shirtpress_Station){.kind = shirtpress_Station_screen, .screen = {
+    .ink = {.color = color, .opacity = 100, .tack = 10, .dries_above = 110, .heat_to_dry = 260},
+    .stencil = {stencil, WIDTH * HEIGHT, 0},
+    .coat = 100, .stroke_ms = 3000, .release = 20, .smear = 50, .clean_at = 10000,
+  }};
+}
+
+static void show(void *context, const shirtpress_Shirt *shirt) {
+  (void)context;
+  printf("shirt %d: %s", (int)shirt->number, shirt->verdict.is_reject ? "reject" : "good");
+  if (shirt->verdict.blames.is_some) printf(", blames station %d", (int)shirt->verdict.blames.value);
+  puts("");
+}
+
+int main(void) {
+  uint8_t left[WIDTH * HEIGHT] = {255, 0}, right[WIDTH * HEIGHT] = {0, 255};
+  shirtpress_Color red = {255, 0, 0}, blue = {0, 0, 255}, white = {255, 255, 255};
+  shirtpress_Station stations[] = {screen(red, left), screen(blue, right)};
+  shirtpress_Setup setup = {
+    .width = WIDTH, .height = HEIGHT, .stations = {stations, 2, 0},
+    .move_ms = 1500, .load_ms = 4500, .clean_ms = 45000,
+    .board_heat = {.room = 22, .resume_at = 50, .too_hot = 65, .lag_ms = 400000},
+    .standard = {.is_some = true, .value = {.tolerance = 15, .flaws_allowed = 0}},
+  };
+  shirtpress_PressOrBadSetup made = shirtpress_Press_new(&setup);
+  if (made.kind != shirtpress_PressOrBadSetup_ok) return 1;  // shirtpress_explain says why.
+
+  shirtpress_Order order = {
+    .shirts = SHIRTS, .spares = SPARES, .fabric = white, .stops_to_clean = true, .stops_to_cool = true,
+  };
+  shirtpress_NoticeList notices = shirtpress_run(&made.ok, &order, show, NULL);
+  for (size_t i = 0; i < notices.size; i++) {
+    const char *need = notices.data[i].need.kind == shirtpress_Need_cleaning ? "cleaning" : "cooling";
+    printf("%s is needed after %d shirts\n", need, (int)notices.data[i].after_shirts);
+  }
+  printf("%.0f good shirts an hour\n", shirtpress_Press_output(&made.ok).good_shirts_per_hour);
+
+  shirtpress_drop_NoticeList(&notices);
+  shirtpress_drop_Press(&made.ok);
+}
+```
+
+Once you've built the library as above, compile and run it:
+
+    cc -O2 -Idist/c hosts/c/example.c dist/c/shirtpress_rt.c dist/c/libshirtpress.a -pthread -lm -o dist/example
+    dist/example
+
+The blue screen picks up wet red ink, and spoils two shirts before it's cleaned. Two spares replace them. Shirts are numbered from 0, and so are stations, by their places in `Setup.stations`.
+
+    shirt 0: good
+    shirt 1: good
+    shirt 2: good
+    shirt 3: reject, blames station 1
+    shirt 4: reject, blames station 1
+    shirt 5: good
+    shirt 6: good
+    shirt 7: good
+    cleaning is needed after 4 shirts
+    206 good shirts an hour
+
+dist/c/shirtpress.h explains every setting, and hosts/c/studio.c is a fuller caller to start from. You can also turn the press by hand, with `Press_advance` and the calls below it in this table.
 
 | Call | What it does |
 |-|-|
 | `Press_new` | Makes a press from a `Setup`, or gives a `BadSetup`, which `explain` puts in words |
-| `run` | Prints an order, replaces its rejects from its `spares`, lends each shirt to your callback, and returns when cleaning or cooling was needed |
+| `run` | Prints an order, replaces its rejects from its `spares`, lends each shirt to your callback, and returns notices that say when cleaning or cooling was needed |
 | `Press_output` | Gives the time, and the count and rate of all shirts and of good ones |
 | `Press_advance` | Turns the press by one station, and returns the shirt that came off |
 | `Press_dirty_screens`, `Press_clean` | Say which screens need cleaning, and clean one |
 | `Press_needs_cooling`, `Press_cool` | Say whether a board is too hot, and wait until all have cooled |
 | `Press_view_boards`, `Press_is_empty` | Show where each board and shirt is, and how hot each board is |
 
+### Your art
 A `Setup` gives the picture's `width` and `height`, and each screen has a stencil of that size, with one byte for each pixel, row by row from the top left. 0 is closed mesh, and 255 is fully open.
+
+A screen needs cleaning once the ink that it carries would be `clean_at` thick if it were spread over the design. So blank rows above the art, or blank columns beside it, change no notice and no rate.
 
 **Closed mesh must be exactly 0.** Any other value, even 1, is open, so it prints a faint film and puts its pixel in the design. A faint background in just one stencil makes the whole picture the design. Every screen's `clean_at` is then measured over all of it, so the screens reach that limit late or never, and the forecast can be far too good.
 
+Each stroke moves a screen's `smear` share of the ink that it carries down the picture, by the `Setup`'s `drag` in rows, and to no row in between. Ink with fewer rows than that beneath it stays where it is. Left at 0, the drag is one row.
+
 **Leave blank rows below the art.** Streaks run down, and ink never leaves the picture, so too few rows there can make the forecast better or worse than on a real shirt. Leave as much room as the real shirt has below the art. If you don't know how much that is, it's always enough to leave `drag` rows, or one at a drag of 0, for each shirt that the press will print, counting spares and all its orders.
 
-Each stroke moves a screen's `smear` share of the ink that it carries down the picture, by the `Setup`'s `drag` in rows, and to no row in between. Ink with fewer rows than that beneath it stays where it is. Left at 0, the drag is one row. **The drag goes with your picture's fineness,** since only you know how large a pixel is. If you make each pixel n by n, drag n times as many rows and allow n squared times the flaws, and no reject, blame, notice or rate changes. Otherwise finer art hides streaks: at 256 by 256 with 800 flaws allowed, `WYRB...` gives its 243 good shirts an hour with a drag of 2, but 567 with a drag of 1.
+**The drag goes with your picture's fineness,** since only you know how large a pixel is. If you make each pixel n by n, drag n times as many rows and allow n squared times the flaws, and no reject, blame, notice or rate changes. Otherwise finer art hides streaks: at 256 by 256 with 800 flaws allowed, `WYRB...` gives its 243 good shirts an hour with a drag of 2, but 567 with a drag of 1.
 
-Give the `Setup` a `standard`, and every shirt is judged as it comes off, by hand too. It's compared with its intended print, which is how it would look on its own fabric if no screen lifted or smudged any ink. A pixel is a flaw if it's off by more than `tolerance` in red, green or blue, and a shirt with more flaws than `flaws_allowed` is a reject. Its `verdict` has its `flaws`, `is_reject` and the screen that it `blames`. A reject blames none if it would still be one without its smudges. A screen that carries ink needs cleaning once a shirt that it printed since its last cleaning blames it. NOTES.md has the exact rules. Leave `standard` and `spares` zeroed, and every shirt is good.
+### Rejects and blame
+Give the `Setup` a `standard`, and every shirt is judged as it comes off, even if you turn the press by hand. It's compared with its intended print, which is how it would look on its own fabric if no screen lifted or smudged any ink. A pixel's error is the most that it's off by in red, green or blue. A pixel whose error is above `tolerance` is a flaw, and a shirt with more flaws than `flaws_allowed` is a reject. Leave `standard` and the order's `spares` zeroed, and every shirt is good.
 
-Give an ink a `hot_tack`, and it sticks more on a hot board, so you can see what skipping the cooling stops would cost. A stroke is hot if the shirt's own board was at or above `too_hot` as the turn began, after any stops, by hand too. The screen then lifts each wet layer's usual share plus the `hot_tack` of that layer's ink, up to 100 percent. Dry ink still stays put. An order that stops to cool makes no hot stroke, though its screens may still carry what earlier ones lifted. Leave `hot_tack` at 0, and the boards' heat changes no stroke.
+A shirt's `verdict` has its `flaws`, `is_reject` and the screen that it `blames`, which is the one whose smudges did the most harm. A reject blames none if it would still be one without its smudges. A screen that carries ink also needs cleaning once a shirt that it printed since its last cleaning blames it.
 
-`clean_at` is measured over the design, which is the pixels at which any of the press's stencils is above 0. So blank rows above the art, or blank columns beside it, change no notice and no rate. `run` doesn't stop to cool for shirts that only have to come off, so an order may end with the boards too hot. The next order that stops to cool sees to that before its first turn.
+### Hot boards
+A board needs cooling once it reaches `too_hot`, and a stop to cool lasts until every board is down to `resume_at`. `run` doesn't stop to cool for shirts that only have to come off, so an order may end with the boards too hot. The next order that stops to cool sees to that before its first turn.
 
-A screen is named by its place in `Setup.stations`, from 0. A number outside its range, such as a percentage of 101, ends the process unless the call is inside `shirtpress_TRY`, and so does running out of memory. There it stops the call, which loses the press. Free what a call returns, once, with its `shirtpress_drop_` function. Use a press on one thread at a time, and don't call it from `run`'s callback, whose shirt is only lent.
+Give an ink a `hot_tack`, and it sticks more on a hot board, so you can see what skipping the cooling stops would cost. A stroke is hot if the shirt's own board was at or above `too_hot` as the turn began, after any stops, even if you turn the press by hand. The screen then lifts each wet layer's usual share plus the `hot_tack` of that layer's ink, up to 100 percent. Dry ink still stays put. An order that stops to cool makes no hot stroke, though its screens may still carry what earlier ones lifted. Leave `hot_tack` at 0, and the boards' heat changes no stroke.
+
+### Errors and memory
+A number outside its range, such as a percentage of 101, ends the process, and so does running out of memory. To carry on instead, make the call inside `shirtpress_TRY`, as the studio does. Then only the call stops, though that loses the press. `shirtpress_TRY` takes a *heap*, which keeps track of the memory that its calls allocate.
+
+Free what a call returns, once, with its `shirtpress_drop_` function. Use a press on one thread at a time, and don't call it from `run`'s callback, whose shirt is only lent.
 
 **Whatever a call returns keeps to that call's heap.** Every call that you pass it to has to use the same heap, even one that only reads it or frees it. So if you make a press inside `shirtpress_TRY` with a heap, put every call on it, and on each shirt, list or text that comes of it, inside `shirtpress_TRY` with that heap. If you make it with no heap, give them all none. Breaking this rule corrupts memory, and nothing checks it.
 
 **What's lost stays lost.** Freeing a heap frees all that was made with it, and so does any call that stops with that heap, as one does for a number out of range. With no heap, a call that stops loses the press that it was changing. Never use or drop what's lost. Use a heap on one thread at a time, and don't move it.
 
-Four screens of 128 by 128 pixels take under a millisecond a shirt. Sixteen of 256 by 256, with nothing dried, take about 55 ms a shirt and 150 MB. A standard adds little for a good shirt. Finding the screen to blame takes time for each flaw, screen and layer: about 1 ms a shirt on the smaller press if most pixels are flaws, and up to 750 ms on the larger. If nothing is dried, memory grows with up to the cube of the number of screens, and a heap's `limit` caps it.
+### Speed
+Four screens of 128 by 128 pixels take under a millisecond a shirt. Sixteen of 256 by 256, with nothing dried, take about 55 ms a shirt and 150 MB. If nothing is dried, memory grows with up to the cube of the number of screens, and a heap's `limit` caps it.
+
+A standard adds little for a good shirt, but finding the screen to blame takes time for each flaw, screen and layer of ink. On faint halftones, a shirt takes about 3 ms in all on the smaller press, and 820 ms on the larger.
 
 ## What's proved
-The proofs are about the Stet source, and calls that return. They assume that memory doesn't run out, that your C code follows the rule on heaps, and that `run`'s callback returns and leaves the press alone.
+The proofs are about the Stet source, and calls that return. They assume that memory doesn't run out, that your C code follows the rule on heaps, and that `run`'s callback returns and leaves the press alone. The ranges of the numbers that you pass are checked on every call.
 
 How fast a board warms and cools is only tested. So the rules on hot boards say what the press does at a given temperature, and not that the temperature is right.
 
@@ -118,10 +217,20 @@ These rely on the formula for how a film of ink looks over a color, which is onl
 **Crashes.** No index, sum, division or conversion in the library can fail. The library has two panics of its own, which end the process as a number out of range does. One is for a clock that passes 2^63 ms, which is 292 million years. The other is for a board that would never cool, as it's hotter than any heater can be. `Press_cool` checks for that on every call, and that it never happens is only tested.
 
 ## What's only tested
-The prover can't follow the formula for heat, which uses `exp`. So the boards' temperatures are compared, to a millionth of a degree, with a separate, plain model in tests/model.tests. The model also checks the amounts of ink on each shirt, the colors in the picture, the order of one screen's smudges, the order of notices, that no notice is repeated, and the length that each notice gives for its stop. Generated presses test that making each pixel n by n, with the drag and the flaws allowed to match, changes no reject, blame, notice or rate, that blank rows above the art, or columns beside it, change no notice and no rate, that rows below it change none once there's a drag's worth for each shirt, that hot tack changes no answer while every order stops to cool, and that with no hot tack, skipping those stops changes no shirt. Which reason a bad setup is given has example tests, and the scripts in test/ run the C callers, and check the studio's report, the marks in its picture, and what it does when the report can't be written.
+**Against a model.** tests/model.tests has a separate, plain press, which is compared with the library on generated setups and orders. That checks:
+- the boards' temperatures, to a millionth of a degree. The prover can't follow the formula for heat, which uses `exp`.
+- the amounts of ink on each shirt, the colors in its picture, and the order of one screen's smudges.
+- the order of notices, that no notice is repeated, and the length that each notice gives for its stop.
 
-The rule on heaps is tested with drawn callers, who make every call in the header, on two heaps and on none.
+**Against another press.** These are tested on pairs of generated presses:
+- Making each pixel n by n, with the drag and the flaws allowed to match, changes no reject, blame, notice or rate.
+- Blank rows above the art, or columns beside it, change no notice and no rate. Nor do more rows below it, once there's a drag's worth for each shirt.
+- Hot tack changes no answer while every order stops to cool.
+- With no hot tack, skipping those stops changes no shirt.
 
-The ranges of the numbers that you pass are checked on every call. The formulas are simple and uncalibrated: nothing has been measured against a real press.
+**By examples.** Which reason a bad setup is given has example tests. The scripts in test/ check this page's C example, the studio's report, the marks in its picture, and what it does when the report can't be written.
 
-Read the proofs' verdicts in the header that `stet release` writes. `stet build` proves nothing, so its header lists every claim as not proved.
+**By random callers.** The rule on heaps is tested with C callers that are drawn at random, and make every call in the header, on two heaps and on none.
+
+## Check it yourself
+`stet prove --thorough` proves the claims, and `stet test --thorough --scripts` runs all the tests. You can also read the proofs' verdicts in the header that `stet release` writes. `stet build` proves nothing, so its header lists every claim as not proved.
