@@ -16,7 +16,7 @@ test "with white last and nothing dried, the order runs out of spares" {
   }
 }
 
-test "a heater after each color leaves no rejects, but the boards have to cool" {
+test "heaters between the colors leave no rejects, but the boards have to cool" {
   expect forecast(sunset("RhYhBhW")) == Forecast {
     good_shirts: 120,
     blanks: 120,
